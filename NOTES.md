@@ -1,0 +1,18 @@
+# Notes
+
+## Open questions about the spec
+- It says "a few" fakes and "a few" wrong accusations. A sheet has five fakes, and the third wrong
+  accusation ends the game.
+- It doesn't say what happens when the player flags a fake but picks the wrong custom. That counts
+  as a wrong accusation, and she isn't told that the feature is a fake.
+- It doesn't say what a feature is. Streams, bridges, villages, mills, inns and beacons are
+  features. The land, the open water and the roads are their surroundings, and can't be accused.
+
+## Rules that must always hold
+1. Every real feature keeps every custom in the handbook.
+2. Every fake breaks exactly one custom.
+3. A fake looks like anything else of its kind, until I expose it or the game ends.
+4. I can expose every fake from what the screen shows.
+5. If I name a custom that a feature breaks, I'm upheld. If I name one that it keeps, I'm not.
+6. I win when I've exposed every fake, I lose at my third wrong accusation or by giving up, and
+   nothing changes the result after that.
