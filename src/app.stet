@@ -2,8 +2,9 @@
 import random
 import ./chart { Chart }
 import ./terrain
+import ./viewport { Viewport }
 
-pub data App { sheet_number: u64, chart: Chart }
+pub data App { sheet_number: u64, chart: Chart, viewport: Viewport = Viewport {} }
 
 pub fn App.new(sheet_number: u64) -> App {
   var rng = random.new(sheet_number)

@@ -23,6 +23,9 @@ pub fn Tint.mix(self, other: Tint, percent: Int) -> Tint {
 fn mix_channel(from: Int, to: Int, percent: Int) -> u8 { u8(from + (to - from) * percent / 100) }
 
 pub const ink = hex(0x1c1410)
+pub const white = hex(0xffffff)
+pub const cursor = hex(0xb0127c)
+pub const height_ink = hex(0x6e5a40)
 pub const wave_ink = hex(0x4a86bd)
 pub const wood_ink = hex(0x246b2e)
 pub const marsh_ink = hex(0x14666b)

@@ -1,12 +1,39 @@
 // What the screen shows, and what each key does.
 import extra/term_ui as ui
+import extra/tui { Key }
 import ./app { App }
 import ./drawing
+import ./grid { Direction }
+import ./viewport { Viewport }
+
+const long_stride = 5
 
 // This runs again after every key, so the state may change only inside a handler.
 pub fn show(edit state: App) {
   ui.label("The Village That Isn't · Sheet {state.sheet_number}")
-  ui.canvas((edit frame) => drawing.draw(edit frame, state.chart))
+  ui.canvas((edit frame) => drawing.draw(edit frame, state.chart, state.viewport))
+  viewport_keys(edit state.viewport)
   if ui.is_pressed(:char('q'), help: "quit") { ui.quit() }
   ui.key_help()
+}
+
+// The arrow, the letter and the capital that move the cursor each way.
+table pan_keys(direction: Direction) -> (Key, Char, Char) {
+  :north => (:up, 'k', 'K')
+  :east  => (:right, 'l', 'L')
+  :south => (:down, 'j', 'J')
+  :west  => (:left, 'h', 'H')
+}
+
+fn viewport_keys(edit view: Viewport) {
+  for direction in Direction.all {
+    (arrow, letter, capital) = pan_keys(direction)
+    if ui.is_pressed(arrow) or ui.is_pressed(:char(letter)) { view.pan(direction, 1) }
+    if ui.is_pressed(arrow, mods: :shift) or ui.is_pressed(:char(capital)) {
+      view.pan(direction, long_stride)
+    }
+  }
+
+  if ui.is_pressed(:char('+'), help: "zoom in") or ui.is_pressed(:char('=')) { view.zoom_in() }
+  if ui.is_pressed(:char('-'), help: "zoom out") { view.zoom_out() }
 }
