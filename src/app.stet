@@ -1,14 +1,14 @@
 // The state of the interface, and what the player can do to it.
 import random
 import ./chart { Chart }
-import ./terrain
+import ./country
 import ./viewport { Viewport }
 
 pub data App { sheet_number: u64, chart: Chart, viewport: Viewport = Viewport {} }
 
 pub fn App.new(sheet_number: u64) -> App {
   var rng = random.new(sheet_number)
-  App { sheet_number, chart: terrain.grow(edit rng) }
+  App { sheet_number, chart: country.grow(edit rng) }
 }
 
 // A random number is kept short, so that it's easy to pass on to a friend.

@@ -1,5 +1,5 @@
 // A map sheet: everything that's printed on it, and nothing else.
-import ./grid { Point, area }
+import ./grid { Direction, Point, area }
 
 pub table Ground | is_water: Bool {
   sea            | true
@@ -13,7 +13,18 @@ pub table Ground | is_water: Bool {
 // Open water is at 0, and land is from 1 to 9.
 pub type Height = Int where 0 <= it <= 9
 
-pub data Square { ground: Ground = :field, height: Height = 1 }
+pub type Kind = | stream
+
+pub data Feature { kind: Kind, name: Text }
+
+pub data Square {
+  ground: Ground = :field,
+  height: Height = 1,
+  // The way that a stream leaves this square.
+  flow: Direction? = none,
+  // A stream is kept at its spring.
+  feature: Feature? = none,
+}
 
 pub type Chart { squares: List<Square> } where squares.size == area
 
@@ -24,4 +35,45 @@ pub fn Chart.at(self, point: Point) -> edit Square { @squares[point.index()] }
 
 pub fn Chart.points_where(self, is_wanted: fn(Square) -> Bool) -> List<Point> {
   grid.all_points().filter(point => is_wanted(@at(point)))
+}
+
+// Every feature, in reading order.
+pub fn Chart.features(self) -> List<(Point, Feature)> {
+  var found = List<(Point, Feature)>()
+  for index, square in @squares {
+    if square.feature is some(feature) { found.push((Point.from_index(index), feature)) }
+  }
+
+  found
+}
+
+// Whether a stream crosses this side of the square, in or out.
+pub fn Chart.has_stream_toward(self, point: Point, side: Direction) -> Bool {
+  @at(point).flow == side or (point.step(side) is some(next) and @at(next).flow == side.opposite())
+}
+
+pub fn Chart.has_stream(self, point: Point) -> Bool {
+  not @at(point).ground.is_water and Direction.all.any(side => @has_stream_toward(point, side))
+}
+
+pub fn Chart.is_wet(self, point: Point) -> Bool { @at(point).ground.is_water or @has_stream(point) }
+
+// The squares that water passes from here on, through any streams that it joins. The last is the
+// open water that it reaches, or the dry land where it stops.
+pub fn Chart.course(self, spring: Point) -> List<Point> {
+  var points: List<Point> = [spring], here = spring
+  while @at(here).flow is some(direction)
+      and here.step(direction) is some(next)
+      and not points.has(next) {
+    points.push(next)
+    here = next
+  }
+
+  points
+}
+
+pub fn Chart.lay_stream(edit self, course: [Point]) {
+  for step in 1..course.size {
+    @at(course[step - 1]).flow = course[step - 1].direction_to(course[step])
+  }
 }

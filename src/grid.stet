@@ -17,6 +17,8 @@ pub table Direction | dx: Int | dy: Int {
   west              | -1      | 0
 }
 
+pub fn Direction.opposite(self) -> Direction { Direction.all[(Int(self) + 2) % 4] }
+
 // Returns none if that's off the sheet.
 pub fn point(x: Int, y: Int) -> Point? { Point { x: try Column.of(x), y: try Row.of(y) } }
 
@@ -33,6 +35,21 @@ pub fn all_points() -> List<Point> { List.filled_by(area, index => Point.from_in
 
 pub fn Point.step(self, direction: Direction) -> Point? {
   point(@x + direction.dx, @y + direction.dy)
+}
+
+// The way to another square in the same row or column.
+pub fn Point.direction_to(self, other: Point) -> Direction {
+  require (@x == other.x) != (@y == other.y)
+
+  if other.x > @x {
+    :east
+  } else if other.x < @x {
+    :west
+  } else if other.y > @y {
+    :south
+  } else {
+    :north
+  }
 }
 
 // The handbook's measure, in which a diagonal step counts as one square.

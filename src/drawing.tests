@@ -1,0 +1,25 @@
+import ./sketches { land, path, put }
+import ./viewport { Zoom }
+
+// The north-west corner of the sheet.
+fn corner(sheet: Chart, zoom: Zoom, size: (Int, Int)) -> List<Text> {
+  var frame = Frame.new(size)
+  draw(edit frame, sheet, Viewport { cursor: Point { x: 0, y: 0 }, zoom })
+  frame.text().lines().map(line => "{line.trim_end()}")
+}
+
+test "a stream is a line from its spring, with arrows and heights up close" {
+  var sheet = land(["54w", "m2r"])
+  sheet.lay_stream(path(0, 0, "ese"))
+  _ = put(edit sheet, 0, 0, :stream)
+  expect corner(sheet, :middle, (6, 2)) == [
+    "●─╮ ♣",
+    "ψ ╰─≈",
+  ]
+  expect corner(sheet, :close, (12, 4)) == [
+    " ●─→─╮   ♣",
+    "  5  ↓4   1♣",
+    " ψ   ╰─→─≈",
+    "  1ψ  2    ≈",
+  ]
+}

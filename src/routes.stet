@@ -1,0 +1,67 @@
+// Finds the cheapest way across the sheet, for a stream or a road.
+import graph
+import random { Rng }
+import ./grid { Direction, Point }
+
+// A straight move. It's longer than one square when it crosses something.
+pub data Leg { to: Point, cost: Int }
+
+// Returns every square on the way from `from` to the cheapest goal, including both. `leg` gives the
+// move that can be made from a square in a direction.
+pub fn cheapest(
+  from: Point,
+  is_goal: fn(Point) -> Bool,
+  leg: fn(Point, Direction) -> Leg?,
+) -> List<Point>? {
+  var search = graph.Search.new(grid.area)
+  search.start([graph.Step { to: from.index(), cost: 0 }])
+  while search.next() is some((index, _)) {
+    here = Point.from_index(index)
+    if is_goal(here) {
+      path = search.paths.path(index) else panic("the search has just reached it")
+      return fill_in(from, path.nodes.map(node => Point.from_index(node)))
+    }
+
+    for direction in Direction.all {
+      next = leg(here, direction) else continue
+      _ = search.relax(graph.Step { to: next.to.index(), cost: u32(next.cost) })
+    }
+  }
+
+  none
+}
+
+fn fill_in(from: Point, stops: [Point]) -> List<Point> {
+  var points: List<Point> = [from], here = from
+  for stop in stops {
+    while here != stop {
+      here = here.step(here.direction_to(stop)) else panic("the stop is on the sheet")
+      points.push(here)
+    }
+  }
+
+  points
+}
+
+// A random cost below `limit` for each square, which makes a route wander.
+pub fn roughness(edit rng: Rng, limit: Int) -> List<Int> {
+  List.filled_by(grid.area, _ => rng.below(limit))
+}
+
+test "a route goes around what's in the way, and lists the squares that it jumps" {
+  route = cheapest(
+    Point { x: 0, y: 0 },
+    point => point == Point { x: 2, y: 0 },
+    (here, direction) => {
+      next = try here.step(direction)
+      if next == Point { x: 1, y: 0 } { return none }
+      Leg { to: if next.x == 1 { try next.step(direction) } else { next }, cost: 1 }
+    },
+  )
+  expect route?.map(point => (Int(point.x), Int(point.y)))
+    == [(0, 0), (0, 1), (1, 1), (2, 1), (2, 0)]
+}
+
+test "there's no route if every way is blocked" {
+  expect cheapest(Point { x: 0, y: 0 }, point => point.x == 1, (_, _) => none) is none
+}

@@ -1,0 +1,38 @@
+// Small hand-drawn charts, for tests.
+import ./chart { Chart, Feature, Kind, Square }
+import ./grid { Direction, Point }
+
+// A digit is a field of that height. The rest of the sheet is fields of height 1.
+pub fn land(rows: [Str]) -> Chart {
+  var sheet = Chart()
+  for y, row in rows {
+    for x, mark in row.bytes {
+      sheet.at(Point { x, y }) = match mark {
+        's' => Square { ground: :sea, height: 0 }
+        'l' => Square { ground: :lake, height: 0 }
+        'r' => Square { ground: :river, height: 0 }
+        'w' => Square { ground: :wood }
+        'm' => Square { ground: :marsh }
+        else => Square { height: mark - '0' }
+      }
+    }
+  }
+
+  sheet
+}
+
+// The squares that are passed by steps such as "ees", for east, east and south.
+pub fn path(x: Int, y: Int, steps: Str) -> List<Point> {
+  var points: List<Point> = [Point { x, y }]
+  for letter in steps.bytes {
+    direction = Direction.all.first_where(way => way.name[0] == letter) else panic("not a step")
+    points.push(points[points.size - 1].step(direction) else panic("it left the sheet"))
+  }
+
+  points
+}
+
+pub fn put(edit sheet: Chart, x: Int, y: Int, kind: Kind, name: Str = "Test") -> Point {
+  sheet.at(Point { x, y }).feature = Feature { kind, name }
+  Point { x, y }
+}
