@@ -13,7 +13,7 @@ pub table Ground | is_water: Bool {
 // Open water is at 0, and land is from 1 to 9.
 pub type Height = Int where 0 <= it <= 9
 
-pub type Kind = | stream
+pub type Kind = stream | village
 
 pub data Feature { kind: Kind, name: Text }
 
@@ -56,6 +56,11 @@ pub fn Chart.has_stream(self, point: Point) -> Bool {
   not @at(point).ground.is_water and Direction.all.any(side => @has_stream_toward(point, side))
 }
 
+// Whether the square has nothing on it but its ground.
+pub fn Chart.is_bare(self, point: Point) -> Bool {
+  @at(point).feature is none and not @has_stream(point)
+}
+
 pub fn Chart.is_wet(self, point: Point) -> Bool { @at(point).ground.is_water or @has_stream(point) }
 
 // The squares that water passes from here on, through any streams that it joins. The last is the
@@ -76,4 +81,10 @@ pub fn Chart.lay_stream(edit self, course: [Point]) {
   for step in 1..course.size {
     @at(course[step - 1]).flow = course[step - 1].direction_to(course[step])
   }
+}
+
+pub fn Chart.has_kind(self, point: Point, kind: Kind) -> Bool { @at(point).feature?.kind == kind }
+
+pub fn Chart.find(self, name: Str) -> Point? {
+  @features().first_where(((_, feature)) => feature.name == name)?.0
 }

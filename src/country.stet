@@ -1,13 +1,24 @@
 // Grows a country in which everything is real.
 import random { Rng }
 import ./chart { Chart }
+import ./names { Ending }
 import ./siting { Plan }
 import ./terrain
 
 pub fn grow(edit rng: Rng) -> Chart {
   var sheet = terrain.grow(edit rng)
   add_some(edit sheet, edit rng, :stream, 8, 11)
+  found_villages(edit sheet, edit rng)
+  add_some(edit sheet, edit rng, :offshoot, 2, 4)
   sheet
+}
+
+// Each ending gets a village if there's a place for it, and a few get two.
+fn found_villages(edit sheet: Chart, edit rng: Rng) {
+  extra = rng.between(1, 3)
+  for ending in Ending.all + rng.sample(Ending.all, extra) {
+    _ = siting.add(edit sheet, edit rng, :village(ending))
+  }
 }
 
 // The number varies, and is less if the land runs out of room.

@@ -3,10 +3,21 @@
 // A feature is judged by the chart alone, so the evidence against it is always on the map.
 import ./chart { Chart, Kind }
 import ./grid { Point }
+import ./names { Ending }
 
-pub type Custom = downhill | outfall
+// How many squares away something can be and still be "nearby".
+pub const nearby = 3
 
-pub table binds(custom: Custom, kind: Kind) -> Bool { :downhill or :outfall | :stream => true }
+const fell_height = 7
+
+pub type Custom = downhill | outfall | naming | upper_nether | firm_ground
+
+pub table binds(custom: Custom, kind: Kind) -> Bool {
+  :downhill or :outfall    | :stream  => true
+  :naming or :upper_nether | :village => true
+  :firm_ground             | :village => true
+  _                        | _        => false
+}
 
 // Says how the feature at this point breaks the custom. Returns none if it keeps it, if the custom
 // doesn't bind it, or if there's no feature there.
@@ -16,6 +27,9 @@ pub fn evidence(sheet: Chart, at: Point, custom: Custom) -> Text? {
   match custom {
     :downhill => climb(sheet, sheet.course(at))
     :outfall => dry_end(sheet, sheet.course(at))
+    :naming => false_name(sheet, at, feature.name)
+    :upper_nether => false_rank(sheet, at, feature.name)
+    :firm_ground => soft_ground(sheet, at)
   }
 }
 
@@ -41,4 +55,47 @@ fn climb(sheet: Chart, course: [Point]) -> Text? {
 fn dry_end(sheet: Chart, course: [Point]) -> Text? {
   end = course.last() else panic("a course includes its spring")
   if sheet.at(end).ground.is_water { none } else { "It stops on dry land, short of any water." }
+}
+
+fn is_landmark(sheet: Chart, point: Point, ending: Ending) -> Bool {
+  square = sheet.at(point)
+  match ending {
+    :wood => square.ground is :wood
+    :beck => sheet.has_stream(point)
+    :bank => square.ground is :river
+    :mere => square.ground is :lake
+    :haven => square.ground is :sea
+    :fen => square.ground is :marsh
+    :fell => square.height >= fell_height
+  }
+}
+
+fn false_name(sheet: Chart, at: Point, name: Str) -> Text? {
+  ending = names.ending_of(name) else return "Its name says nothing of what's nearby."
+  if at.around(nearby).any(near => is_landmark(sheet, near, ending)) { return none }
+  "Its -{ending.name} promises {ending.landmark} within {nearby} squares, and there's none."
+}
+
+fn false_rank(sheet: Chart, at: Point, name: Str) -> Text? {
+  (rank, older_name) = try names.offshoot_of(name)
+  older = sheet.find(older_name) else return "There's no {older_name} for it to be named after."
+  (height, older_height) = (sheet.at(at).height, sheet.at(older).height)
+  is_true = match rank {
+    :upper => height > older_height
+    :nether => height < older_height
+  }
+
+  if is_true {
+    none
+  } else {
+    "It stands at height {height}, and {older_name} at {older_height}."
+  }
+}
+
+fn soft_ground(sheet: Chart, at: Point) -> Text? {
+  if at.around(1).any(near => sheet.at(near).ground is :marsh) {
+    "It touches a marsh."
+  } else {
+    none
+  }
 }

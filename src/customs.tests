@@ -27,4 +27,64 @@ test "a stream may reach the water by joining another" {
   expect broken(sheet, from_above) == [] and broken(sheet, from_below) == [:downhill]
 }
 
+// The village is in the north-west corner.
+fn broken_by_village(name: Str, rows: [Str]) -> List<Custom> {
+  var sheet = land(rows)
+  village = put(edit sheet, 0, 0, :village, name)
+  broken(sheet, village)
+}
+
+test "a village's landmark may be three squares away, even diagonally, but not four" {
+  (name, mark) = each(
+    ("Ashwood", "w"),
+    ("Ashbank", "r"),
+    ("Ashmere", "l"),
+    ("Ashhaven", "s"),
+    ("Ashfen", "m"),
+    ("Ashfell", "7"),
+  )
+  expect broken_by_village(name, ["", "", "", "111{mark}"]) == []
+  expect broken_by_village(name, ["1116{mark}"]) == [:naming]
+  expect broken_by_village(name, ["", "", "", "", mark]) == [:naming]
+}
+
+test "one kind of water doesn't stand in for another" {
+  expect broken_by_village("Ashmere", ["1rs"]) == [:naming]
+  expect broken_by_village("Ashbeck", ["1rsl"]) == [:naming]
+}
+
+test "a beck is named for a stream, and a name has to have an ending" {
+  var sheet = land(["1111r"])
+  sheet.lay_stream(path(3, 0, "e"))
+  (beck, nameless) =
+    (put(edit sheet, 0, 0, :village, "Ashbeck"), put(edit sheet, 2, 2, :village, "Ash"))
+  expect broken(sheet, beck) == [] and broken(sheet, nameless) == [:naming]
+}
+
+test "Upper is above the older village and Nether is below, and level is neither" {
+  (x, prefix, is_true) = each(
+    (0, "Upper", false),
+    (0, "Nether", true),
+    (1, "Upper", false),
+    (1, "Nether", false),
+    (2, "Upper", true),
+    (2, "Nether", false),
+  )
+  var sheet = land(["345w4"])
+  (older, offshoot) = (
+    put(edit sheet, 4, 0, :village, "Ashwood"),
+    put(edit sheet, x, 0, :village, "{prefix} Ashwood"),
+  )
+  expect broken(sheet, older) == [] and breaks(sheet, offshoot, :upper_nether) != is_true
+}
+
+test "an offshoot needs an older village" {
+  expect broken_by_village("Upper Ashwood", ["9w"]) == [:upper_nether]
+}
+
+test "a building can't touch a marsh, even at a corner" {
+  expect broken_by_village("Ashfen", ["11m"]) == []
+  expect broken_by_village("Ashfen", ["11", "1m"]) == [:firm_ground]
+}
+
 test "an empty square breaks nothing" (at: Point) { expect broken(Chart(), at) == [] }

@@ -3,6 +3,7 @@ import extra/tui { Frame, Style }
 import ./chart { Chart }
 import ./glyphs { Glyph }
 import ./grid { Point }
+import ./labels { Label }
 import ./palette { Tint }
 import ./viewport { Layout, Viewport }
 
@@ -26,6 +27,7 @@ pub fn draw(edit frame: Frame, sheet: Chart, view: Viewport) {
     }
   }
 
+  for label in labels.place(sheet, view.zoom) { draw_label(edit frame, sheet, view, label) }
   if view.zoom is :far {
     for (at, feature) in sheet.features() {
       (column, row) = layout.corner(at)
@@ -62,5 +64,21 @@ fn draw_glyphs(edit frame: Frame, sheet: Chart, view: Viewport, point: Point, ro
       style = if point == view.cursor { cursor_style } else { glyph.on(wash) }
       frame.put(left + column, top + row, glyph.text, style)
     }
+  }
+}
+
+// The wash of each square shows through, and the cursor stays on top.
+fn draw_label(edit frame: Frame, sheet: Chart, view: Viewport, label: Label) {
+  (left, row) = view.layout(frame.columns, frame.rows).corner(label.start)
+  for offset, letter in label.text.char_list() {
+    under = Point { x: label.start.x + offset / view.zoom.scale, y: label.start.y }
+    glyph = Glyph { text: " ", ink: palette.ink, is_bold: true }
+    style = if under == view.cursor {
+      cursor_style
+    } else {
+      glyph.on(palette.wash(sheet.at(under)))
+    }
+
+    frame.put(left + offset, row, "{letter}", style)
   }
 }

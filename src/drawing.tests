@@ -23,3 +23,10 @@ test "a stream is a line from its spring, with arrows and heights up close" {
     "  1ψ  2    ≈",
   ]
 }
+
+test "a village's name is printed beside it, clear of streams" {
+  var sheet = land(["1", "11r"])
+  sheet.lay_stream(path(1, 1, "e"))
+  _ = put(edit sheet, 0, 1, :village, "Ashbeck")
+  expect corner(sheet, :middle, (10, 2)) == ["Ashbeck", "⌂ ╶─≈"]
+}

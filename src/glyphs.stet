@@ -23,7 +23,10 @@ pub table texture(ground: Ground) -> Glyph {
   :marsh => Glyph { text: "ψ", ink: palette.marsh_ink }
 }
 
-pub table symbol(kind: Kind) -> Glyph { :stream => Glyph { text: "●", ink: palette.stream_ink } }
+pub table symbol(kind: Kind) -> Glyph {
+  :stream  => Glyph { text: "●", ink: palette.stream_ink }
+  :village => Glyph { text: "⌂", ink: palette.ink, is_bold: true }
+}
 
 table arrow(flow: Direction) -> Str {
   :north => "↑"
