@@ -13,7 +13,11 @@ pub table Ground | is_water: Bool {
 // Open water is at 0, and land is from 1 to 9.
 pub type Height = Int where 0 <= it <= 9
 
-pub type Kind = stream | village
+pub table Kind | is_building: Bool {
+  stream       | false
+  bridge       | false
+  village      | true
+}
 
 pub data Feature { kind: Kind, name: Text }
 
@@ -22,7 +26,9 @@ pub data Square {
   height: Height = 1,
   // The way that a stream leaves this square.
   flow: Direction? = none,
-  // A stream is kept at its spring.
+  // Whether a road crosses each side, in the order of `Direction.all`.
+  roads: [Bool; 4] = [false; 4],
+  // A stream is kept at its spring, and a bridge at its north or west end.
   feature: Feature? = none,
 }
 
@@ -58,7 +64,7 @@ pub fn Chart.has_stream(self, point: Point) -> Bool {
 
 // Whether the square has nothing on it but its ground.
 pub fn Chart.is_bare(self, point: Point) -> Bool {
-  @at(point).feature is none and not @has_stream(point)
+  @at(point).feature is none and not @has_stream(point) and not @has_road(point)
 }
 
 pub fn Chart.is_wet(self, point: Point) -> Bool { @at(point).ground.is_water or @has_stream(point) }
@@ -87,4 +93,42 @@ pub fn Chart.has_kind(self, point: Point, kind: Kind) -> Bool { @at(point).featu
 
 pub fn Chart.find(self, name: Str) -> Point? {
   @features().first_where(((_, feature)) => feature.name == name)?.0
+}
+
+pub fn Chart.has_road_toward(self, point: Point, side: Direction) -> Bool {
+  @at(point).roads[Int(side)]
+}
+
+pub fn Chart.has_road(self, point: Point) -> Bool { @at(point).roads.has(true) }
+
+pub fn Chart.has_bridge(self, point: Point) -> Bool {
+  @at(point).ground is :river and @has_road(point)
+}
+
+// The squares of river that a bridge spans, from its north or west end.
+pub fn Chart.deck(self, first: Point) -> List<Point> {
+  way: Direction = if @has_road_toward(first, :east) { :east } else { :south }
+  var points: List<Point> = [first], here = first
+  while here.step(way) is some(next) and @has_bridge(next) {
+    points.push(next)
+    here = next
+  }
+
+  points
+}
+
+// Whether something that's heading this way would cross the square's line at a right angle.
+pub fn Chart.can_cross(self, point: Point, heading: Direction) -> Bool {
+  @at(point).feature is none and not @at(point).ground.is_water and Direction.all.all(side => {
+    is_to_the_side = side != heading and side != heading.opposite()
+    (@has_road_toward(point, side) or @has_stream_toward(point, side)) == is_to_the_side
+  })
+}
+
+pub fn Chart.lay_road(edit self, route: [Point]) {
+  for step in 1..route.size {
+    way = route[step - 1].direction_to(route[step])
+    @at(route[step - 1]).roads[Int(way)] = true
+    @at(route[step]).roads[Int(way.opposite())] = true
+  }
 }

@@ -9,14 +9,18 @@ pub fn grow(edit rng: Rng) -> Chart {
   var sheet = terrain.grow(edit rng)
   add_some(edit sheet, edit rng, :stream, 8, 11)
   found_villages(edit sheet, edit rng)
+  add_some(edit sheet, edit rng, :bridge, 4, 5)
+  add_some(edit sheet, edit rng, :village(:bridge), 1, 1)
   add_some(edit sheet, edit rng, :offshoot, 2, 4)
   sheet
 }
 
-// Each ending gets a village if there's a place for it, and a few get two.
+// Each ending gets a village if there's a place for it, and a few get two. There are no bridges
+// to name one for yet.
 fn found_villages(edit sheet: Chart, edit rng: Rng) {
-  extra = rng.between(1, 3)
-  for ending in Ending.all + rng.sample(Ending.all, extra) {
+  endings = Ending.all.filter(ending => ending is not :bridge)
+  extra = rng.between(1, 2)
+  for ending in endings + rng.sample(endings, extra) {
     _ = siting.add(edit sheet, edit rng, :village(ending))
   }
 }

@@ -9,11 +9,13 @@ import ./names { Ending }
 pub const nearby = 3
 
 const fell_height = 7
+const max_span = 2
 
-pub type Custom = downhill | outfall | naming | upper_nether | firm_ground
+pub type Custom = downhill | outfall | narrows | naming | upper_nether | firm_ground
 
 pub table binds(custom: Custom, kind: Kind) -> Bool {
   :downhill or :outfall    | :stream  => true
+  :narrows                 | :bridge  => true
   :naming or :upper_nether | :village => true
   :firm_ground             | :village => true
   _                        | _        => false
@@ -27,6 +29,7 @@ pub fn evidence(sheet: Chart, at: Point, custom: Custom) -> Text? {
   match custom {
     :downhill => climb(sheet, sheet.course(at))
     :outfall => dry_end(sheet, sheet.course(at))
+    :narrows => long_span(sheet.deck(at))
     :naming => false_name(sheet, at, feature.name)
     :upper_nether => false_rank(sheet, at, feature.name)
     :firm_ground => soft_ground(sheet, at)
@@ -57,6 +60,10 @@ fn dry_end(sheet: Chart, course: [Point]) -> Text? {
   if sheet.at(end).ground.is_water { none } else { "It stops on dry land, short of any water." }
 }
 
+fn long_span(deck: [Point]) -> Text? {
+  if deck.size > max_span { "It spans {deck.size} squares of river." } else { none }
+}
+
 fn is_landmark(sheet: Chart, point: Point, ending: Ending) -> Bool {
   square = sheet.at(point)
   match ending {
@@ -66,6 +73,7 @@ fn is_landmark(sheet: Chart, point: Point, ending: Ending) -> Bool {
     :mere => square.ground is :lake
     :haven => square.ground is :sea
     :fen => square.ground is :marsh
+    :bridge => sheet.has_bridge(point)
     :fell => square.height >= fell_height
   }
 }

@@ -27,6 +27,26 @@ test "a stream may reach the water by joining another" {
   expect broken(sheet, from_above) == [] and broken(sheet, from_below) == [:downhill]
 }
 
+test "a bridge spans one or two squares of river, either way" {
+  span = each(1..=4)
+  water = "r".repeat(span)
+  var sheet = land(["11{water}1", "r", "r", "r", "r"][..span + 1])
+  sheet.lay_road(path(1, 0, "e".repeat(span + 1)))
+  sheet.lay_road(path(0, 0, "s".repeat(span + 1)))
+  for bridge in [put(edit sheet, 2, 0, :bridge), put(edit sheet, 0, 1, :bridge)] {
+    expect broken(sheet, bridge) == if span <= 2 { [] } else { [:narrows] }
+  }
+}
+
+test "a village is named for a bridge, and not for a river or a road alone" {
+  var sheet = land(["111r1"])
+  sheet.lay_road(path(0, 0, "ee"))
+  village = put(edit sheet, 0, 0, :village, "Ashbridge")
+  expect broken(sheet, village) == [:naming]
+  sheet.lay_road(path(2, 0, "ee"))
+  expect broken(sheet, village) == []
+}
+
 // The village is in the north-west corner.
 fn broken_by_village(name: Str, rows: [Str]) -> List<Custom> {
   var sheet = land(rows)

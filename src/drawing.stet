@@ -52,6 +52,7 @@ fn draw_far(edit frame: Frame, sheet: Chart, layout: Layout, point: Point) {
 fn far_tint(sheet: Chart, point: Point) -> Tint {
   square = sheet.at(point)
   wash = palette.wash(square)
+  if sheet.has_road(point) { return wash.mix(palette.road_ink, 55) }
   if sheet.has_stream(point) { return wash.mix(palette.stream_ink, 45) }
   if square.ground is :wood { wash.mix(palette.wood_ink, 35) } else { wash }
 }

@@ -30,3 +30,11 @@ test "a village's name is printed beside it, clear of streams" {
   _ = put(edit sheet, 0, 1, :village, "Ashbeck")
   expect corner(sheet, :middle, (10, 2)) == ["Ashbeck", "⌂ ╶─≈"]
 }
+
+test "a road fords a stream, bridges a river and forks" {
+  var sheet = land(["111rr1", "111rr1", "1r1rr1"])
+  sheet.lay_stream(path(1, 0, "ss"))
+  sheet.lay_road(path(0, 1, "eeeee"))
+  sheet.lay_road(path(2, 1, "n"))
+  expect corner(sheet, :middle, (12, 2)) == ["  ╷ ║ ≈ ≈", "══╪═╩═▓▓▓▓═"]
+}

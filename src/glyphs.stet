@@ -25,6 +25,7 @@ pub table texture(ground: Ground) -> Glyph {
 
 pub table symbol(kind: Kind) -> Glyph {
   :stream  => Glyph { text: "●", ink: palette.stream_ink }
+  :bridge  => Glyph { text: "▓", ink: palette.ink }
   :village => Glyph { text: "⌂", ink: palette.ink, is_bold: true }
 }
 
@@ -40,21 +41,39 @@ const stream_lines = [
   " ", "╵", "╶", "╰", "╷", "│", "╭", "├", "╴", "╯", "─", "┴", "╮", "┤", "┬", "┼",
 ]
 
+const road_lines = [" ", "║", "═", "╚", "║", "║", "╔", "╠", "═", "╝", "═", "╩", "╗", "╣", "╦", "╬"]
+
 fn line_index(crosses: fn(Direction) -> Bool) -> Int {
   Direction.all.sum(side => if crosses(side) { 1 << Int(side) } else { 0 })
 }
 
 fn stream_glyph(text: Str) -> Glyph { Glyph { text, ink: palette.stream_ink } }
 
+fn road_glyph(text: Str) -> Glyph { Glyph { text, ink: palette.road_ink } }
+
 // The feature or line in the middle of a square.
 fn center(sheet: Chart, point: Point) -> Glyph? {
   if sheet.at(point).feature is some(feature) { return symbol(feature.kind) }
+  if sheet.has_bridge(point) { return symbol(:bridge) }
+  if sheet.has_road(point) and sheet.has_stream(point) {
+    return road_glyph(if sheet.has_road_toward(point, :east) { "╪" } else { "╫" })
+  }
+
+  if sheet.has_road(point) {
+    return road_glyph(road_lines[line_index(side => sheet.has_road_toward(point, side))])
+  }
+
   if not sheet.has_stream(point) { return none }
   stream_glyph(stream_lines[line_index(side => sheet.has_stream_toward(point, side))])
 }
 
 // The line that runs from the middle of a square to one side.
 fn arm(sheet: Chart, point: Point, side: Direction) -> Glyph? {
+  if sheet.has_road_toward(point, side) {
+    if sheet.has_bridge(point) { return symbol(:bridge) }
+    return road_glyph(if side.dx == 0 { "║" } else { "═" })
+  }
+
   if not sheet.has_stream_toward(point, side) { return none }
   stream_glyph(if side.dx == 0 { "│" } else { "─" })
 }

@@ -55,6 +55,11 @@ pub fn Point.direction_to(self, other: Point) -> Direction {
 // The handbook's measure, in which a diagonal step counts as one square.
 pub fn Point.distance(self, other: Point) -> Int { max((@x - other.x).abs(), (@y - other.y).abs()) }
 
+// Whether at least `margin` squares lie between this one and every edge of the sheet.
+pub fn Point.is_inside(self, margin: u8) -> Bool {
+  margin <= @x < columns - margin and margin <= @y < rows - margin
+}
+
 // The squares no more than `reach` away, including this one.
 pub fn Point.around(self, reach: u8) -> List<Point> {
   var near = List<Point>()

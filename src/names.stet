@@ -10,6 +10,7 @@ pub table Ending | landmark: Str {
   mere           | "a lake"
   haven          | "the sea"
   fen            | "a marsh"
+  bridge         | "a bridge"
   fell           | "land 7 or higher"
 }
 
@@ -37,6 +38,8 @@ const root_words = """
   Alder Amber Ash Badger Barley Bram Brack Cald Crane Crow Dun Eller Elm Fallow Farn Fox Gans
   Garth Hart Hazel Heron Holly Kestrel Lark Lynd Marl Mel Nettle Oster Otter Pen Pipit Raven
   Rook Rowan Rud Sable Sel Skel Sorrel Stan Swan Tarl Thistle Thorn Ulver Wen Whin Wick Wren Yar
+  Bitter Brim Chad Clover Colt Curlew Dray Finch Gled Hob Kirk Linnet Mallow Oak Pewit Quern Rye
+  Saffron Sallow Tansy Teal Vetch Wether Yew
   """
 
 // Returns a word to begin a name with, which no name on the sheet has yet.

@@ -26,6 +26,7 @@ pub const ink = hex(0x1c1410)
 pub const white = hex(0xffffff)
 pub const cursor = hex(0xb0127c)
 pub const height_ink = hex(0x6e5a40)
+pub const road_ink = hex(0x9c3418)
 pub const stream_ink = hex(0x1558c9)
 pub const wave_ink = hex(0x4a86bd)
 pub const wood_ink = hex(0x246b2e)

@@ -10,26 +10,33 @@ pub data Leg { to: Point, cost: Int }
 // move that can be made from a square in a direction.
 pub fn cheapest(
   from: Point,
+  turn_cost: Int,
   is_goal: fn(Point) -> Bool,
   leg: fn(Point, Direction) -> Leg?,
 ) -> List<Point>? {
-  var search = graph.Search.new(grid.area)
-  search.start([graph.Step { to: from.index(), cost: 0 }])
-  while search.next() is some((index, _)) {
-    here = Point.from_index(index)
+  var search = graph.Search.new(4 * grid.area)
+  search.start(Direction.all.map(heading => graph.Step { to: node(from, heading), cost: 0 }))
+  while search.next() is some((reached, _)) {
+    here = point_of(reached)
     if is_goal(here) {
-      path = search.paths.path(index) else panic("the search has just reached it")
-      return fill_in(from, path.nodes.map(node => Point.from_index(node)))
+      path = search.paths.path(reached) else panic("the search has just reached it")
+      return fill_in(from, path.nodes.map(passed => point_of(passed)))
     }
 
     for direction in Direction.all {
       next = leg(here, direction) else continue
-      _ = search.relax(graph.Step { to: next.to.index(), cost: u32(next.cost) })
+      turn = if reached == node(here, direction) { 0 } else { turn_cost }
+      _ = search.relax(graph.Step { to: node(next.to, direction), cost: u32(next.cost + turn) })
     }
   }
 
   none
 }
+
+// A node of the search is a square, and the way that the route was heading when it got there.
+fn node(point: Point, heading: Direction) -> Size { 4 * point.index() + Int(heading) }
+
+fn point_of(number: Int) -> Point { Point.from_index(number / 4) }
 
 fn fill_in(from: Point, stops: [Point]) -> List<Point> {
   var points: List<Point> = [from], here = from
@@ -51,6 +58,7 @@ pub fn roughness(edit rng: Rng, limit: Int) -> List<Int> {
 test "a route goes around what's in the way, and lists the squares that it jumps" {
   route = cheapest(
     Point { x: 0, y: 0 },
+    0,
     point => point == Point { x: 2, y: 0 },
     (here, direction) => {
       next = try here.step(direction)
@@ -63,5 +71,18 @@ test "a route goes around what's in the way, and lists the squares that it jumps
 }
 
 test "there's no route if every way is blocked" {
-  expect cheapest(Point { x: 0, y: 0 }, point => point.x == 1, (_, _) => none) is none
+  expect cheapest(Point { x: 0, y: 0 }, 0, point => point.x == 1, (_, _) => none) is none
+}
+
+test "a route that pays for turns makes as few as it can" {
+  route = cheapest(
+    Point { x: 0, y: 0 },
+    9,
+    point => point == Point { x: 3, y: 3 },
+    (here, direction) => {
+      to = try here.step(direction)
+      Leg { to, cost: if (to.x - to.y).abs() <= 1 { 1 } else { 2 } }
+    },
+  ) else panic("nothing is in the way")
+  expect route.size == 7 and route.all(point => point.x % 3 == 0 or point.y % 3 == 0)
 }

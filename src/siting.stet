@@ -1,18 +1,23 @@
 // Finds a place for a new feature, and draws it there.
 import random { Rng }
 import ./chart { Chart, Feature, Kind }
-import ./customs
+import ./customs { Custom }
 import ./grid { Point }
 import ./names { Ending, Rank }
+import ./roads
 import ./streams
 
 // No feature is nearer the edge than this, so all that the handbook asks about is on the sheet.
 pub const margin = 3
 
-pub type Plan = stream | village(Ending) | offshoot
+// Four squares of river, and a bank at each end.
+const longest_crossing = 6
+
+pub type Plan = stream | bridge | village(Ending) | offshoot
 
 table kind_of(plan: Plan) -> Kind {
   :stream                  => :stream
+  :bridge                  => :bridge
   :village(_) or :offshoot => :village
 }
 
@@ -24,9 +29,17 @@ pub fn add(edit sheet: Chart, edit rng: Rng, plan: Plan) -> Point? {
   rng.shuffle(edit sites)
   for at in sites {
     name = name_for(sheet, edit rng, plan, at, root) else continue
+    feature = Feature { kind: kind_of(plan), name }
+
+    // A building can be judged before its roads are laid, which saves looking for them.
+    if feature.kind.is_building and not broken_if_built(edit sheet, at, feature).is_empty() {
+      continue
+    }
+
     var draft = sheet
-    draft.at(at).feature = Feature { kind: kind_of(plan), name }
-    if connect(edit draft, edit rng, plan, at) and customs.broken(draft, at).is_empty() {
+    if not connect(edit draft, edit rng, plan, at) { continue }
+    draft.at(at).feature = feature
+    if customs.broken(draft, at).is_empty() {
       sheet = draft
       return at
     }
@@ -35,10 +48,16 @@ pub fn add(edit sheet: Chart, edit rng: Rng, plan: Plan) -> Point? {
   none
 }
 
+// Leaves the sheet as it was.
+fn broken_if_built(edit sheet: Chart, at: Point, feature: Feature) -> List<Custom> {
+  sheet.at(at).feature = feature
+  broken = customs.broken(sheet, at)
+  sheet.at(at).feature = none
+  broken
+}
+
 fn is_vacant(sheet: Chart, at: Point) -> Bool {
-  margin <= at.x < grid.columns - margin
-    and margin <= at.y < grid.rows - margin
-    and at.around(1).all(near => sheet.at(near).feature is none)
+  at.is_inside(margin) and at.around(1).all(near => sheet.at(near).feature is none)
 }
 
 // Whether the site would look likely at a glance. The customs have the last word.
@@ -46,6 +65,9 @@ fn suits(sheet: Chart, plan: Plan, at: Point) -> Bool {
   square = sheet.at(at)
   match plan {
     :stream => square.height >= 4 and not at.around(2).any(near => sheet.is_wet(near))
+    :bridge => roads.crossing_from(sheet, at) is some(crossing)
+      and crossing.size <= longest_crossing
+      and not is_near(sheet, at, :bridge, 7)
     :village(_) | :offshoot =>
       is_clearing(sheet, at) and square.height <= 6 and not is_near(sheet, at, :village, 4)
   }
@@ -62,6 +84,7 @@ fn is_near(sheet: Chart, at: Point, kind: Kind, reach: u8) -> Bool {
 fn name_for(sheet: Chart, edit rng: Rng, plan: Plan, at: Point, root: Str) -> Text? {
   match plan {
     :stream => "{root} Brook"
+    :bridge => "{root} Bridge"
     :village(ending) => "{root}{ending.name}"
     :offshoot => offshoot_name(sheet, edit rng, at)
   }
@@ -84,7 +107,8 @@ fn offshoot_name(sheet: Chart, edit rng: Rng, at: Point) -> Text? {
 fn connect(edit sheet: Chart, edit rng: Rng, plan: Plan, at: Point) -> Bool {
   match plan {
     :stream => sheet.lay_stream(streams.downhill_course(sheet, edit rng, at) else return false)
-    :village(_) | :offshoot => {}
+    :bridge => return roads.build_bridge(edit sheet, edit rng, at)
+    :village(_) | :offshoot => return roads.serve_village(edit sheet, edit rng, at)
   }
 
   true

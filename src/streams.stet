@@ -11,6 +11,7 @@ pub fn downhill_course(sheet: Chart, edit rng: Rng, spring: Point) -> List<Point
   roughness = routes.roughness(edit rng, 40)
   course = try routes.cheapest(
     spring,
+    0,
     point => sheet.is_wet(point),
     (here, direction) => {
       to = try next_square(sheet, here, direction)
