@@ -17,6 +17,9 @@ pub table Kind | is_building: Bool {
   stream       | false
   bridge       | false
   village      | true
+  mill         | true
+  inn          | true
+  beacon       | true
 }
 
 pub data Feature { kind: Kind, name: Text }
@@ -100,6 +103,9 @@ pub fn Chart.has_road_toward(self, point: Point, side: Direction) -> Bool {
 }
 
 pub fn Chart.has_road(self, point: Point) -> Bool { @at(point).roads.has(true) }
+
+// How many roads lead out of the square.
+pub fn Chart.road_count(self, point: Point) -> Int { @at(point).roads.count(crosses => crosses) }
 
 pub fn Chart.has_bridge(self, point: Point) -> Bool {
   @at(point).ground is :river and @has_road(point)

@@ -11,7 +11,10 @@ pub fn grow(edit rng: Rng) -> Chart {
   found_villages(edit sheet, edit rng)
   add_some(edit sheet, edit rng, :bridge, 4, 5)
   add_some(edit sheet, edit rng, :village(:bridge), 1, 1)
-  add_some(edit sheet, edit rng, :offshoot, 2, 4)
+  add_some(edit sheet, edit rng, :offshoot, 2, 3)
+  add_some(edit sheet, edit rng, :mill, 4, 6)
+  add_some(edit sheet, edit rng, :inn, 3, 5)
+  add_some(edit sheet, edit rng, :beacon, 3, 4)
   sheet
 }
 

@@ -1,6 +1,6 @@
 import ./chart { Kind }
 import ./customs
-import ./grid { Direction }
+import ./grid
 
 test "a country has several of each kind of feature, and they keep every custom" {
   var rng = random.new(each(1..=12))
@@ -16,7 +16,7 @@ test "every village has a road, and no road stops in the open or runs into the s
   var rng = random.new(each(1..=12))
   sheet = grow(edit rng)
   for point in grid.all_points() {
-    exits = Direction.all.count(side => sheet.has_road_toward(point, side))
+    exits = sheet.road_count(point)
     expect if sheet.has_kind(point, :village) { exits >= 1 } else { exits != 1 }
     if sheet.at(point).ground is :sea | :lake { expect exits == 0 }
   }

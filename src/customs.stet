@@ -11,14 +11,26 @@ pub const nearby = 3
 const fell_height = 7
 const max_span = 2
 
-pub type Custom = downhill | outfall | narrows | naming | upper_nether | firm_ground
+pub type Custom =
+  | downhill
+  | outfall
+  | narrows
+  | naming
+  | upper_nether
+  | millrace
+  | fork
+  | summit
+  | firm_ground
 
 pub table binds(custom: Custom, kind: Kind) -> Bool {
-  :downhill or :outfall    | :stream  => true
-  :narrows                 | :bridge  => true
-  :naming or :upper_nether | :village => true
-  :firm_ground             | :village => true
-  _                        | _        => false
+  :downhill or :outfall    | :stream                              => true
+  :narrows                 | :bridge                              => true
+  :naming or :upper_nether | :village                             => true
+  :millrace                | :mill                                => true
+  :fork                    | :inn                                 => true
+  :summit                  | :beacon                              => true
+  :firm_ground             | :village or :mill or :inn or :beacon => true
+  _                        | _                                    => false
 }
 
 // Says how the feature at this point breaks the custom. Returns none if it keeps it, if the custom
@@ -32,6 +44,9 @@ pub fn evidence(sheet: Chart, at: Point, custom: Custom) -> Text? {
     :narrows => long_span(sheet.deck(at))
     :naming => false_name(sheet, at, feature.name)
     :upper_nether => false_rank(sheet, at, feature.name)
+    :millrace => still_wheel(sheet, at)
+    :fork => no_fork(sheet, at)
+    :summit => higher_ground(sheet, at)
     :firm_ground => soft_ground(sheet, at)
   }
 }
@@ -98,6 +113,26 @@ fn false_rank(sheet: Chart, at: Point, name: Str) -> Text? {
   } else {
     "It stands at height {height}, and {older_name} at {older_height}."
   }
+}
+
+fn still_wheel(sheet: Chart, at: Point) -> Text? {
+  if at.around(1).any(near => sheet.has_stream(near) or sheet.at(near).ground is :river) {
+    return none
+  }
+
+  "No stream or river touches it, so nothing turns its wheel."
+}
+
+fn no_fork(sheet: Chart, at: Point) -> Text? {
+  if at.around(1).any(near => sheet.road_count(near) >= 3) { return none }
+  "No fork or crossroads touches it."
+}
+
+fn higher_ground(sheet: Chart, at: Point) -> Text? {
+  height = sheet.at(at).height
+  top = at.around(nearby).map(near => sheet.at(near).height).max() else panic("it includes `at`")
+  if top <= height { return none }
+  "It stands at height {height}, with land at {top} within {nearby} squares."
 }
 
 fn soft_ground(sheet: Chart, at: Point) -> Text? {

@@ -102,6 +102,45 @@ test "an offshoot needs an older village" {
   expect broken_by_village("Upper Ashwood", ["9w"]) == [:upper_nether]
 }
 
+fn broken_in_corner(take sheet: Chart, kind: Kind) -> List<Custom> {
+  corner = put(edit sheet, 0, 0, kind)
+  broken(sheet, corner)
+}
+
+test "a mill has to touch running water" {
+  expect broken_in_corner(land(["1", "1r"]), :mill) == []
+  expect broken_in_corner(land([each("11r", "1l", "1s")]), :mill) == [:millrace]
+  var sheet = land(["11l"])
+  sheet.lay_stream(path(1, 0, "e"))
+  expect broken_in_corner(sheet, :mill) == []
+}
+
+test "an inn has to touch a fork, and a bend or a ford isn't one" {
+  var sheet = Chart()
+  sheet.lay_road(path(0, 1, "eee"))
+  sheet.lay_road(path(2, 1, "s"))
+  expect broken_in_corner(sheet, :inn) == [:fork]
+  var forded = sheet, bent = Chart()
+  forded.lay_stream(path(1, 0, "ss"))
+  bent.lay_road(path(0, 1, "es"))
+  expect broken_in_corner(each(forded, bent), :inn) == [:fork]
+  sheet.lay_road(path(1, 1, "s"))
+  expect broken_in_corner(sheet, :inn) == []
+}
+
+test "a beacon may share its summit, and may have a higher one four squares away" {
+  expect broken_in_corner(land(["77119"]), :beacon) == []
+  expect broken_in_corner(land(["7", "", "", "1118"]), :beacon) == [:summit]
+}
+
+test "a feature can break two customs at once" {
+  expect broken_in_corner(land(["1m"]), :mill) == [:millrace, :firm_ground]
+}
+
+test "the rule about marshes binds just the buildings" (kind: Kind) {
+  expect binds(:firm_ground, kind) == kind.is_building
+}
+
 test "a building can't touch a marsh, even at a corner" {
   expect broken_by_village("Ashfen", ["11m"]) == []
   expect broken_by_village("Ashfen", ["11", "1m"]) == [:firm_ground]

@@ -13,12 +13,15 @@ pub const margin = 3
 // Four squares of river, and a bank at each end.
 const longest_crossing = 6
 
-pub type Plan = stream | bridge | village(Ending) | offshoot
+pub type Plan = stream | bridge | village(Ending) | offshoot | mill | inn | beacon
 
 table kind_of(plan: Plan) -> Kind {
   :stream                  => :stream
   :bridge                  => :bridge
   :village(_) or :offshoot => :village
+  :mill                    => :mill
+  :inn                     => :inn
+  :beacon                  => :beacon
 }
 
 // Adds a feature that keeps every custom, and returns where it is. If there's no such place, it
@@ -70,11 +73,31 @@ fn suits(sheet: Chart, plan: Plan, at: Point) -> Bool {
       and not is_near(sheet, at, :bridge, 7)
     :village(_) | :offshoot =>
       is_clearing(sheet, at) and square.height <= 6 and not is_near(sheet, at, :village, 4)
+    :mill => is_clearing(sheet, at)
+      and at.around(2).any(near => sheet.is_wet(near))
+      and is_near(sheet, at, :village, 6)
+      and not is_near(sheet, at, :mill, 6)
+    :inn => is_clearing(sheet, at)
+      and at.around(1).any(near => is_waypoint(sheet, near))
+      and not is_near(sheet, at, :village, 2)
+      and not is_near(sheet, at, :inn, 6)
+    :beacon => is_clearing(sheet, at)
+      and square.height >= 5
+      and at.around(1).all(near => sheet.at(near).height <= square.height)
+      and not is_near(sheet, at, :beacon, 7)
   }
 }
 
 fn is_clearing(sheet: Chart, at: Point) -> Bool {
   sheet.at(at).ground is :field and sheet.is_bare(at)
+}
+
+// A bend, a ford or a fork in a road.
+fn is_waypoint(sheet: Chart, at: Point) -> Bool {
+  sheet.has_road(at)
+    and not sheet.has_bridge(at)
+    and not sheet.can_cross(at, :north)
+    and not sheet.can_cross(at, :east)
 }
 
 fn is_near(sheet: Chart, at: Point, kind: Kind, reach: u8) -> Bool {
@@ -87,6 +110,9 @@ fn name_for(sheet: Chart, edit rng: Rng, plan: Plan, at: Point, root: Str) -> Te
     :bridge => "{root} Bridge"
     :village(ending) => "{root}{ending.name}"
     :offshoot => offshoot_name(sheet, edit rng, at)
+    :mill => "{root} Mill"
+    :inn => "The {root} Arms"
+    :beacon => "{root} Beacon"
   }
 }
 
@@ -109,6 +135,7 @@ fn connect(edit sheet: Chart, edit rng: Rng, plan: Plan, at: Point) -> Bool {
     :stream => sheet.lay_stream(streams.downhill_course(sheet, edit rng, at) else return false)
     :bridge => return roads.build_bridge(edit sheet, edit rng, at)
     :village(_) | :offshoot => return roads.serve_village(edit sheet, edit rng, at)
+    :mill | :inn | :beacon => {}
   }
 
   true
