@@ -1,14 +1,12 @@
 // The state of the interface, and what the player can do to it.
-import random
 import ./chart { Chart }
-import ./country
+import ./forger
 import ./viewport { Viewport }
 
 pub data App { sheet_number: u64, chart: Chart, viewport: Viewport = Viewport {} }
 
 pub fn App.new(sheet_number: u64) -> App {
-  var rng = random.new(sheet_number)
-  App { sheet_number, chart: country.grow(edit rng) }
+  App { sheet_number, chart: forger.deal(sheet_number).chart }
 }
 
 // A random number is kept short, so that it's easy to pass on to a friend.

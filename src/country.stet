@@ -7,7 +7,7 @@ import ./terrain
 
 pub fn grow(edit rng: Rng) -> Chart {
   var sheet = terrain.grow(edit rng)
-  add_some(edit sheet, edit rng, :stream, 8, 11)
+  add_some(edit sheet, edit rng, :stream(:downhill), 8, 11)
   found_villages(edit sheet, edit rng)
   add_some(edit sheet, edit rng, :bridge, 4, 5)
   add_some(edit sheet, edit rng, :village(:bridge), 1, 1)

@@ -5,18 +5,18 @@ import ./customs { Custom }
 import ./grid { Point }
 import ./names { Ending, Rank }
 import ./roads
-import ./streams
+import ./streams { Manner }
 
 // No feature is nearer the edge than this, so all that the handbook asks about is on the sheet.
-pub const margin = 3
+const margin = customs.nearby
 
 // Four squares of river, and a bank at each end.
 const longest_crossing = 6
 
-pub type Plan = stream | bridge | village(Ending) | offshoot | mill | inn | beacon
+pub type Plan = stream(Manner) | bridge | village(Ending) | offshoot | mill | inn | beacon
 
 table kind_of(plan: Plan) -> Kind {
-  :stream                  => :stream
+  :stream(_)               => :stream
   :bridge                  => :bridge
   :village(_) or :offshoot => :village
   :mill                    => :mill
@@ -24,9 +24,9 @@ table kind_of(plan: Plan) -> Kind {
   :beacon                  => :beacon
 }
 
-// Adds a feature that keeps every custom, and returns where it is. If there's no such place, it
-// returns none and changes nothing.
-pub fn add(edit sheet: Chart, edit rng: Rng, plan: Plan) -> Point? {
+// Adds a feature that keeps every custom but those in `breaking`, and returns where it is. If
+// there's no such place, it returns none and changes nothing.
+pub fn add(edit sheet: Chart, edit rng: Rng, plan: Plan, breaking: [Custom] = []) -> Point? {
   root = try names.fresh_root(sheet, edit rng)
   var sites = grid.all_points().filter(at => is_vacant(sheet, at) and suits(sheet, plan, at))
   rng.shuffle(edit sites)
@@ -35,14 +35,14 @@ pub fn add(edit sheet: Chart, edit rng: Rng, plan: Plan) -> Point? {
     feature = Feature { kind: kind_of(plan), name }
 
     // A building can be judged before its roads are laid, which saves looking for them.
-    if feature.kind.is_building and not broken_if_built(edit sheet, at, feature).is_empty() {
+    if feature.kind.is_building and broken_if_built(edit sheet, at, feature) != breaking {
       continue
     }
 
     var draft = sheet
     if not connect(edit draft, edit rng, plan, at) { continue }
     draft.at(at).feature = feature
-    if customs.broken(draft, at).is_empty() {
+    if customs.broken(draft, at) == breaking {
       sheet = draft
       return at
     }
@@ -67,7 +67,8 @@ fn is_vacant(sheet: Chart, at: Point) -> Bool {
 fn suits(sheet: Chart, plan: Plan, at: Point) -> Bool {
   square = sheet.at(at)
   match plan {
-    :stream => square.height >= 4 and not at.around(2).any(near => sheet.is_wet(near))
+    :stream(_) =>
+      square.height >= 4 and sheet.is_bare(at) and not at.around(2).any(near => sheet.is_wet(near))
     :bridge => roads.crossing_from(sheet, at) is some(crossing)
       and crossing.size <= longest_crossing
       and not is_near(sheet, at, :bridge, 7)
@@ -106,7 +107,7 @@ fn is_near(sheet: Chart, at: Point, kind: Kind, reach: u8) -> Bool {
 
 fn name_for(sheet: Chart, edit rng: Rng, plan: Plan, at: Point, root: Str) -> Text? {
   match plan {
-    :stream => "{root} Brook"
+    :stream(_) => "{root} Brook"
     :bridge => "{root} Bridge"
     :village(ending) => "{root}{ending.name}"
     :offshoot => offshoot_name(sheet, edit rng, at)
@@ -132,7 +133,8 @@ fn offshoot_name(sheet: Chart, edit rng: Rng, at: Point) -> Text? {
 // Draws the lines that belong to the feature at `at`. Returns false if there's no way for them.
 fn connect(edit sheet: Chart, edit rng: Rng, plan: Plan, at: Point) -> Bool {
   match plan {
-    :stream => sheet.lay_stream(streams.downhill_course(sheet, edit rng, at) else return false)
+    :stream(manner) =>
+      sheet.lay_stream(streams.find_course(sheet, edit rng, at, manner) else return false)
     :bridge => return roads.build_bridge(edit sheet, edit rng, at)
     :village(_) | :offshoot => return roads.serve_village(edit sheet, edit rng, at)
     :mill | :inn | :beacon => {}

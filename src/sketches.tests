@@ -1,6 +1,7 @@
 // Small hand-drawn charts, for tests.
 import ./chart { Chart, Feature, Kind, Square }
 import ./grid { Direction, Point }
+import ./puzzle { Fake }
 
 // A digit is a field of that height. The rest of the sheet is fields of height 1.
 pub fn land(rows: [Str]) -> Chart {
@@ -35,4 +36,15 @@ pub fn path(x: Int, y: Int, steps: Str) -> List<Point> {
 pub fn put(edit sheet: Chart, x: Int, y: Int, kind: Kind, name: Str = "Test") -> Point {
   sheet.at(Point { x, y }).feature = Feature { kind, name }
   Point { x, y }
+}
+
+// A real beacon at (5, 5), and mills with no water at (10, 10), (20, 10) and so on.
+pub fn five_dry_mills() -> (Chart, List<Fake>) {
+  var sheet = Chart(), fakes = List<Fake>()
+  _ = put(edit sheet, 5, 5, :beacon, "True Beacon")
+  for n in 1..=5 {
+    fakes.push(Fake { at: put(edit sheet, 10 * n, 10, :mill, "Mill {n}"), custom: :millrace })
+  }
+
+  (sheet, fakes)
 }

@@ -6,23 +6,64 @@ import ./routes { Leg }
 
 const min_length = 6
 
-// Returns the squares from the spring to the water or stream that it runs into.
-pub fn downhill_course(sheet: Chart, edit rng: Rng, spring: Point) -> List<Point>? {
+// A false stream climbs by at least this much in all, so that a careful eye can catch it.
+const min_rise = 2
+
+pub type Manner = downhill | over_a_rise | cut_short
+
+// Returns the squares from the spring to the end, which is the water or stream that it runs into
+// unless it's cut short.
+pub fn find_course(sheet: Chart, edit rng: Rng, spring: Point, manner: Manner) -> List<Point>? {
+  var course = try run_to_water(sheet, edit rng, spring, may_climb: manner is :over_a_rise)
+  match manner {
+    :downhill => {}
+    :over_a_rise => if total_rise(sheet, course) < min_rise { return none }
+    :cut_short =>
+      course.truncate(1 + try course.find_last_where(point => is_plainly_dry(sheet, point)))
+  }
+
+  if course.size > min_length { course } else { none }
+}
+
+fn run_to_water(
+  sheet: Chart,
+  edit rng: Rng,
+  spring: Point,
+  may_climb: Bool = false,
+) -> List<Point>? {
   roughness = routes.roughness(edit rng, 40)
-  course = try routes.cheapest(
+  routes.cheapest(
     spring,
     0,
     point => sheet.is_wet(point),
     (here, direction) => {
       to = try next_square(sheet, here, direction)
+      if may_climb { return Leg { to, cost: roughness[to.index()] } }
       if sheet.at(to).height > sheet.at(here).height { return none }
       Leg { to, cost: 2 * sheet.at(to).height + roughness[to.index()] }
     },
   )
-  if course.size > min_length { course } else { none }
 }
 
+// A stream goes straight across a road, and around everything that's built.
 fn next_square(sheet: Chart, here: Point, direction: Direction) -> Point? {
-  next = try here.step(direction)
-  if sheet.at(next).feature is none { next } else { none }
+  var next = try here.step(direction)
+  if sheet.has_road(next) and sheet.can_cross(next, direction) { next = try next.step(direction) }
+  if sheet.at(next).feature is none and not sheet.has_road(next) { next } else { none }
+}
+
+fn total_rise(sheet: Chart, course: [Point]) -> Int {
+  var rise = 0
+  for step in 1..course.size {
+    rise += max(sheet.at(course[step]).height - sheet.at(course[step - 1]).height, 0)
+  }
+
+  rise
+}
+
+// A stream that ended here couldn't be taken to reach water or a marsh, or to run off the sheet.
+fn is_plainly_dry(sheet: Chart, point: Point) -> Bool {
+  point.is_inside(1) and not sheet.has_road(point) and point.around(1).all(near => {
+    not sheet.is_wet(near) and sheet.at(near).ground is not :marsh
+  })
 }

@@ -5,6 +5,8 @@ import ./grid { Point }
 const up = "\x1b[A"
 const shift_right = "\x1b[1;2C"
 
+const first_sheet = App(1)
+
 fn type_keys(edit state: App, keys: Str, size: (Int, Int) = (80, 24)) -> Frame {
   var session = ui.Session.new(size)
   session.send_keys(keys)
@@ -12,12 +14,12 @@ fn type_keys(edit state: App, keys: Str, size: (Int, Int) = (80, 24)) -> Frame {
 }
 
 fn screen_after(keys: Str) -> Text {
-  var state = App(1)
+  var state = first_sheet
   type_keys(edit state, keys).text()
 }
 
 fn viewport_after(keys: Str) -> Viewport {
-  var state = App(1)
+  var state = first_sheet
   _ = type_keys(edit state, keys)
   state.viewport
 }
@@ -41,6 +43,6 @@ test "zooming stops at each end" {
 }
 
 test "a screen of any size can be drawn" (columns: u8, rows: u8, view: Viewport) {
-  var state = App { ..App(1), viewport: view }
+  var state = App { ..first_sheet, viewport: view }
   _ = type_keys(edit state, "", (Int(columns), Int(rows)))
 }
