@@ -68,7 +68,7 @@ fn cut_river(edit land: Chart, edit rng: Rng, inland: F64, side: F64) {
   bends = Noise(edit rng, 6.0)
   swells = Noise(edit rng, 5.0)
   along = inland + pi / 2.0
-  offset = side * extent(along) * (0.3 + 0.15 * rng.float())
+  offset = side * extent(along) * (0.42 + 0.1 * rng.float())
   var x = middle_x + offset * along.cos() - (extent(inland) + 6.0) * inland.cos()
   var y = middle_y + offset * along.sin() - (extent(inland) + 6.0) * inland.sin()
   for stride in 0..500 {
@@ -76,12 +76,15 @@ fn cut_river(edit land: Chart, edit rng: Rng, inland: F64, side: F64) {
 
     // It's steered back as it strays, so that the two rivers stay apart.
     strayed = (x - middle_x) * along.cos() + (y - middle_y) * along.sin() - offset
-    bearing = inland + 1.5 * bends.sample(walked, 0.0) - 0.08 * strayed
+    bearing = inland + 1.5 * bends.sample(walked, 0.0) - 0.14 * strayed
     x += 0.25 * bearing.cos()
     y += 0.25 * bearing.sin()
 
+    // It narrows at intervals, so that there are places to bridge it.
+    radius = 1.1 + 0.55 * (walked / 2.2).sin() + 0.6 * swells.sample(walked, 0.0)
+
     // Below a radius of 0.75, its squares might touch only at their corners.
-    flood(edit land, x, y, max(0.75, 1.15 + 1.1 * swells.sample(walked, 0.0)), :river)
+    flood(edit land, x, y, max(0.75, radius), :river)
   }
 }
 
