@@ -38,3 +38,13 @@ test "a road fords a stream, bridges a river and forks" {
   sheet.lay_road(path(2, 1, "n"))
   expect corner(sheet, :middle, (12, 2)) == ["  ╷ ║ ≈ ≈", "══╪═╩═▓▓▓▓═"]
 }
+
+test "a name is left out if its only room is beside another village" {
+  var sheet = Chart()
+  sheet.lay_road(path(0, 0, "eeeeee"))
+  sheet.lay_road(path(0, 1, "eeeeee"))
+  _ = put(edit sheet, 0, 0, :village, "Ashbeck")
+  _ = put(edit sheet, 2, 3, :village, "Elmfen")
+  text = corner(sheet, :middle, (20, 6)).join("\n")
+  expect text.contains("Elmfen") and not text.contains("Ashbeck")
+}

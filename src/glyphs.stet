@@ -27,7 +27,7 @@ pub table symbol(kind: Kind) -> Glyph {
   :stream  => Glyph { text: "●", ink: palette.stream_ink }
   :bridge  => Glyph { text: "▓", ink: palette.ink }
   :village => Glyph { text: "⌂", ink: palette.ink, is_bold: true }
-  :mill    => Glyph { text: "☼", ink: palette.ink, is_bold: true }
+  :mill    => Glyph { text: "⊗", ink: palette.ink, is_bold: true }
   :inn     => Glyph { text: "¶", ink: palette.ink, is_bold: true }
   :beacon  => Glyph { text: "▲", ink: palette.ink, is_bold: true }
 }

@@ -12,19 +12,16 @@ pub fn place(sheet: Chart, zoom: Zoom) -> List<Label> {
   if zoom is :far { return placed }
   for (at, feature) in sheet.features() {
     if feature.kind is not :village { continue }
-    spots = spots_around(at, feature.name.size.ceil_div(zoom.scale)).filter(spot => {
+
+    // The extra column keeps a gap after the name.
+    spots = spots_around(at, (feature.name.size + 1).ceil_div(zoom.scale)).filter(spot => {
       spot.all(point => sheet.is_bare(point) and not taken.has(point))
+        and belongs_to(sheet, at, spot)
     })
 
     best = spots.min_by(spot => awkwardness(sheet, at, spot)) else continue
     placed.push(Label { text: feature.name, start: best[0] })
-
-    // Two names in a row need a gap between them.
-    taken.extend(
-      best
-        + best.filter_map(point => point.step(:east))
-        + best.filter_map(point => point.step(:west))
-    )
+    taken.extend(best)
   }
 
   placed
@@ -34,7 +31,7 @@ pub fn place(sheet: Chart, zoom: Zoom) -> List<Label> {
 fn spots_around(at: Point, length: Int) -> List<List<Point>> {
   var spots = List<List<Point>>()
   for y in at.y - 2..=at.y + 2 {
-    for first in at.x - length - 1..=at.x + 2 {
+    for first in at.x - length..=at.x + 1 {
       spot = List.filled_by(length, offset => first + offset).filter_map(x => grid.point(x, y))
       if spot.size == length { spots.push(spot) }
     }
@@ -43,9 +40,22 @@ fn spots_around(at: Point, length: Int) -> List<List<Point>> {
   spots
 }
 
-// A good spot touches the village, is centered on it, and hides little of the ground.
+fn gap(at: Point, spot: [Point]) -> Int {
+  spot.map(point => point.distance(at)).min() else panic("a name isn't empty")
+}
+
+// A name that was as near to another village would mislead the player.
+fn belongs_to(sheet: Chart, at: Point, spot: [Point]) -> Bool {
+  reach = u8(gap(at, spot))
+  spot.all(
+    point => point.around(reach).all(near => near == at or not sheet.has_kind(near, :village))
+  )
+}
+
+// A good spot touches the village, is centered on it, and hides little of the ground, least of
+// all a marsh.
 fn awkwardness(sheet: Chart, at: Point, spot: [Point]) -> Int {
-  gap = spot.map(point => point.distance(at)).min() else panic("a name isn't empty")
+  marshes = spot.count(point => sheet.at(point).ground is :marsh)
   hidden = spot.count(point => sheet.at(point).ground is not :field)
-  20 * gap + 4 * hidden + (spot[spot.size / 2].x - at.x).abs()
+  20 * gap(at, spot) + 30 * marshes + 4 * hidden + (spot[spot.size / 2].x - at.x).abs()
 }
