@@ -33,6 +33,10 @@ pub table binds(custom: Custom, kind: Kind) -> Bool {
   _                        | _                                    => false
 }
 
+pub fn applies(sheet: Chart, at: Point, custom: Custom) -> Bool {
+  sheet.at(at).feature is some(feature) and binds(custom, feature.kind)
+}
+
 // Says how the feature at this point breaks the custom. Returns none if it keeps it, if the custom
 // doesn't bind it, or if there's no feature there.
 pub fn evidence(sheet: Chart, at: Point, custom: Custom) -> Text? {

@@ -31,7 +31,13 @@ pub fn Point.from_index(index: Int) -> Point {
 pub fn Point.index(self) -> Size { @y * columns + @x }
 
 // Every square, in reading order.
-pub fn all_points() -> List<Point> { List.filled_by(area, index => Point.from_index(index)) }
+pub fn all_points() -> List<Point> {
+  claim every point: Point { result.has(point) }
+
+  points = List.filled_by(area, index => Point.from_index(index))
+  prove every point: Point { points[point.index()] == point }
+  points
+}
 
 pub fn Point.step(self, direction: Direction) -> Point? {
   point(@x + direction.dx, @y + direction.dy)

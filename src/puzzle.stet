@@ -26,13 +26,15 @@ pub fn Puzzle.of(take sheet: Chart, take fakes: List<Fake>) -> Puzzle? {
     if fakes[..i].any(earlier => earlier.at == fake.at) { return none }
   }
 
-  for at in grid.all_points() {
-    for custom in Custom.all {
-      if breaks(sheet, at, custom) != fakes.has(Fake { at, custom }) { return none }
-    }
-  }
-
+  if not grid.all_points().all(at => agrees_at(sheet, fakes, at)) { return none }
   Puzzle { chart: sheet, fakes }
+}
+
+fn agrees_at(sheet: Chart, fakes: [Fake], at: Point) -> Bool {
+  claim result
+    == every custom: Custom { breaks(sheet, at, custom) == fakes.has(Fake { at, custom }) }
+
+  Custom.all.all(custom => breaks(sheet, at, custom) == fakes.has(Fake { at, custom }))
 }
 
 pub fn Puzzle.fake_at(self, at: Point) -> Fake? { try @fakes.first_where(fake => fake.at == at) }

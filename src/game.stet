@@ -1,0 +1,82 @@
+// The rules of play: what an accusation does, and when the game is over.
+import ./customs { Custom, breaks }
+import ./grid { Point }
+import ./puzzle { Fake, Puzzle }
+
+// The game is lost at this many wrong accusations.
+pub const mistake_limit = 3
+
+pub data Accusation { at: Point, custom: Custom }
+
+pub type Standing = playing | won | lost
+
+// Only `upheld` and `wrong` change anything.
+pub type Verdict = upheld | wrong | already_tried | already_exposed | not_bound | too_late
+
+pub type Game {
+  pub readonly puzzle: Puzzle,
+  pub readonly exposed: List<Fake> = [],
+  pub readonly mistakes: List<Accusation> = [],
+  has_given_up: Bool = false,
+}
+  // Nothing real is ever struck off the map.
+  claim every fake in @exposed { @puzzle.fakes.has(fake) }
+  // A true accusation is never held against the player.
+  claim every mistake in @mistakes { not breaks(@puzzle.chart, mistake.at, mistake.custom) }
+  claim @mistakes.size <= mistake_limit
+
+pub fn Game.new(take dealt: Puzzle) -> Game {
+  claim result.standing() is :playing and result.exposed.is_empty() and result.mistakes.is_empty()
+
+  Game { puzzle: dealt }
+}
+
+pub fn Game.standing(self) -> Standing {
+  claim (result is :lost) == (@has_given_up or @mistakes.size >= 3)
+  claim (result is :won)
+    == (result is not :lost and every fake in @puzzle.fakes { @exposed.has(fake) })
+
+  if @has_given_up or @mistakes.size >= mistake_limit { return :lost }
+  if @puzzle.fakes.all(fake => @exposed.has(fake)) { :won } else { :playing }
+}
+
+pub fn Game.is_exposed(self, at: Point) -> Bool { @exposed.any(fake => fake.at == at) }
+
+pub fn Game.accuse(edit self, at: Point, custom: Custom) -> Verdict {
+  spec is_open = (old self).standing() is :playing and not (old self).is_exposed(at)
+  spec is_true = breaks((old @puzzle).chart, at, custom)
+  claim (result is :upheld) == (is_open and is_true)
+  claim (result is :wrong)
+    == (is_open
+      and not is_true
+      and customs.applies((old @puzzle).chart, at, custom)
+      and not (old @mistakes).has(Accusation { at, custom }))
+  claim @exposed
+    == if result is :upheld { old @exposed + [Fake { at, custom }] } else { old @exposed }
+  claim @mistakes
+    == if result is :wrong { old @mistakes + [Accusation { at, custom }] } else { old @mistakes }
+  claim identical(@puzzle, old @puzzle) and @has_given_up == old @has_given_up
+  claim if (old self).standing() is not :playing { identical(self, old self) }
+
+  if @standing() is not :playing { return :too_late }
+  if @is_exposed(at) { return :already_exposed }
+  if @puzzle.fakes.has(Fake { at, custom }) {
+    @exposed.push(Fake { at, custom })
+    return :upheld
+  }
+
+  if not customs.applies(@puzzle.chart, at, custom) { return :not_bound }
+  if @mistakes.has(Accusation { at, custom }) { return :already_tried }
+  @mistakes.push(Accusation { at, custom })
+  :wrong
+}
+
+pub fn Game.give_up(edit self) {
+  claim if (old self).standing() is :playing {
+    @standing() is :lost
+  } else {
+    identical(self, old self)
+  }
+
+  if @standing() is :playing { @has_given_up = true }
+}
