@@ -50,9 +50,9 @@ fn line_index(crosses: fn(Direction) -> Bool) -> Int {
   Direction.all.sum(side => if crosses(side) { 1 << Int(side) } else { 0 })
 }
 
-fn stream_glyph(text: Str) -> Glyph { Glyph { text, ink: palette.stream_ink } }
+pub fn stream_glyph(text: Str) -> Glyph { Glyph { text, ink: palette.stream_ink } }
 
-fn road_glyph(text: Str) -> Glyph { Glyph { text, ink: palette.road_ink } }
+pub fn road_glyph(text: Str) -> Glyph { Glyph { text, ink: palette.road_ink } }
 
 // The feature or line in the middle of a square.
 fn center(sheet: Chart, point: Point) -> Glyph? {

@@ -4,6 +4,7 @@ import extra/tui { Key }
 import ./app { App }
 import ./drawing
 import ./grid { Direction }
+import ./handbook
 import ./viewport { Viewport }
 
 const long_stride = 5
@@ -11,10 +12,31 @@ const long_stride = 5
 // This runs again after every key, so the state may change only inside a handler.
 pub fn show(edit state: App) {
   ui.label("The Village That Isn't · Sheet {state.sheet_number}")
-  ui.canvas((edit frame) => drawing.draw(edit frame, state.chart, state.viewport))
-  viewport_keys(edit state.viewport)
+  match state.mode {
+    :exploring => explore(edit state)
+    :reading => read_handbook(edit state)
+  }
+
   if ui.is_pressed(:char('q'), help: "quit") { ui.quit() }
   ui.key_help()
+}
+
+fn explore(edit state: App) {
+  ui.canvas((edit frame) => drawing.draw(edit frame, state.sheet(), state.viewport))
+  viewport_keys(edit state.viewport)
+  if ui.is_pressed(:char('b'), help: "handbook") or ui.is_pressed(:char('?')) {
+    state.mode = :reading
+  }
+}
+
+fn read_handbook(edit state: App) {
+  handbook.show(edit state.handbook_page)
+  if ui.is_pressed(:enter, help: "to the map")
+      or ui.is_pressed(:escape)
+      or ui.is_pressed(:char('b'))
+      or ui.is_pressed(:char('?')) {
+    state.mode = :exploring
+  }
 }
 
 // The arrow, the letter and the capital that move the cursor each way.

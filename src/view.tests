@@ -1,11 +1,21 @@
 // A Session runs the view with no terminal.
 import extra/tui { Frame }
+import ./customs { Custom }
+import ./game { Game }
 import ./grid { Point }
+import ./names { Ending }
+import ./puzzle { Puzzle }
+import ./sketches
 
 const up = "\x1b[A"
 const shift_right = "\x1b[1;2C"
 
-const first_sheet = App(1)
+// A game on flat fields, with a real beacon at (5, 5) and fake mills at (10, 10), (20, 10) and so
+// on.
+fn sketched() -> App {
+  (sheet, fakes) = sketches.five_dry_mills()
+  App { sheet_number: 0, game: Game(Puzzle.of(sheet, fakes) else panic("the sketch is a puzzle")) }
+}
 
 fn type_keys(edit state: App, keys: Str, size: (Int, Int) = (80, 24)) -> Frame {
   var session = ui.Session.new(size)
@@ -14,12 +24,12 @@ fn type_keys(edit state: App, keys: Str, size: (Int, Int) = (80, 24)) -> Frame {
 }
 
 fn screen_after(keys: Str) -> Text {
-  var state = first_sheet
+  var state = App(1)
   type_keys(edit state, keys).text()
 }
 
 fn viewport_after(keys: Str) -> Viewport {
-  var state = first_sheet
+  var state = sketched()
   _ = type_keys(edit state, keys)
   state.viewport
 }
@@ -42,7 +52,19 @@ test "zooming stops at each end" {
   expect viewport_after("---").zoom is :far and viewport_after("---=").zoom is :middle
 }
 
+test "the handbook opens, turns its pages and closes" {
+  expect screen_after(each("b", "?", "b\t\t\t")).contains("five false features")
+  expect screen_after("b\t\t").contains("⊗  mill")
+  expect not screen_after(each("bb", "b\r", "b\x1b")).contains("Handbook")
+}
+
+test "every custom and ending fits on one page of a standard terminal" {
+  page = screen_after("b\t")
+  expect Custom.all.all(custom => page.contains(handbook.heading(custom)))
+  expect Ending.all.all(ending => page.contains(handbook.meaning(ending)))
+}
+
 test "a screen of any size can be drawn" (columns: u8, rows: u8, view: Viewport) {
-  var state = App { ..first_sheet, viewport: view }
+  var state = App { ..sketched(), viewport: view }
   _ = type_keys(edit state, "", (Int(columns), Int(rows)))
 }

@@ -1,0 +1,148 @@
+// The surveyor's handbook: the customs in words, the legend, and how to play.
+import extra/term_ui as ui
+import extra/tui { Run, Style }
+import ./chart { Ground, Kind, Square }
+import ./customs { Custom }
+import ./glyphs { Glyph }
+import ./names { Ending }
+import ./palette
+
+// These words have to say just what customs.stet tests.
+table entry(custom: Custom) -> (Str, Str) {
+  :downhill     => ("Streams run downhill", "A stream may run level, but it never climbs.")
+  :outfall      => ("Streams reach water", "A stream, or one that it joins, runs into a river, a lake or the sea.")
+  :narrows      => ("Bridges seek narrows", "A bridge spans no more than 2 squares of river.")
+  :naming       => ("Names tell the truth", "A village's ending names what's within 3 squares.")
+  :upper_nether => ("Upper and Nether", "Upper X stands higher than the village X, and Nether X lower.")
+  :millrace     => ("Mills need water", "A mill touches a stream or a river. A lake or the sea won't do.")
+  :fork         => ("Inns wait at forks", "An inn touches a square where 3 or 4 roads meet.")
+  :summit       => ("Beacons crown hills", "No land within 3 squares of a beacon is higher.")
+  :firm_ground  => ("Builders shun marsh", "No village, mill, inn or beacon touches a marsh.")
+}
+
+// A custom's number is also the key that picks it.
+pub fn heading(custom: Custom) -> Text { "{Int(custom) + 1} {entry(custom).0}" }
+
+pub fn wording(custom: Custom) -> Text { entry(custom).1 }
+
+pub fn meaning(ending: Ending) -> Text { "-{ending.name}: {ending.landmark}" }
+
+const bold = Style { bold: true }
+
+const page_titles = ["Your commission", "Customs", "Legend"]
+
+const commission = [
+  "A rival has planted five false features on this map, to catch anyone who copies it. At least "
+    + "one is a village. They're drawn like everything else, but each breaks exactly one custom of "
+    + "the country, and every real feature keeps them all.",
+  "Visit the streams, bridges, villages, mills, inns and beacons, and zoom in to read the height "
+    + "of each square. When you're sure of a fake, flag it and pick the custom that it breaks. "
+    + "Your third wrong accusation ends the survey.",
+]
+
+const keys = [
+  ("arrows, hjkl", "move, or with Shift, move five squares"),
+  ("+ -", "zoom in and out"),
+  ("b, ?", "open or close this handbook"),
+]
+
+// Shows the handbook, open at `page`.
+pub fn show(edit page: Size) {
+  ui.panel("The Surveyor's Handbook", height: :fill, padding: (1, 0), () => {
+    ui.tabs("pages", page_titles, edit page, takes_focus: false)
+    if ui.is_pressed(:tab, help: "next page") { page = (page + 1) % page_titles.size }
+    ui.separator()
+    ui.scroll("page {page}", takes_focus: false, () => match page {
+      0 => commission_page()
+      1 => customs_page()
+      else => legend_page()
+    })
+  })
+}
+
+fn commission_page() {
+  for paragraph in commission {
+    ui.text(paragraph)
+    ui.label("")
+  }
+
+  for (key, action) in keys {
+    ui.styled_text([Run { text: key.pad_end(16), style: bold }, Run { text: action }])
+  }
+}
+
+fn customs_page() {
+  for custom in Custom.all {
+    ui.row(() => {
+      ui.label(heading(custom), style: bold, width: :fixed(24))
+      ui.column(width: :fill, () => {
+        ui.text(wording(custom))
+        if custom is :naming { endings() }
+      })
+    })
+  }
+
+  ui.text(
+    "A diagonal step counts as one square, so eight squares touch each one.",
+    style: ui.theme().muted,
+  )
+}
+
+fn endings() {
+  for pair in Ending.all.chunks(2) {
+    ui.label(pair.map(ending => meaning(ending).pad_end(26)).join(""), style: Style {
+      color: :cyan,
+    })
+  }
+}
+
+fn legend_page() {
+  ui.column(gap: 1, () => {
+    legend()
+    ui.text(
+      "Up close, each square of land shows its height, and arrows show which way a stream flows."
+    )
+  })
+}
+
+pub fn legend() {
+  ui.column(() => {
+    features = Kind.all.map(kind => {
+      sample(glyphs.symbol(kind), :field, if kind is :stream { "spring" } else { kind.name })
+    })
+
+    lines = [
+      sample(glyphs.stream_glyph("─"), :field, "stream"),
+      sample(glyphs.road_glyph("═"), :field, "road"),
+      sample(glyphs.road_glyph("╦"), :field, "fork"),
+      sample(glyphs.road_glyph("╪"), :field, "ford"),
+    ]
+    grounds = Ground.all.map(ground => sample(glyphs.texture(ground), ground, ground.name))
+    for pair in (features + lines + grounds).chunks(2) {
+      ui.styled_text(pair.join([]), wraps: false)
+    }
+
+    ui.label("")
+    height_scale()
+  })
+}
+
+fn sample(glyph: Glyph, ground: Ground, name: Str) -> List<Run> {
+  [
+    Run { text: " {glyph.text} ", style: glyph.on(palette.wash(Square { ground, height: 3 })) },
+    Run { text: " {name.pad_end(9)}" },
+  ]
+}
+
+fn height_scale() {
+  var runs: List<Run> = [Run { text: "height " }]
+  for height in 1..=9 {
+    wash = palette.wash(Square { height })
+    runs.push(Run {
+      text: "{height} ",
+      style: Style { color: palette.ink.color(), background: wash.color() },
+    })
+  }
+
+  ui.styled_text(runs, wraps: false)
+}
