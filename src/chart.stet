@@ -92,6 +92,10 @@ pub fn Chart.lay_stream(edit self, course: [Point]) {
   }
 }
 
+pub fn Chart.feature(self, at: Point) -> read Feature {
+  @at(at).feature else panic("there's no feature on that square")
+}
+
 pub fn Chart.has_kind(self, point: Point, kind: Kind) -> Bool { @at(point).feature?.kind == kind }
 
 pub fn Chart.find(self, name: Str) -> Point? {
@@ -137,4 +141,20 @@ pub fn Chart.lay_road(edit self, route: [Point]) {
     @at(route[step - 1]).roads[Int(way)] = true
     @at(route[step]).roads[Int(way.opposite())] = true
   }
+}
+
+// The squares that a feature is drawn on.
+pub fn Chart.extent(self, at: Point) -> List<Point> {
+  match @feature(at).kind {
+    :stream => @course(at).filter(point => not @at(point).ground.is_water)
+    :bridge => @deck(at)
+    :village | :mill | :inn | :beacon => [at]
+  }
+}
+
+// Where the feature that's drawn on this square is kept. Below a confluence, that's the longest of
+// the streams.
+pub fn Chart.feature_through(self, point: Point) -> Point? {
+  drawn_here = @features().map(((at, _)) => at).filter(at => @extent(at).has(point))
+  try drawn_here.max_by(at => @extent(at).size)
 }

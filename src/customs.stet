@@ -63,6 +63,17 @@ pub fn broken(sheet: Chart, at: Point) -> List<Custom> {
   Custom.all.filter(custom => breaks(sheet, at, custom))
 }
 
+// The squares that the handbook asks about for the feature at this point, apart from an offshoot's
+// older village.
+pub fn surroundings(sheet: Chart, at: Point) -> List<Point> {
+  match sheet.feature(at).kind {
+    :stream => sheet.course(at)
+    :bridge => sheet.deck(at)
+    :village | :beacon => at.around(nearby)
+    :mill | :inn => at.around(1)
+  }
+}
+
 fn climb(sheet: Chart, course: [Point]) -> Text? {
   for step in 1..course.size {
     (from, to) = (sheet.at(course[step - 1]).height, sheet.at(course[step]).height)

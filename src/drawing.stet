@@ -1,6 +1,9 @@
 // Draws a chart as text, at each zoom.
+//
+// This module is never told which features are fakes, so it can't draw them differently.
 import extra/tui { Frame, Style }
 import ./chart { Chart }
+import ./customs
 import ./glyphs { Glyph }
 import ./grid { Point }
 import ./labels { Label }
@@ -15,38 +18,77 @@ const cursor_style = Style {
   reverse: true,
 }
 
+// `lit` has the squares that stay bright while the rest fade, or is none if they all do.
+type Scene { sheet: read Chart, layout: Layout, cursor: Point, lit: Set<Point>? }
+
 pub fn draw(edit frame: Frame, sheet: Chart, view: Viewport) {
   layout = view.layout(frame.columns, frame.rows)
+  scene = Scene { sheet, layout, cursor: view.cursor, lit: lit_squares(sheet, view) }
   for point in grid.all_points() {
     (column, row) = layout.corner(point)
     if not (-4 < column < frame.columns and -2 < row < frame.rows) { continue }
     match view.zoom {
-      :far => draw_far(edit frame, sheet, layout, point)
-      :middle => draw_glyphs(edit frame, sheet, view, point, [glyphs.middle(sheet, point)])
-      :close => draw_glyphs(edit frame, sheet, view, point, glyphs.close(sheet, point))
+      :far => scene.draw_blocks(edit frame, point)
+      :middle => scene.draw_glyphs(edit frame, point, [glyphs.middle(sheet, point)])
+      :close => scene.draw_glyphs(edit frame, point, glyphs.close(sheet, point))
     }
   }
 
-  for label in labels.place(sheet, view.zoom) { draw_label(edit frame, sheet, view, label) }
-  if view.zoom is :far {
-    for (at, feature) in sheet.features() {
-      (column, row) = layout.corner(at)
-      symbol = glyphs.symbol(feature.kind)
-      frame.put(column, row, symbol.text, symbol.on(far_tint(sheet, at)))
-    }
+  for label in labels.place(sheet, view.zoom) { scene.draw_label(edit frame, label) }
+  if view.zoom is :far { scene.draw_far_symbols(edit frame) }
+}
 
-    (column, row) = layout.corner(view.cursor)
-    frame.put(column, row, "+", cursor_style)
+// Up close, a feature's surroundings are lit, which saves counting squares.
+fn lit_squares(sheet: Chart, view: Viewport) -> Set<Point>? {
+  if view.zoom is not :close { return none }
+  Set.of(customs.surroundings(sheet, try sheet.feature_through(view.cursor)))
+}
+
+fn Scene.style(self, glyph: Glyph, point: Point) -> Style {
+  if point == @cursor { return cursor_style }
+  wash = palette.wash(@sheet.at(point))
+  is_faded = @lit is some(lit) and not lit.has(point)
+  glyph.on(if is_faded { wash.mix(palette.haze, 70) } else { wash })
+}
+
+fn Scene.draw_glyphs(self, edit frame: Frame, point: Point, rows: [List<Glyph>]) {
+  (left, top) = @layout.corner(point)
+  for row, line in rows {
+    for column, glyph in line {
+      frame.put(left + column, top + row, glyph.text, @style(glyph, point))
+    }
+  }
+}
+
+// The wash of each square shows through.
+fn Scene.draw_label(self, edit frame: Frame, label: Label) {
+  (left, row) = @layout.corner(label.start)
+  for offset in 0..label.text.size {
+    under = Point { x: label.start.x + offset / @layout.zoom.scale, y: label.start.y }
+    letter = Glyph { text: label.text[offset..offset + 1], ink: palette.ink, is_bold: true }
+    frame.put(left + offset, row, letter.text, @style(letter, under))
   }
 }
 
 // One character shows this square and the one below it, as two blocks of color.
-fn draw_far(edit frame: Frame, sheet: Chart, layout: Layout, point: Point) {
+fn Scene.draw_blocks(self, edit frame: Frame, point: Point) {
   if point.y % 2 == 1 { return }
   below = point.step(:south) else panic("the sheet has an even number of rows")
-  (column, row) = layout.corner(point)
-  block = Glyph { text: "▀", ink: far_tint(sheet, point) }
-  frame.put(column, row, block.text, block.on(far_tint(sheet, below)))
+  (column, row) = @layout.corner(point)
+  block = Glyph { text: "▀", ink: far_tint(@sheet, point) }
+  frame.put(column, row, block.text, block.on(far_tint(@sheet, below)))
+}
+
+fn Scene.draw_far_symbols(self, edit frame: Frame) {
+  for (at, feature) in @sheet.features() {
+    (column, row) = @layout.corner(at)
+    symbol = glyphs.symbol(feature.kind)
+    frame.put(column, row, symbol.text, symbol.on(far_tint(@sheet, at)))
+  }
+
+  (column, row) = @layout.corner(@cursor)
+  under = @sheet.at(@cursor).feature.map(feature => glyphs.symbol(feature.kind).text)
+  frame.put(column, row, under else "+", cursor_style)
 }
 
 fn far_tint(sheet: Chart, point: Point) -> Tint {
@@ -55,31 +97,4 @@ fn far_tint(sheet: Chart, point: Point) -> Tint {
   if sheet.has_road(point) { return wash.mix(palette.road_ink, 55) }
   if sheet.has_stream(point) { return wash.mix(palette.stream_ink, 45) }
   if square.ground is :wood { wash.mix(palette.wood_ink, 35) } else { wash }
-}
-
-fn draw_glyphs(edit frame: Frame, sheet: Chart, view: Viewport, point: Point, rows: [List<Glyph>]) {
-  (left, top) = view.layout(frame.columns, frame.rows).corner(point)
-  wash = palette.wash(sheet.at(point))
-  for row, line in rows {
-    for column, glyph in line {
-      style = if point == view.cursor { cursor_style } else { glyph.on(wash) }
-      frame.put(left + column, top + row, glyph.text, style)
-    }
-  }
-}
-
-// The wash of each square shows through, and the cursor stays on top.
-fn draw_label(edit frame: Frame, sheet: Chart, view: Viewport, label: Label) {
-  (left, row) = view.layout(frame.columns, frame.rows).corner(label.start)
-  for offset, letter in label.text.char_list() {
-    under = Point { x: label.start.x + offset / view.zoom.scale, y: label.start.y }
-    glyph = Glyph { text: " ", ink: palette.ink, is_bold: true }
-    style = if under == view.cursor {
-      cursor_style
-    } else {
-      glyph.on(palette.wash(sheet.at(under)))
-    }
-
-    frame.put(left + offset, row, "{letter}", style)
-  }
 }

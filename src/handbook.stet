@@ -43,6 +43,7 @@ const commission = [
 const keys = [
   ("arrows, hjkl", "move, or with Shift, move five squares"),
   ("+ -", "zoom in and out"),
+  ("Tab, Shift-Tab", "go to the next feature, or the one before (also n and p)"),
   ("b, ?", "open or close this handbook"),
 ]
 
@@ -100,7 +101,8 @@ fn legend_page() {
   ui.column(gap: 1, () => {
     legend()
     ui.text(
-      "Up close, each square of land shows its height, and arrows show which way a stream flows."
+      "Up close, each square of land shows its height, and arrows show which way a stream flows. "
+        + "On a feature, the squares that its customs ask about keep their color, and the rest fade."
     )
   })
 }

@@ -24,8 +24,9 @@ fn mix_channel(from: Int, to: Int, percent: Int) -> u8 { u8(from + (to - from) *
 
 pub const ink = hex(0x1c1410)
 pub const white = hex(0xffffff)
+pub const haze = hex(0xd2d0cc)
 pub const cursor = hex(0xb0127c)
-pub const height_ink = hex(0x6e5a40)
+pub const height_ink = hex(0x54422c)
 pub const road_ink = hex(0x9c3418)
 pub const stream_ink = hex(0x1558c9)
 pub const wave_ink = hex(0x4a86bd)

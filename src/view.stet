@@ -5,9 +5,11 @@ import ./app { App }
 import ./drawing
 import ./grid { Direction }
 import ./handbook
+import ./notes
 import ./viewport { Viewport }
 
 const long_stride = 5
+const notes_width = 30
 
 // This runs again after every key, so the state may change only inside a handler.
 pub fn show(edit state: App) {
@@ -22,11 +24,35 @@ pub fn show(edit state: App) {
 }
 
 fn explore(edit state: App) {
-  ui.canvas((edit frame) => drawing.draw(edit frame, state.sheet(), state.viewport))
+  map_and_notes(state)
+  if ui.is_pressed(:tab, help: "next") or ui.is_pressed(:char('n')) {
+    state.visit(is_forward: true)
+  }
+
+  if ui.is_pressed(:tab, mods: :shift) or ui.is_pressed(:char('p')) {
+    state.visit(is_forward: false)
+  }
+
   viewport_keys(edit state.viewport)
   if ui.is_pressed(:char('b'), help: "handbook") or ui.is_pressed(:char('?')) {
     state.mode = :reading
   }
+}
+
+fn map_and_notes(state: App) {
+  ui.with_size((columns, _) => ui.row(height: :fill, () => {
+    ui.canvas((edit frame) => drawing.draw(edit frame, state.sheet(), state.viewport))
+
+    // The far zoom is for seeing the whole sheet, so the notes make way if they have to.
+    if state.viewport.zoom is :far and columns < grid.columns + notes_width { return }
+    (sheet, cursor) = (state.sheet(), state.viewport.cursor)
+    ui.panel(
+      notes.title(sheet, cursor),
+      width: :fixed(notes_width),
+      padding: (1, 0),
+      () => notes.show(sheet, cursor),
+    )
+  }))
 }
 
 fn read_handbook(edit state: App) {

@@ -7,6 +7,7 @@ import ./names { Ending }
 import ./puzzle { Puzzle }
 import ./sketches
 
+const shift_tab = "\x1b[Z"
 const up = "\x1b[A"
 const shift_right = "\x1b[1;2C"
 
@@ -44,7 +45,7 @@ test "arrows and letters move the cursor, and Shift moves it further" {
 }
 
 test "panning brings the far side of the sheet into view" {
-  expect not screen_after("").contains("~") and screen_after("LLLLLL").contains("~")
+  expect not screen_after("").contains("~ ~") and screen_after("LLLLLL").contains("~ ~")
 }
 
 test "zooming stops at each end" {
@@ -62,6 +63,32 @@ test "every custom and ending fits on one page of a standard terminal" {
   page = screen_after("b\t")
   expect Custom.all.all(custom => page.contains(handbook.heading(custom)))
   expect Ending.all.all(ending => page.contains(handbook.meaning(ending)))
+}
+
+test "Tab visits every feature once, and Shift-Tab goes back" {
+  var state = App(1), visited = List<Point>()
+  for _ in state.sheet().features().map(((at, _)) => at) {
+    _ = type_keys(edit state, "\t")
+    visited.push(state.viewport.cursor)
+  }
+
+  expect Set.of(visited) == Set.of(state.sheet().features().map(((at, _)) => at))
+  for at in reverse visited {
+    expect state.viewport.cursor == at
+    _ = type_keys(edit state, shift_tab)
+  }
+}
+
+test "the notes name each feature and have room for all of its customs" {
+  var state = App(u64(each(1..=3)))
+  for (at, feature) in copy state.sheet().features() {
+    state.viewport.cursor = at
+    text = type_keys(edit state, "").text()
+    expect text.contains("╭ {feature.name} ─") and not text.contains("…")
+    for custom in customs.broken(state.sheet(), at) {
+      expect text.contains(handbook.heading(custom))
+    }
+  }
 }
 
 test "a screen of any size can be drawn" (columns: u8, rows: u8, view: Viewport) {

@@ -1,0 +1,46 @@
+// The field notes beside the map, about the square under the cursor.
+import extra/term_ui as ui
+import extra/tui { Style }
+import ./chart { Chart, Feature }
+import ./customs { Custom }
+import ./grid { Point }
+import ./handbook
+import ./names
+
+// These come from the chart alone, so they can't give a fake away.
+pub fn show(sheet: Chart, cursor: Point) {
+  ui.label(describe_square(sheet, cursor), style: ui.theme().muted)
+  at = sheet.feature_through(cursor) else {
+    ui.label("")
+    return handbook.legend()
+  }
+
+  feature = sheet.feature(at)
+  for custom in Custom.all.filter(custom => is_worth_checking(custom, feature)) {
+    ui.label("")
+    ui.label(handbook.heading(custom), style: Style { bold: true })
+    ui.text(handbook.wording(custom))
+    if custom is :naming and names.ending_of(feature.name) is some(ending) {
+      ui.label(handbook.meaning(ending), style: Style { color: :cyan })
+    }
+  }
+}
+
+pub fn title(sheet: Chart, cursor: Point) -> Text {
+  at = sheet.feature_through(cursor) else return "Legend"
+  sheet.feature(at).name
+}
+
+fn describe_square(sheet: Chart, point: Point) -> Text {
+  square = sheet.at(point)
+  if square.ground.is_water {
+    square.ground.name
+  } else {
+    "{square.ground.name}, height {square.height}"
+  }
+}
+
+fn is_worth_checking(custom: Custom, feature: Feature) -> Bool {
+  customs.binds(custom, feature.kind)
+    and (custom is not :upper_nether or names.offshoot_of(feature.name) is not none)
+}
