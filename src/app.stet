@@ -1,17 +1,25 @@
 // The state of the interface, and what the player can do to it.
 import ./chart { Chart }
+import ./customs { Custom }
 import ./forger
-import ./game { Game }
+import ./game { Accusation, Game, Verdict }
 import ./grid { Point }
+import ./puzzle { Fake }
 import ./viewport { Viewport }
 
-pub type Mode = exploring | reading
+pub type Mode = exploring | reading | accusing(Accusation)
+
+// A line under the map, until the player moves on.
+pub data Notice { text: Text, tone: Tone = :plain }
+
+pub type Tone = plain | good | bad
 
 pub data App {
   sheet_number: u64,
   game: Game,
   viewport: Viewport = Viewport {},
   mode: Mode = :exploring,
+  notice: Notice? = none,
   handbook_page: Size = 0,
 }
 
@@ -38,4 +46,72 @@ pub fn App.visit(edit self, is_forward: Bool = true) {
 fn tour_order(at: Point) -> (Int, Int, Int) {
   band = at.y / 10
   (band, if band % 2 == 0 { at.x } else { -at.x }, at.y)
+}
+
+// Where the feature under the cursor is kept.
+pub fn App.selected(self) -> Point? { @sheet().feature_through(@viewport.cursor) }
+
+// The fakes that the player may know about: those that she's exposed, or all of them at the end.
+pub fn App.revealed(self) -> List<Fake> {
+  claim if @game.standing() is :playing { result == @game.exposed }
+
+  if @game.standing() is :playing { @game.exposed } else { @game.puzzle.fakes }
+}
+
+// The customs that the feature at this point could be accused of breaking.
+pub fn App.charges(self, at: Point) -> List<Custom> {
+  Custom.all.filter(custom => customs.applies(@sheet(), at, custom))
+}
+
+// Begins an accusation against the feature under the cursor.
+pub fn App.flag(edit self) {
+  at = @selected() else {
+    @notice = Notice { text: "There's nothing to flag here. Tab goes to the next feature." }
+    return
+  }
+
+  if @game.is_exposed(at) {
+    @notice = notice_of(:already_exposed, @sheet().feature(at).name)
+    return
+  }
+
+  @notice = none
+  @mode = :accusing(Accusation { at, custom: @charges(at)[0] })
+}
+
+pub fn App.choose(edit self, custom: Custom) {
+  :accusing(Accusation { at, .. }) = @mode else return
+  if @charges(at).has(custom) {
+    @mode = :accusing(Accusation { at, custom })
+    @notice = none
+  } else {
+    @notice = notice_of(:not_bound, @sheet().feature(at).name)
+  }
+}
+
+// Moves the choice down the list of charges, or up it if `step` is negative.
+pub fn App.move_choice(edit self, step: i8) {
+  :accusing(accusation) = @mode else return
+  charges = @charges(accusation.at)
+  position = charges.find(accusation.custom) else panic("only a charge can be chosen")
+  @choose(charges[(position + step).floor_mod(charges.size)])
+}
+
+pub fn App.accuse(edit self) {
+  :accusing(accusation) = @mode else return
+  verdict = @game.accuse(accusation.at, accusation.custom)
+  @notice = notice_of(verdict, @sheet().feature(accusation.at).name)
+  @mode = :exploring
+}
+
+// A wrong accusation doesn't say whether the feature breaks some other custom.
+fn notice_of(verdict: Verdict, name: Str) -> Notice {
+  match verdict {
+    :upheld => Notice { text: "Upheld! There's no such place as {name}.", tone: :good }
+    :wrong => Notice { text: "Wrong. {name} keeps that custom.", tone: :bad }
+    :already_tried => Notice { text: "You've tried that already. {name} keeps that custom." }
+    :already_exposed => Notice { text: "You've already exposed {name}." }
+    :not_bound => Notice { text: "That custom has nothing to do with {name}." }
+    :too_late => Notice { text: "The survey is over." }
+  }
 }

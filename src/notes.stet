@@ -6,6 +6,7 @@ import ./customs { Custom }
 import ./grid { Point }
 import ./handbook
 import ./names
+import ./puzzle { Fake }
 
 // These come from the chart alone, so they can't give a fake away.
 pub fn show(sheet: Chart, cursor: Point) {
@@ -18,12 +19,41 @@ pub fn show(sheet: Chart, cursor: Point) {
   feature = sheet.feature(at)
   for custom in Custom.all.filter(custom => is_worth_checking(custom, feature)) {
     ui.label("")
-    ui.label(handbook.heading(custom), style: Style { bold: true })
-    ui.text(handbook.wording(custom))
+    show_custom(custom)
     if custom is :naming and names.ending_of(feature.name) is some(ending) {
       ui.label(handbook.meaning(ending), style: Style { color: :cyan })
     }
   }
+}
+
+// The notes on a fake that's been revealed.
+pub fn show_fake(sheet: Chart, fake: Fake) {
+  ui.label("A fake!", style: Style { color: :red, bold: true })
+  ui.label("")
+  show_custom(fake.custom)
+  ui.label("")
+  evidence = customs.evidence(sheet, fake.at, fake.custom) else panic("a fake breaks its custom")
+  ui.text(evidence, style: Style { color: :yellow })
+}
+
+// The list that the player picks a custom from.
+pub fn show_charges(charges: [Custom], chosen: Custom) {
+  ui.text("Which does it break?")
+  ui.label("")
+  for custom in Custom.all {
+    ui.label(handbook.heading(custom), style: Style {
+      reverse: custom == chosen,
+      dim: not charges.has(custom),
+    })
+  }
+
+  ui.label("")
+  ui.text(handbook.wording(chosen))
+}
+
+fn show_custom(custom: Custom) {
+  ui.label(handbook.heading(custom), style: Style { bold: true })
+  ui.text(handbook.wording(custom))
 }
 
 pub fn title(sheet: Chart, cursor: Point) -> Text {

@@ -1,11 +1,14 @@
 // What the screen shows, and what each key does.
 import extra/term_ui as ui
-import extra/tui { Key }
-import ./app { App }
+import extra/tui { Key, Run, Style }
+import ./app { App, Tone }
+import ./customs { Custom }
 import ./drawing
+import ./game { mistake_limit }
 import ./grid { Direction }
 import ./handbook
 import ./notes
+import ./puzzle { fake_count }
 import ./viewport { Viewport }
 
 const long_stride = 5
@@ -13,18 +16,44 @@ const notes_width = 30
 
 // This runs again after every key, so the state may change only inside a handler.
 pub fn show(edit state: App) {
-  ui.label("The Village That Isn't · Sheet {state.sheet_number}")
+  title_bar(state)
   match state.mode {
     :exploring => explore(edit state)
     :reading => read_handbook(edit state)
+    :accusing(_) => pick_custom(edit state)
   }
 
   if ui.is_pressed(:char('q'), help: "quit") { ui.quit() }
   ui.key_help()
 }
 
+fn title_bar(state: App) {
+  ui.row(() => {
+    ui.styled_text(
+      [
+        Run { text: "The Village That Isn't", style: Style { bold: true } },
+        Run { text: " · Sheet {state.sheet_number}" },
+      ],
+      wraps: false,
+      width: :fill,
+    )
+    ui.label("Exposed {state.game.exposed.size}/{fake_count}  ", style: tone_style(:good))
+    ui.label(
+      "Wrong {state.game.mistakes.size}/{mistake_limit}",
+      style: tone_style(if state.game.mistakes.is_empty() { :plain } else { :bad }),
+    )
+  })
+}
+
+table tone_style(tone: Tone) -> Style {
+  :plain => Style {}
+  :good  => Style { color: :green, bold: true }
+  :bad   => Style { color: :red, bold: true }
+}
+
 fn explore(edit state: App) {
   map_and_notes(state)
+  before = state.viewport.cursor
   if ui.is_pressed(:tab, help: "next") or ui.is_pressed(:char('n')) {
     state.visit(is_forward: true)
   }
@@ -34,9 +63,24 @@ fn explore(edit state: App) {
   }
 
   viewport_keys(edit state.viewport)
+  if state.viewport.cursor != before { state.notice = none }
+
+  if state.game.standing() is :playing and ui.is_pressed(:char('f'), help: "flag") { state.flag() }
   if ui.is_pressed(:char('b'), help: "handbook") or ui.is_pressed(:char('?')) {
     state.mode = :reading
   }
+}
+
+fn pick_custom(edit state: App) {
+  map_and_notes(state)
+  if ui.is_pressed(:down, help: "choose") or ui.is_pressed(:char('j')) { state.move_choice(1) }
+  if ui.is_pressed(:up) or ui.is_pressed(:char('k')) { state.move_choice(-1) }
+  for custom in Custom.all {
+    if ui.is_pressed(:char(Char(u8('1' + Int(custom))))) { state.choose(custom) }
+  }
+
+  if ui.is_pressed(:enter, help: "accuse") { state.accuse() }
+  if ui.is_pressed(:escape, help: "think again") { (state.mode, state.notice) = (:exploring, none) }
 }
 
 fn map_and_notes(state: App) {
@@ -44,15 +88,28 @@ fn map_and_notes(state: App) {
     ui.canvas((edit frame) => drawing.draw(edit frame, state.sheet(), state.viewport))
 
     // The far zoom is for seeing the whole sheet, so the notes make way if they have to.
-    if state.viewport.zoom is :far and columns < grid.columns + notes_width { return }
-    (sheet, cursor) = (state.sheet(), state.viewport.cursor)
-    ui.panel(
-      notes.title(sheet, cursor),
-      width: :fixed(notes_width),
-      padding: (1, 0),
-      () => notes.show(sheet, cursor),
-    )
+    is_in_the_way = state.viewport.zoom is :far and columns < grid.columns + notes_width
+    if is_in_the_way and state.mode is :exploring { return }
+    title = notes.title(state.sheet(), state.viewport.cursor)
+    ui.panel(title, width: :fixed(notes_width), padding: (1, 0), () => side_panel(state))
   }))
+
+  if state.notice is some(notice) {
+    ui.label(notice.text, style: tone_style(notice.tone))
+  } else {
+    ui.label("")
+  }
+}
+
+fn side_panel(state: App) {
+  selected = state.selected()
+  if state.mode is :accusing(accusation) {
+    notes.show_charges(state.charges(accusation.at), accusation.custom)
+  } else if state.revealed().first_where(fake => fake.at == selected) is some(fake) {
+    notes.show_fake(state.sheet(), fake)
+  } else {
+    notes.show(state.sheet(), state.viewport.cursor)
+  }
 }
 
 fn read_handbook(edit state: App) {

@@ -91,6 +91,34 @@ test "the notes name each feature and have room for all of its customs" {
   }
 }
 
+// In `sketched()`, the cursor begins after the last stop, so the tour goes to the beacon and then
+// to the mills from 5 down to 1.
+test "flagging a fake and picking its custom exposes it, with the evidence" {
+  var state = sketched()
+  expect type_keys(edit state, "\t\tf").text().contains("Which does it break?")
+  text = type_keys(edit state, each("\r", "96\r", "jj\r", "jk\r")).text()
+  expect text.contains("Upheld! There's no such place as Mill 5.") and text.contains("Exposed 1/5")
+  expect text.contains("No stream or river touches")
+  expect type_keys(edit state, "f").text().contains("already exposed")
+}
+
+test "the wrong custom counts against the player, and doesn't give the fake away" {
+  var state = sketched()
+  text = type_keys(edit state, "\t\tf9\r").text()
+  expect text.contains("Wrong. Mill 5 keeps that custom.") and text.contains("Wrong 1/3")
+  expect not text.contains("fake")
+  expect not type_keys(edit state, "h").text().contains("keeps that custom")
+}
+
+test "nothing is lost by flagging open country, picking a custom that doesn't apply or backing out" {
+  var state = sketched()
+  expect type_keys(edit state, "f\r").text().contains("nothing to flag")
+  expect type_keys(edit state, "\tf1").text().contains("nothing to do with True Beacon")
+  _ = type_keys(edit state, "\x1b")
+  _ = type_keys(edit state, "\r")
+  expect state.game.mistakes.is_empty() and state.mode is :exploring
+}
+
 test "a screen of any size can be drawn" (columns: u8, rows: u8, view: Viewport) {
   var state = App { ..sketched(), viewport: view }
   _ = type_keys(edit state, "", (Int(columns), Int(rows)))
