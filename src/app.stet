@@ -1,6 +1,7 @@
 // The state of the interface, and what the player can do to it.
 import ./chart { Chart }
 import ./customs { Custom }
+import ./drawing { Mark }
 import ./forger
 import ./game { Accusation, Game, Verdict }
 import ./grid { Point }
@@ -20,6 +21,8 @@ pub data App {
   viewport: Viewport = Viewport {},
   mode: Mode = :exploring,
   notice: Notice? = none,
+  // The features that the player has checked and believes in. This is only her own reminder.
+  ticked: Set<Point> = Set(),
   handbook_page: Size = 0,
 }
 
@@ -32,14 +35,30 @@ pub fn random_sheet_number() -> u64 { u64(1 + Random.below(999_999)) }
 
 pub fn App.sheet(self) -> read Chart { @game.puzzle.chart }
 
-// Moves the cursor to the next feature of the tour, or to the one before.
+// Moves the cursor to the next feature of the tour, or to the one before. If there's none left,
+// it says so.
 pub fn App.visit(edit self, is_forward: Bool = true) {
-  var stops = @sheet().features().map(((at, _)) => at).sorted_by(at => tour_order(at))
+  var stops = @tour_stops().sorted_by(at => tour_order(at))
   if not is_forward { stops.reverse() }
   here = tour_order(@viewport.cursor)
   ahead =
     stops.first_where(at => if is_forward { tour_order(at) > here } else { tour_order(at) < here })
-  @viewport.cursor = ahead else stops.first() else return
+  if (ahead else stops.first()) is some(stop) {
+    (@viewport.cursor, @notice) = (stop, none)
+  } else {
+    @notice = Notice {
+      text: "You've ticked everything, so you've ticked a fake. Press c to clear the ticks.",
+    }
+  }
+}
+
+// The tour skips what's been dealt with. At the end, it goes round the fakes.
+fn App.tour_stops(self) -> List<Point> {
+  if @game.standing() is not :playing { return @revealed().map(fake => fake.at) }
+  @sheet()
+    .features()
+    .map(((at, _)) => at)
+    .filter(at => not @ticked.has(at) and not @game.is_exposed(at))
 }
 
 // The tour snakes across the sheet in bands, so that each stop is near the last.
@@ -56,6 +75,29 @@ pub fn App.revealed(self) -> List<Fake> {
   claim if @game.standing() is :playing { result == @game.exposed }
 
   if @game.standing() is :playing { @game.exposed } else { @game.puzzle.fakes }
+}
+
+// Ticks the feature under the cursor and goes on to the next, or takes its tick away.
+pub fn App.tick(edit self) {
+  at = @selected() else return
+  if @ticked.has(at) {
+    @ticked.retain(other => other != at)
+  } else {
+    @ticked.add(at)
+    @viewport.cursor = at
+    @visit(is_forward: true)
+  }
+}
+
+// What's been penciled on the map.
+pub fn App.marks(self) -> Map<Point, Mark> {
+  var marks = Map<Point, Mark>()
+  for at in @ticked { marks[at] = :ticked }
+  for fake in @revealed() {
+    marks[fake.at] = if @game.is_exposed(fake.at) { :exposed } else { :missed }
+  }
+
+  marks
 }
 
 // The customs that the feature at this point could be accused of breaking.

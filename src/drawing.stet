@@ -1,6 +1,7 @@
 // Draws a chart as text, at each zoom.
 //
-// This module is never told which features are fakes, so it can't draw them differently.
+// This module is never told which features are fakes, so it can't draw them differently. It
+// only adds the marks that it's given.
 import extra/tui { Frame, Style }
 import ./chart { Chart }
 import ./customs
@@ -9,6 +10,13 @@ import ./grid { Point }
 import ./labels { Label }
 import ./palette { Tint }
 import ./viewport { Layout, Viewport }
+
+// A note on a feature, which isn't part of the chart.
+pub table Mark | sign: Str | tint: Tint {
+  ticked       | "✓"       | palette.ticked
+  exposed      | "✗"       | palette.exposed
+  missed       | "!"       | palette.missed
+}
 
 // It's reversed, so that it still shows on a terminal with no colors.
 const cursor_style = Style {
@@ -21,7 +29,7 @@ const cursor_style = Style {
 // `lit` has the squares that stay bright while the rest fade, or is none if they all do.
 type Scene { sheet: read Chart, layout: Layout, cursor: Point, lit: Set<Point>? }
 
-pub fn draw(edit frame: Frame, sheet: Chart, view: Viewport) {
+pub fn draw(edit frame: Frame, sheet: Chart, view: Viewport, marks: Map<Point, Mark> = Map()) {
   layout = view.layout(frame.columns, frame.rows)
   scene = Scene { sheet, layout, cursor: view.cursor, lit: lit_squares(sheet, view) }
   for point in grid.all_points() {
@@ -36,6 +44,7 @@ pub fn draw(edit frame: Frame, sheet: Chart, view: Viewport) {
 
   for label in labels.place(sheet, view.zoom) { scene.draw_label(edit frame, label) }
   if view.zoom is :far { scene.draw_far_symbols(edit frame) }
+  for at, mark in marks { scene.draw_mark(edit frame, at, mark) }
 }
 
 // Up close, a feature's surroundings are lit, which saves counting squares.
@@ -68,6 +77,24 @@ fn Scene.draw_label(self, edit frame: Frame, label: Label) {
     letter = Glyph { text: label.text[offset..offset + 1], ink: palette.ink, is_bold: true }
     frame.put(left + offset, row, letter.text, @style(letter, under))
   }
+}
+
+// A mark goes beside its feature's symbol, or over it if there's no room.
+fn Scene.draw_mark(self, edit frame: Frame, at: Point, mark: Mark) {
+  (left, top) = @layout.corner(at)
+  (column, row) = if @layout.zoom is :far {
+    (left, top)
+  } else {
+    (left + @layout.zoom.scale / 2, top)
+  }
+
+  if (column, row) == @layout.corner(@cursor) { return }
+  frame.put(
+    column,
+    row,
+    mark.sign,
+    Glyph { text: mark.sign, ink: palette.white, is_bold: true }.on(mark.tint),
+  )
 }
 
 // One character shows this square and the one below it, as two blocks of color.

@@ -44,6 +44,7 @@ const keys = [
   ("arrows, hjkl", "move, or with Shift, move five squares"),
   ("+ -", "zoom in and out"),
   ("Tab, Shift-Tab", "go to the next feature, or the one before (also n and p)"),
+  ("Space, c", "tick a feature so that Tab skips it, or clear every tick"),
   ("f", "flag the feature under the cursor as a fake"),
   ("b, ?", "open or close this handbook"),
 ]

@@ -26,6 +26,9 @@ pub const ink = hex(0x1c1410)
 pub const white = hex(0xffffff)
 pub const haze = hex(0xd2d0cc)
 pub const cursor = hex(0xb0127c)
+pub const ticked = hex(0x2d7d46)
+pub const exposed = hex(0xd21f1f)
+pub const missed = hex(0xd96b00)
 pub const height_ink = hex(0x54422c)
 pub const road_ink = hex(0x9c3418)
 pub const stream_ink = hex(0x1558c9)

@@ -53,7 +53,6 @@ table tone_style(tone: Tone) -> Style {
 
 fn explore(edit state: App) {
   map_and_notes(state)
-  before = state.viewport.cursor
   if ui.is_pressed(:tab, help: "next") or ui.is_pressed(:char('n')) {
     state.visit(is_forward: true)
   }
@@ -62,13 +61,20 @@ fn explore(edit state: App) {
     state.visit(is_forward: false)
   }
 
+  before = state.viewport.cursor
   viewport_keys(edit state.viewport)
   if state.viewport.cursor != before { state.notice = none }
 
-  if state.game.standing() is :playing and ui.is_pressed(:char('f'), help: "flag") { state.flag() }
+  if state.game.standing() is :playing { survey_keys(edit state) }
   if ui.is_pressed(:char('b'), help: "handbook") or ui.is_pressed(:char('?')) {
     state.mode = :reading
   }
+}
+
+fn survey_keys(edit state: App) {
+  if ui.is_pressed(:char(' '), help: "tick") { state.tick() }
+  if ui.is_pressed(:char('c')) { (state.ticked, state.notice) = (Set(), none) }
+  if ui.is_pressed(:char('f'), help: "flag") { state.flag() }
 }
 
 fn pick_custom(edit state: App) {
@@ -85,7 +91,9 @@ fn pick_custom(edit state: App) {
 
 fn map_and_notes(state: App) {
   ui.with_size((columns, _) => ui.row(height: :fill, () => {
-    ui.canvas((edit frame) => drawing.draw(edit frame, state.sheet(), state.viewport))
+    ui.canvas(
+      (edit frame) => drawing.draw(edit frame, state.sheet(), state.viewport, state.marks())
+    )
 
     // The far zoom is for seeing the whole sheet, so the notes make way if they have to.
     is_in_the_way = state.viewport.zoom is :far and columns < grid.columns + notes_width

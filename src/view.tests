@@ -119,6 +119,30 @@ test "nothing is lost by flagging open country, picking a custom that doesn't ap
   expect state.game.mistakes.is_empty() and state.mode is :exploring
 }
 
+test "Space ticks a feature and moves on, and the tour then skips it" {
+  var state = sketched()
+  _ = type_keys(edit state, "\t ")
+  expect state.viewport.cursor == Point { x: 50, y: 10 }
+  expect type_keys(edit state, "p").text().contains("▲✓")
+  expect state.viewport.cursor == Point { x: 10, y: 10 }
+}
+
+test "a tick can be taken away, and there's a way out if everything is ticked" {
+  var state = sketched()
+  expect type_keys(edit state, "\t      ").text().contains("ticked everything")
+  _ = type_keys(edit state, " ")
+  expect state.ticked.size == 5
+  _ = type_keys(edit state, "c")
+  expect state.ticked.is_empty()
+}
+
+test "an exposed fake is crossed out at each zoom, and leaves the tour" {
+  var state = sketched()
+  expect type_keys(edit state, "\t\tf\rh{each("", "+", "-")}").text().contains("✗")
+  _ = type_keys(edit state, "p")
+  expect state.viewport.cursor == Point { x: 5, y: 5 }
+}
+
 test "a screen of any size can be drawn" (columns: u8, rows: u8, view: Viewport) {
   var state = App { ..sketched(), viewport: view }
   _ = type_keys(edit state, "", (Int(columns), Int(rows)))
