@@ -8,7 +8,10 @@ import ./grid { Point }
 import ./puzzle { Fake }
 import ./viewport { Viewport }
 
-pub type Mode = exploring | reading | accusing(Accusation)
+pub type Mode = exploring | reading | accusing(Accusation) | confirming(Retreat) | reporting
+
+// The ways to abandon a survey, which need a second key.
+pub type Retreat = give_up | quit
 
 // A line under the map, until the player moves on.
 pub data Notice { text: Text, tone: Tone = :plain }
@@ -143,7 +146,18 @@ pub fn App.accuse(edit self) {
   :accusing(accusation) = @mode else return
   verdict = @game.accuse(accusation.at, accusation.custom)
   @notice = notice_of(verdict, @sheet().feature(accusation.at).name)
-  @mode = :exploring
+  @mode = if @game.standing() is :playing { :exploring } else { :reporting }
+}
+
+pub fn App.give_up(edit self) {
+  @game.give_up()
+  (@mode, @notice) = (:reporting, none)
+}
+
+// Whether quitting would throw away some of the player's work.
+pub fn App.is_under_way(self) -> Bool {
+  has_begun = not (@ticked.is_empty() and @game.exposed.is_empty() and @game.mistakes.is_empty())
+  has_begun and @game.standing() is :playing
 }
 
 // A wrong accusation doesn't say whether the feature breaks some other custom.

@@ -46,6 +46,7 @@ const keys = [
   ("Tab, Shift-Tab", "go to the next feature, or the one before (also n and p)"),
   ("Space, c", "tick a feature so that Tab skips it, or clear every tick"),
   ("f", "flag the feature under the cursor as a fake"),
+  ("g", "give up, and see the fakes"),
   ("b, ?", "open or close this handbook"),
 ]
 

@@ -1,7 +1,7 @@
 // What the screen shows, and what each key does.
 import extra/term_ui as ui
 import extra/tui { Key, Run, Style }
-import ./app { App, Tone }
+import ./app { App, Retreat, Tone }
 import ./customs { Custom }
 import ./drawing
 import ./game { mistake_limit }
@@ -21,10 +21,17 @@ pub fn show(edit state: App) {
     :exploring => explore(edit state)
     :reading => read_handbook(edit state)
     :accusing(_) => pick_custom(edit state)
+    :confirming(retreat) => confirm(edit state, retreat)
+    :reporting => report(edit state)
   }
 
-  if ui.is_pressed(:char('q'), help: "quit") { ui.quit() }
+  quit_key(edit state)
   ui.key_help()
+}
+
+fn quit_key(edit state: App) {
+  if not ui.is_pressed(:char('q'), help: "quit") { return }
+  if state.is_under_way() { state.mode = :confirming(:quit) } else { ui.quit() }
 }
 
 fn title_bar(state: App) {
@@ -65,7 +72,12 @@ fn explore(edit state: App) {
   viewport_keys(edit state.viewport)
   if state.viewport.cursor != before { state.notice = none }
 
-  if state.game.standing() is :playing { survey_keys(edit state) }
+  if state.game.standing() is :playing {
+    survey_keys(edit state)
+  } else {
+    new_sheet_key(edit state)
+  }
+
   if ui.is_pressed(:char('b'), help: "handbook") or ui.is_pressed(:char('?')) {
     state.mode = :reading
   }
@@ -75,6 +87,60 @@ fn survey_keys(edit state: App) {
   if ui.is_pressed(:char(' '), help: "tick") { state.tick() }
   if ui.is_pressed(:char('c')) { (state.ticked, state.notice) = (Set(), none) }
   if ui.is_pressed(:char('f'), help: "flag") { state.flag() }
+  if ui.is_pressed(:char('g')) { state.mode = :confirming(:give_up) }
+}
+
+fn new_sheet_key(edit state: App) {
+  if ui.is_pressed(:char('r'), help: "new sheet") { state = App(app.random_sheet_number()) }
+}
+
+fn confirm(edit state: App, retreat: Retreat) {
+  map_and_notes(state)
+  question = match retreat {
+    :give_up => "Give up, and see the fakes?"
+    :quit => "Quit, and lose this survey?"
+  }
+
+  ui.dialog("confirm", question, width: :fixed(36), () => {
+    if ui.is_pressed(:char('y'), help: "yes") {
+      match retreat {
+        :give_up => state.give_up()
+        :quit => ui.quit()
+      }
+    }
+
+    if ui.is_pressed(:char('n'), help: "no") or ui.is_pressed(:escape) { state.mode = :exploring }
+    ui.key_help()
+  })
+}
+
+fn report(edit state: App) {
+  map_and_notes(state)
+  has_won = state.game.standing() is :won
+  ui.dialog("report", "Your report", width: :fixed(58), gap: 1, () => {
+    if has_won {
+      ui.text("You've exposed every fake. The map is true at last.", style: tone_style(:good))
+    } else {
+      ui.text("The survey is over, and the forger has won.", style: tone_style(:bad))
+    }
+
+    ui.column(
+      () => for fake in state.revealed() {
+        outcome = if state.game.is_exposed(fake.at) { "exposed" } else { "missed" }
+        name = state.sheet().feature(fake.at).name
+        ui.label("{outcome.pad_end(8)}{name.pad_end(22)}{handbook.heading(fake.custom)}")
+      }
+    )
+
+    if ui.is_pressed(:enter, help: "see them on the map") or ui.is_pressed(:escape) {
+      state.mode = :exploring
+      state.visit(is_forward: true)
+    }
+
+    new_sheet_key(edit state)
+    quit_key(edit state)
+    ui.key_help()
+  })
 }
 
 fn pick_custom(edit state: App) {

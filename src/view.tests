@@ -21,6 +21,10 @@ fn sketched() -> App {
 fn type_keys(edit state: App, keys: Str, size: (Int, Int) = (80, 24)) -> Frame {
   var session = ui.Session.new(size)
   session.send_keys(keys)
+  render(edit session, edit state)
+}
+
+fn render(edit session: ui.Session, edit state: App) -> Frame {
   session.render((edit provider) => with ui.View = edit provider { show(edit state) })
 }
 
@@ -143,7 +147,58 @@ test "an exposed fake is crossed out at each zoom, and leaves the tour" {
   expect state.viewport.cursor == Point { x: 5, y: 5 }
 }
 
-test "a screen of any size can be drawn" (columns: u8, rows: u8, view: Viewport) {
+test "exposing all five wins, and r then deals a new sheet" {
+  var state = sketched()
+  text = type_keys(edit state, "\t" + "\tf\r".repeat(5)).text()
+  expect text.contains("You've exposed every fake") and not text.contains("missed")
+  expect type_keys(edit state, each("r", "\rr")).text().contains("Exposed 0/5")
+  expect state.sheet_number != 0 and state.game.standing() is :playing
+}
+
+test "three mistakes or giving up ends the game, and shows what was missed" {
+  var state = sketched()
+  text = type_keys(edit state, each("\tf\r" + "\tf9\r".repeat(2), "gy")).text()
+  expect text.contains("the forger has won") and text.count("missed") == 5
+  for _ in 0..6 {
+    text_at_fake = type_keys(edit state, "\r\tf\r").text()
+    expect text_at_fake.contains("⊗!") and text_at_fake.contains("No stream or river touches")
+  }
+
+  expect state.game.exposed.is_empty()
+}
+
+test "a stray key doesn't abandon a survey" {
+  var state = sketched()
+  _ = type_keys(edit state, each("r", "gn", "gg\x1b"))
+  expect state.sheet_number == 0 and state.game.standing() is :playing and state.mode is :exploring
+}
+
+test "q asks first if there's work to lose" {
+  (keys, quits) =
+    each(("q", true), ("\t q", false), ("\t qn", false), ("\t qy", true), ("\t gyq", true))
+  var state = sketched(), session = ui.Session.new((80, 24))
+  session.send_keys(keys)
+  _ = render(edit session, edit state)
+  expect session.has_quit() == quits
+}
+
+test "no keys can crash the game or show a fake early" (choices: List<u8>) {
+  set_time_limit(120s)
+  var state = sketched(), session = ui.Session.new((80, 24))
+  _ = render(edit session, edit state)
+  for choice in choices {
+    events = session.active_events()
+    session.send_event(events[choice % events.size])
+    text = render(edit session, edit state).text()
+    if session.has_quit() { return }
+    if state.game.standing() is :playing and state.game.exposed.is_empty() {
+      expect not ["A fake!", "missed", "✗", "⊗!"].any(sign => text.contains(sign))
+    }
+  }
+}
+
+test "a screen of any size can be drawn" (columns: u8, rows: u8, view: Viewport, mode: u8) {
   var state = App { ..sketched(), viewport: view }
-  _ = type_keys(edit state, "", (Int(columns), Int(rows)))
+  keys = ["", "b", "b\t", "b\t\t", "\tf", "g", "gy", "gy\r"][mode % 8]
+  _ = type_keys(edit state, keys, (Int(columns), Int(rows)))
 }
