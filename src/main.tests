@@ -35,3 +35,15 @@ test "it says so if there's no terminal" {
   Terminal.attached = false
   expect main() == 1 and Log.lines.any(line => line.contains("can't use the terminal"))
 }
+
+test "--sheet chooses the sheet" {
+  run_as_written()
+  Env.arguments = ["--sheet", "4242"]
+  Stdin.after(1s, "q")
+  expect main() == 0 and Stdout.out.contains("Sheet 4242")
+}
+
+test "a sheet's number has to be a whole number" {
+  Env.arguments = ["--sheet", each("-1", "x", "1.5")]
+  expect main() == 2
+}

@@ -6,6 +6,8 @@ import ./grid { Point }
 import ./names { Ending }
 import ./puzzle { Puzzle }
 import ./sketches
+import ./surveyor { Place, Sight }
+import ./viewport { Zoom }
 
 const shift_tab = "\x1b[Z"
 const up = "\x1b[A"
@@ -201,4 +203,49 @@ test "a screen of any size can be drawn" (columns: u8, rows: u8, view: Viewport,
   var state = App { ..sketched(), viewport: view }
   keys = ["", "b", "b\t", "b\t\t", "\tf", "g", "gy", "gy\r"][mode % 8]
   _ = type_keys(edit state, keys, (Int(columns), Int(rows)))
+}
+
+// Presses Tab until it comes back to the first feature.
+fn tour(edit state: App) -> List<Place> {
+  var places = List<Place>()
+  loop {
+    place = surveyor.place_under_cursor(type_keys(edit state, "\t", surveyor.middle_size))
+    if places.has(place) { return places }
+    places.push(place)
+  }
+}
+
+test "a player who only reads the screen finds every fake, and makes no mistakes" {
+  set_time_limit(120s)
+  var state = App(u64(each(1..=25)))
+  places = tour(edit state)
+  sight = Sight(type_keys(edit state, "+", surveyor.close_size))
+  expect places.size == state.sheet().features().size
+
+  // The tour has come back to its start, and she now goes round again.
+  for place in places {
+    broken = sight.judge(place, places)
+    expect broken.size <= 1
+    if state.game.standing() is :won {
+      expect broken.is_empty()
+    } else {
+      _ = type_keys(edit state, if broken is [number] { "f{number}\r\t" } else { "\t" })
+    }
+  }
+
+  expect state.game.standing() is :won and state.game.mistakes.is_empty()
+}
+
+test "the map on the screen is drawn from the chart alone, whichever feature is selected" {
+  set_time_limit(120s)
+  var state = App(u64(each(1..=3)))
+  state.viewport.zoom = each(Zoom.all)
+  for (at, _) in copy state.sheet().features() {
+    state.viewport.cursor = at
+    var plain = Frame.new((70, 21)), expected = type_keys(edit state, "", (100, 24))
+    shown = expected.runs()
+    drawing.draw(edit plain, state.sheet(), state.viewport)
+    expected.put_frame(0, 1, plain)
+    expect shown == expected.runs()
+  }
 }

@@ -1,6 +1,4 @@
 // Types into the built program, PROGRAM, on a terminal of its own, and checks what it draws.
-//
-// Keep this to starting, a key or two and quitting. Test whole screens with a ui.Session.
 import exec
 import net
 import settings
@@ -28,7 +26,11 @@ fn main() {
   :started(child) = exec.start(program, options) else panic("it didn't start")
   terminal = Exec.stream(child, :input) else panic("it has no terminal")
   var screen = tui.Pane.new(80, 24, 0)
-  wait_for(terminal, edit screen, "Sheet")
+  wait_for(terminal, edit screen, "five false features")
+  terminal.add("\r".bytes)
+  wait_for(terminal, edit screen, "tab next  +")
+  terminal.add("\tf".bytes)
+  wait_for(terminal, edit screen, "Which does it break?")
   terminal.add("q".bytes)
 
   // Read to the end, since it can't end while the terminal's buffer is full.

@@ -1,0 +1,135 @@
+// A player who knows only the handbook's words, and sees only the screen, with no colors.
+//
+// She deliberately shares no code with customs.stet or chart.stet, so that a slip there, or
+// evidence that isn't drawn, makes her disagree with the game.
+import extra/tui { Frame }
+
+// Terminals of these sizes show the whole sheet below the title bar, at each zoom.
+pub const middle_size = (64 * 2 + 30, 40 + 3)
+pub const close_size = (64 * 4 + 30, 40 * 2 + 3)
+
+pub data Place { x: Int, y: Int, name: Text }
+
+// The whole sheet at the close zoom.
+pub type Sight { lines: List<List<Char>> }
+
+pub fn Sight.new(frame: Frame) -> Sight {
+  Sight { lines: frame.text().lines().map(line => line.char_list()) }
+}
+
+// The square that the cursor is on at the middle zoom, and the name at the top of the notes.
+pub fn place_under_cursor(frame: Frame) -> Place {
+  rows = frame.runs()
+  row = rows.find_where(runs => runs.any(run => run.style.reverse)) else panic("there's no cursor")
+  before = rows[row].find_where(run => run.style.reverse) else panic("it's in this row")
+  column = rows[row][..before].sum(run => run.text.char_count())
+  title = rows[1].map(run => run.text).join("")
+  name = title.split_text("╭ ").last() else panic("there are no notes")
+  Place { x: column / 2, y: row - 1, name: name.cut_text(" ─").0 }
+}
+
+// One of a square's eight characters.
+fn Sight.char(self, x: Int, y: Int, column: Int, row: Int) -> Char {
+  if not (0 <= x < 64 and 0 <= y < 40) { return ' ' }
+  @lines[1 + 2 * y + row].get(4 * x + column) else ' '
+}
+
+pub fn Sight.symbol(self, x: Int, y: Int) -> Char { @char(x, y, 1, 0) }
+
+fn Sight.ground(self, x: Int, y: Int) -> Char { @char(x, y, 3, 1) }
+
+fn Sight.is_water(self, x: Int, y: Int) -> Bool { @ground(x, y) is '~' | '-' | '≈' }
+
+fn Sight.height(self, x: Int, y: Int) -> Int {
+  if @is_water(x, y) {
+    0
+  } else {
+    @char(x, y, 2, 1).to_digit(10) else panic("no height is shown")
+  }
+}
+
+fn Sight.has_stream(self, x: Int, y: Int) -> Bool {
+  "●╵╶╰╷│╭├╴╯─┴╮┤┬┼╪╫".char_list().has(@symbol(x, y))
+}
+
+// Follows the arrow that leads out of a square.
+fn Sight.downstream(self, x: Int, y: Int) -> (Int, Int)? {
+  if @char(x, y, 3, 0) == '→' { return (x + 1, y) }
+  if @char(x, y, 1, 1) == '↓' { return (x, y + 1) }
+  if @char(x - 1, y, 3, 0) == '←' { return (x - 1, y) }
+  if @char(x, y - 1, 1, 1) == '↑' { return (x, y - 1) }
+  none
+}
+
+fn is_within(place: Place, reach: Int, is_wanted: fn(Int, Int) -> Bool) -> Bool {
+  for y in place.y - reach..=place.y + reach {
+    for x in place.x - reach..=place.x + reach {
+      if is_wanted(x, y) { return true }
+    }
+  }
+
+  false
+}
+
+// The numbers of the customs that a place breaks.
+pub fn Sight.judge(self, place: Place, places: [Place]) -> List<Int> {
+  symbol = @symbol(place.x, place.y)
+  height = @height(place.x, place.y)
+  var checks: List<(Int, Bool)> = match symbol {
+    '●' => @stream_checks(place)
+    '▓' => [(3, @span(place) <= 2)]
+    '⌂' => [(4, @is_well_named(place)), (5, @is_well_ranked(place, places))]
+    '⊗' => [(6, is_within(place, 1, (x, y) => @has_stream(x, y) or @ground(x, y) == '≈'))]
+    '¶' => [(7, is_within(place, 1, (x, y) => @symbol(x, y) is '╠' | '╣' | '╦' | '╩' | '╬'))]
+    '▲' => [(8, not is_within(place, 3, (x, y) => @height(x, y) > height))]
+    else => panic("the legend has no {symbol}")
+  }
+
+  if symbol is '⌂' | '⊗' | '¶' | '▲' {
+    checks.push((9, not is_within(place, 1, (x, y) => @ground(x, y) == 'ψ')))
+  }
+
+  checks.filter(((_, is_kept)) => not is_kept).map(((number, _)) => number)
+}
+
+fn Sight.stream_checks(self, spring: Place) -> List<(Int, Bool)> {
+  var x = spring.x, y = spring.y, has_climbed = false
+  while @downstream(x, y) is some((next_x, next_y)) {
+    if @height(next_x, next_y) > @height(x, y) { has_climbed = true }
+    (x, y) = (next_x, next_y)
+  }
+
+  [(1, not has_climbed), (2, @is_water(x, y))]
+}
+
+fn Sight.span(self, bridge: Place) -> Int {
+  var squares = 1
+  for (dx, dy) in [(1, 0), (-1, 0), (0, 1), (0, -1)] {
+    var steps = 1
+    while @symbol(bridge.x + steps * dx, bridge.y + steps * dy) == '▓' { steps += 1 }
+    squares += steps - 1
+  }
+
+  squares
+}
+
+fn Sight.is_well_named(self, village: Place) -> Bool {
+  name = village.name
+  is_within(village, 3, (x, y) => {
+    (name.ends_with("wood") and @ground(x, y) == '♣')
+      or (name.ends_with("beck") and @has_stream(x, y))
+      or (name.ends_with("bank") and @ground(x, y) == '≈')
+      or (name.ends_with("mere") and @ground(x, y) == '-')
+      or (name.ends_with("haven") and @ground(x, y) == '~')
+      or (name.ends_with("fen") and @ground(x, y) == 'ψ')
+      or (name.ends_with("bridge") and @symbol(x, y) == '▓')
+      or (name.ends_with("fell") and @height(x, y) >= 7)
+  })
+}
+
+fn Sight.is_well_ranked(self, village: Place, places: [Place]) -> Bool {
+  (prefix, some(rest)) = village.name.cut(' ') else return true
+  older = places.first_where(place => place.name == rest) else return false
+  rise = @height(village.x, village.y) - @height(older.x, older.y)
+  (prefix == "Upper" and rise > 0) or (prefix == "Nether" and rise < 0)
+}
