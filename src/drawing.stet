@@ -57,7 +57,7 @@ fn Scene.style(self, glyph: Glyph, point: Point) -> Style {
   if point == @cursor { return cursor_style }
   wash = palette.wash(@sheet.at(point))
   is_faded = @lit is some(lit) and not lit.has(point)
-  glyph.on(if is_faded { wash.mix(palette.haze, 70) } else { wash })
+  glyph.on(if is_faded { wash.mix(palette.haze, 60) } else { wash })
 }
 
 fn Scene.draw_glyphs(self, edit frame: Frame, point: Point, rows: [List<Glyph>]) {
@@ -102,8 +102,16 @@ fn Scene.draw_blocks(self, edit frame: Frame, point: Point) {
   if point.y % 2 == 1 { return }
   below = point.step(:south) else panic("the sheet has an even number of rows")
   (column, row) = @layout.corner(point)
-  block = Glyph { text: "▀", ink: far_tint(@sheet, point) }
-  frame.put(column, row, block.text, block.on(far_tint(@sheet, below)))
+  (upper, lower) = (far_tint(@sheet, point), far_tint(@sheet, below))
+
+  // Open water is always the background, so that the coast still shows without color.
+  (block, background) = match (is_open_water(@sheet, point), is_open_water(@sheet, below)) {
+    (true, true) => (Glyph { text: " ", ink: upper }, upper)
+    (true, false) => (Glyph { text: "▄", ink: lower }, upper)
+    (false, _) => (Glyph { text: "▀", ink: upper }, lower)
+  }
+
+  frame.put(column, row, block.text, block.on(background))
 }
 
 fn Scene.draw_far_symbols(self, edit frame: Frame) {
@@ -116,6 +124,10 @@ fn Scene.draw_far_symbols(self, edit frame: Frame) {
   (column, row) = @layout.corner(@cursor)
   under = @sheet.at(@cursor).feature.map(feature => glyphs.symbol(feature.kind).text)
   frame.put(column, row, under else "+", cursor_style)
+}
+
+fn is_open_water(sheet: Chart, point: Point) -> Bool {
+  sheet.at(point).ground.is_water and not sheet.has_road(point)
 }
 
 fn far_tint(sheet: Chart, point: Point) -> Tint {

@@ -57,3 +57,8 @@ test "up close, the squares within a village's reach are the only ones that don'
   beside = frame.runs()[1].filter(run => run.style.background == bright)
   expect beside.sum(run => run.text.size) == 4 * customs.nearby
 }
+
+test "from afar, land and water differ even without color" {
+  expect corner(land(["ss1", "s11"]), :far, (4, 1)) == ["+▄▀▀"]
+  expect corner(land(["1s1", "1s1"]), :far, (4, 1)) == ["+ ▀▀"]
+}

@@ -47,3 +47,14 @@ test "a sheet's number has to be a whole number" {
   Env.arguments = ["--sheet", each("-1", "x", "1.5")]
   expect main() == 2
 }
+
+test "a terminal with only sixteen colors gets a map without any" {
+  run_as_written()
+  (name, has_color) = each(("xterm", false), ("xterm-256color", true))
+  Env.vars["TERM"] = name
+  Stdin.after(1s, "\r")
+  Stdin.after(2s, "q")
+  expect main() == 0
+  expect Stdout.out.contains("48;5;") == has_color
+  expect not Stdout.out.contains(";103m")  // That's the bright yellow that fields would be.
+}

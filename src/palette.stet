@@ -30,23 +30,23 @@ pub const ticked = hex(0x2d7d46)
 pub const exposed = hex(0xd21f1f)
 pub const missed = hex(0xd96b00)
 pub const height_ink = hex(0x54422c)
-pub const road_ink = hex(0x9c3418)
+pub const road_ink = hex(0xa02818)
 pub const stream_ink = hex(0x1558c9)
 pub const wave_ink = hex(0x4a86bd)
-pub const wood_ink = hex(0x246b2e)
+pub const wood_ink = hex(0x14691e)
 pub const marsh_ink = hex(0x14666b)
 
-// From green valleys to brown summits, for heights 1 to 9.
+// From green valleys to brown summits, for heights 1 to 9. They stay distinct in 256 colors.
 const height_tints = [
-  hex(0xbfdca4),
-  hex(0xd3e6b0),
-  hex(0xe7eebf),
-  hex(0xf6f0c8),
-  hex(0xf2dfab),
-  hex(0xe9c992),
-  hex(0xdcb07e),
-  hex(0xca9670),
-  hex(0xb47d66),
+  hex(0xb0d496),
+  hex(0xc8e29a),
+  hex(0xdceeb0),
+  hex(0xf6f2ba),
+  hex(0xf4dca6),
+  hex(0xedc68e),
+  hex(0xddae7c),
+  hex(0xca926c),
+  hex(0xb07a62),
 ]
 
 // The background of a square.
