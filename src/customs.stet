@@ -75,7 +75,20 @@ pub fn surroundings(sheet: Chart, at: Point) -> List<Point> {
 }
 
 fn climb(sheet: Chart, course: [Point]) -> Text? {
+  // No square of the course is higher than any that comes before it.
+  claim (result is none) == every later in 0..course.size {
+    every earlier in 0..later {
+      sheet.at(course[later]).height <= sheet.at(course[earlier]).height
+    }
+  }
+
   for step in 1..course.size {
+    invariant every later in 0..min(step, course.size) {
+      every earlier in 0..later {
+        sheet.at(course[later]).height <= sheet.at(course[earlier]).height
+      }
+    }
+
     (from, to) = (sheet.at(course[step - 1]).height, sheet.at(course[step]).height)
     if to > from {
       return "It climbs from height {from} to {to}, {step.with_noun("square", "squares")} from its spring."
@@ -109,6 +122,11 @@ fn is_landmark(sheet: Chart, point: Point, ending: Ending) -> Bool {
 }
 
 fn false_name(sheet: Chart, at: Point, name: Str) -> Text? {
+  claim (result is none)
+    == (names.ending_of(name) is some(promised) and any near: Point {
+      at.distance(near) <= 3 and is_landmark(sheet, near, promised)
+    })
+
   ending = names.ending_of(name) else return "Its name says nothing of what's nearby."
   if at.around(nearby).any(near => is_landmark(sheet, near, ending)) { return none }
   "Its -{ending.name} promises {ending.landmark} within {nearby} squares, and there's none."
@@ -131,6 +149,10 @@ fn false_rank(sheet: Chart, at: Point, name: Str) -> Text? {
 }
 
 fn still_wheel(sheet: Chart, at: Point) -> Text? {
+  claim (result is none) == any near: Point {
+    at.distance(near) <= 1 and (sheet.has_stream(near) or sheet.at(near).ground is :river)
+  }
+
   if at.around(1).any(near => sheet.has_stream(near) or sheet.at(near).ground is :river) {
     return none
   }
@@ -139,11 +161,18 @@ fn still_wheel(sheet: Chart, at: Point) -> Text? {
 }
 
 fn no_fork(sheet: Chart, at: Point) -> Text? {
+  claim (result is none)
+    == any near: Point { at.distance(near) <= 1 and sheet.road_count(near) >= 3 }
+
   if at.around(1).any(near => sheet.road_count(near) >= 3) { return none }
   "No fork or crossroads touches it."
 }
 
 fn higher_ground(sheet: Chart, at: Point) -> Text? {
+  claim (result is none) == every near: Point {
+    if at.distance(near) <= 3 { sheet.at(near).height <= sheet.at(at).height }
+  }
+
   height = sheet.at(at).height
   top = at.around(nearby).map(near => sheet.at(near).height).max() else panic("it includes `at`")
   if top <= height { return none }
@@ -151,6 +180,10 @@ fn higher_ground(sheet: Chart, at: Point) -> Text? {
 }
 
 fn soft_ground(sheet: Chart, at: Point) -> Text? {
+  claim (result is none) == every near: Point {
+    if at.distance(near) <= 1 { sheet.at(near).ground is not :marsh }
+  }
+
   if at.around(1).any(near => sheet.at(near).ground is :marsh) {
     "It touches a marsh."
   } else {

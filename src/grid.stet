@@ -68,9 +68,22 @@ pub fn Point.is_inside(self, margin: u8) -> Bool {
 
 // The squares no more than `reach` away, including this one.
 pub fn Point.around(self, reach: u8) -> List<Point> {
+  claim every other: Point { result.has(other) == (@distance(other) <= reach) }
+
   var near = List<Point>()
   for y in max(@y - reach, 0)..min(@y + reach + 1, rows) {
-    for x in max(@x - reach, 0)..min(@x + reach + 1, columns) { near.push(Point { x, y }) }
+    invariant every other: Point {
+      near.has(other) == (@distance(other) <= reach and other.y < y)
+    }
+
+    for x in max(@x - reach, 0)..min(@x + reach + 1, columns) {
+      invariant every other: Point {
+        near.has(other)
+          == (@distance(other) <= reach and (other.y < y or (other.y == y and other.x < x)))
+      }
+
+      near.push(Point { x, y })
+    }
   }
 
   near
