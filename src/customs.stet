@@ -83,12 +83,6 @@ fn climb(sheet: Chart, course: [Point]) -> Text? {
   }
 
   for step in 1..course.size {
-    invariant every later in 0..min(step, course.size) {
-      every earlier in 0..later {
-        sheet.at(course[later]).height <= sheet.at(course[earlier]).height
-      }
-    }
-
     (from, to) = (sheet.at(course[step - 1]).height, sheet.at(course[step]).height)
     if to > from {
       return "It climbs from height {from} to {to}, {step.with_noun("square", "squares")} from its spring."

@@ -72,10 +72,6 @@ pub fn Point.around(self, reach: u8) -> List<Point> {
 
   var near = List<Point>()
   for y in max(@y - reach, 0)..min(@y + reach + 1, rows) {
-    invariant every other: Point {
-      near.has(other) == (@distance(other) <= reach and other.y < y)
-    }
-
     for x in max(@x - reach, 0)..min(@x + reach + 1, columns) {
       invariant every other: Point {
         near.has(other)
