@@ -10,8 +10,8 @@ import ./viewport { Viewport }
 
 pub type Mode = exploring | reading | accusing(Accusation) | confirming(Retreat) | reporting
 
-// The ways to abandon a survey, which need a second key.
-pub type Retreat = give_up | quit
+// The ways to throw away work, which need a second key.
+pub type Retreat = clear_ticks | give_up | quit
 
 // A line under the map, until the player moves on.
 pub data Notice { text: Text, tone: Tone = :plain }
@@ -91,6 +91,8 @@ pub fn App.tick(edit self) {
     @visit(is_forward: true)
   }
 }
+
+pub fn App.clear_ticks(edit self) { (@ticked, @mode, @notice) = (Set(), :exploring, none) }
 
 // What's been penciled on the map.
 pub fn App.marks(self) -> Map<Point, Mark> {

@@ -85,7 +85,7 @@ fn explore(edit state: App) {
 
 fn survey_keys(edit state: App) {
   if ui.is_pressed(:char(' '), help: "tick") { state.tick() }
-  if ui.is_pressed(:char('c')) { (state.ticked, state.notice) = (Set(), none) }
+  if ui.is_pressed(:char('c')) { state.mode = :confirming(:clear_ticks) }
   if ui.is_pressed(:char('f'), help: "flag") { state.flag() }
   if ui.is_pressed(:char('g')) { state.mode = :confirming(:give_up) }
 }
@@ -97,6 +97,7 @@ fn new_sheet_key(edit state: App) {
 fn confirm(edit state: App, retreat: Retreat) {
   map_and_notes(state)
   question = match retreat {
+    :clear_ticks => "Clear every tick?"
     :give_up => "Give up, and see the fakes?"
     :quit => "Quit, and lose this survey?"
   }
@@ -104,6 +105,7 @@ fn confirm(edit state: App, retreat: Retreat) {
   ui.dialog("confirm", question, width: :fixed(36), () => {
     if ui.is_pressed(:char('y'), help: "yes") {
       match retreat {
+        :clear_ticks => state.clear_ticks()
         :give_up => state.give_up()
         :quit => ui.quit()
       }

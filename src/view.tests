@@ -138,7 +138,9 @@ test "a tick can be taken away, and there's a way out if everything is ticked" {
   expect type_keys(edit state, "\t      ").text().contains("ticked everything")
   _ = type_keys(edit state, " ")
   expect state.ticked.size == 5
-  _ = type_keys(edit state, "c")
+  _ = type_keys(edit state, "cn")
+  expect state.ticked.size == 5
+  _ = type_keys(edit state, "cy")
   expect state.ticked.is_empty()
 }
 
