@@ -16,3 +16,19 @@
 5. If I name a custom that a feature breaks, I'm upheld. If I name one that it keeps, I'm not.
 6. I win when I've exposed every fake, I lose at my third wrong accusation or by giving up, and
    nothing changes the result after that.
+
+## Other rules
+- The five fakes break five different customs, and at least one is a village.
+- No real feature depends on a fake to keep a custom.
+- At least three squares lie between each building or spring and the edge, so no evidence is
+  off the sheet. No two features have the same name.
+- An accusation costs nothing if it repeats an earlier one, or if its custom doesn't bind that kind
+  of feature.
+- Any square of a stream or a bridge selects it. Below a confluence, that's the longest stream.
+- A false stream that runs uphill climbs at least two heights in all. One that stops short ends
+  clear of any water or marsh.
+- A village's name is left off the map where it has no room, but is always in the notes beside it.
+- Ticks are only the player's reminders. Tab skips ticked and exposed features, and once the game is
+  over it goes round the fakes.
+- Giving up and clearing the ticks ask first, and so does quitting once there's work to lose.
+- Nothing is saved.
