@@ -23,13 +23,13 @@ uses none, and can still be played.
 | `g`, `r`, `q` | Give up, deal a new sheet once the game is over, or quit |
 
 ## What's proved
-- An accusation against a feature that's still standing is upheld exactly when the feature breaks
-  that custom. Nothing real is ever struck off, and a true accusation never counts as a mistake.
+- During play, an accusation against a feature that isn't yet exposed is upheld exactly when the
+  feature breaks that custom. Nothing real is ever exposed, and a true accusation is never a mistake.
 - The game is lost at the third mistake or by giving up, and is otherwise won when every fake is
   exposed. After that, no accusation or giving up changes it.
-- The tests for six customs match the handbook: a stream's descent, a village's name, a mill's
-  water, an inn's fork, a beacon's summit and the distance from a marsh. That takes as given the
-  tracing of a stream's course, the meaning of each ending, and which features each custom binds.
+- Six customs are measured as the handbook words them: a stream's descent, a village's name, a
+  mill's water, an inn's fork, a beacon's summit and the distance from a marsh. Applying each to the
+  right features is only tested, and so is recognizing a stream's course, a fork or a landmark.
 
 ## What's checked as each sheet is dealt
 Each of the five fakes breaks exactly one custom, and every other feature keeps them all. It's
