@@ -24,9 +24,17 @@ pub type Game {
   // A true accusation is never held against the player.
   claim every mistake in @mistakes { not breaks(@puzzle.chart, mistake.at, mistake.custom) }
   claim @mistakes.size <= mistake_limit
+  // Nothing counts twice, for the player or against her.
+  claim every i in 0..@exposed.size {
+    every j in 0..i { @exposed[i].at != @exposed[j].at }
+  }
+  claim every i in 0..@mistakes.size {
+    every j in 0..i { @mistakes[i] != @mistakes[j] }
+  }
 
 pub fn Game.new(take dealt: Puzzle) -> Game {
   claim result.standing() is :playing and result.exposed.is_empty() and result.mistakes.is_empty()
+  claim identical(result.puzzle, dealt)
 
   Game { puzzle: dealt }
 }
@@ -40,7 +48,11 @@ pub fn Game.standing(self) -> Standing {
   if @puzzle.fakes.all(fake => @exposed.has(fake)) { :won } else { :playing }
 }
 
-pub fn Game.is_exposed(self, at: Point) -> Bool { @exposed.any(fake => fake.at == at) }
+pub fn Game.is_exposed(self, at: Point) -> Bool {
+  claim result == any custom: Custom { @exposed.has(Fake { at, custom }) }
+
+  @exposed.any(fake => fake.at == at)
+}
 
 pub fn Game.accuse(edit self, at: Point, custom: Custom) -> Verdict {
   spec is_open = (old self).standing() is :playing and not (old self).is_exposed(at)
@@ -78,5 +90,17 @@ pub fn Game.give_up(edit self) {
     identical(self, old self)
   }
 
+  // The puzzle, the exposed fakes and the mistakes all stay as they were.
+  claim identical(@puzzle, old @puzzle) and @exposed == old @exposed and @mistakes == old @mistakes
+
   if @standing() is :playing { @has_given_up = true }
+}
+
+// The player is never stuck: until the game is over, there's an accusation that would be upheld.
+pub proof fn can_always_go_on(game: Game) {
+  require game.standing() is :playing
+
+  claim any fake in game.puzzle.fakes {
+    not game.is_exposed(fake.at) and breaks(game.puzzle.chart, fake.at, fake.custom)
+  }
 }

@@ -49,3 +49,11 @@ test "giving up loses" {
   game.give_up()
   expect game.standing() is :lost
 }
+
+test "giving up keeps the score" {
+  var game = new_game()
+  expect game.accuse(mill(1), :millrace) is :upheld and game.accuse(beacon, :summit) is :wrong
+  game.give_up()
+  expect game.exposed == [Fake { at: mill(1), custom: :millrace }]
+  expect game.mistakes == [Accusation { at: beacon, custom: :summit }]
+}
