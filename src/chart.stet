@@ -61,7 +61,16 @@ pub fn Chart.has_stream_toward(self, point: Point, side: Direction) -> Bool {
   @at(point).flow == side or (point.step(side) is some(next) and @at(next).flow == side.opposite())
 }
 
+// Water runs from one square straight into the other.
+pub spec fn Chart.flows(self, from: Point, to: Point) -> Bool {
+  @at(from).flow is some(way) and to.x == from.x + way.dx and to.y == from.y + way.dy
+}
+
 pub fn Chart.has_stream(self, point: Point) -> Bool {
+  claim result
+    == (@at(point).ground is :field | :wood | :marsh
+      and (@at(point).flow is not none or any from: Point { @flows(from, point) }))
+
   not @at(point).ground.is_water and Direction.all.any(side => @has_stream_toward(point, side))
 }
 
@@ -75,10 +84,24 @@ pub fn Chart.is_wet(self, point: Point) -> Bool { @at(point).ground.is_water or 
 // The squares that water passes from here on, through any streams that it joins. The last is the
 // open water that it reaches, or the dry land where it stops.
 pub fn Chart.course(self, spring: Point) -> List<Point> {
+  claim result.size >= 1 and result[0] == spring
+  claim every step in 1..result.size { @flows(result[step - 1], result[step]) }
+
+  // It isn't cut off: the water goes no further, unless that's back to where it has been.
+  claim every next: Point {
+    if @flows(result[result.size - 1], next) { result.has(next) }
+  }
+
+  claim every later in 0..result.size {
+    every earlier in 0..later { result[earlier] != result[later] }
+  }
+
   var points: List<Point> = [spring], here = spring
   while @at(here).flow is some(direction)
       and here.step(direction) is some(next)
       and not points.has(next) {
+    invariant points.size >= 1 and points[0] == spring and points[points.size - 1] == here
+
     points.push(next)
     here = next
   }
@@ -109,17 +132,42 @@ pub fn Chart.has_road_toward(self, point: Point, side: Direction) -> Bool {
 pub fn Chart.has_road(self, point: Point) -> Bool { @at(point).roads.has(true) }
 
 // How many roads lead out of the square.
-pub fn Chart.road_count(self, point: Point) -> Int { @at(point).roads.count(crosses => crosses) }
+pub fn Chart.road_count(self, point: Point) -> Int {
+  claim result == Direction.all.count(side => @has_road_toward(point, side))
+
+  @at(point).roads.count(crosses => crosses)
+}
 
 pub fn Chart.has_bridge(self, point: Point) -> Bool {
+  claim result
+    == (@at(point).ground is :river and any side: Direction { @has_road_toward(point, side) })
+
   @at(point).ground is :river and @has_road(point)
+}
+
+// Whether `point` is this many steps along the line of a bridge that begins at `first`.
+pub spec fn Chart.is_along(self, first: Point, steps: Int, point: Point) -> Bool {
+  if @has_road_toward(first, :east) {
+    point.x == first.x + steps and point.y == first.y
+  } else {
+    point.x == first.x and point.y == first.y + steps
+  }
 }
 
 // The squares of river that a bridge spans, from its north or west end.
 pub fn Chart.deck(self, first: Point) -> List<Point> {
+  claim result.size >= 1
+  claim every step in 0..result.size { @is_along(first, step, result[step]) }
+  claim every step in 1..result.size { @has_bridge(result[step]) }
+  claim every past: Point {
+    if @is_along(first, result.size, past) { not @has_bridge(past) }
+  }
+
   way: Direction = if @has_road_toward(first, :east) { :east } else { :south }
   var points: List<Point> = [first], here = first
   while here.step(way) is some(next) and @has_bridge(next) {
+    invariant points.size >= 1 and points[points.size - 1] == here
+
     points.push(next)
     here = next
   }

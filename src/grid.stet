@@ -17,7 +17,11 @@ pub table Direction | dx: Int | dy: Int {
   west              | -1      | 0
 }
 
-pub fn Direction.opposite(self) -> Direction { Direction.all[(Int(self) + 2) % 4] }
+pub fn Direction.opposite(self) -> Direction {
+  claim result.dx == -@dx and result.dy == -@dy
+
+  Direction.all[(Int(self) + 2) % 4]
+}
 
 // Returns none if that's off the sheet.
 pub fn point(x: Int, y: Int) -> Point? { Point { x: try Column.of(x), y: try Row.of(y) } }
@@ -40,6 +44,10 @@ pub fn all_points() -> List<Point> {
 }
 
 pub fn Point.step(self, direction: Direction) -> Point? {
+  claim every next: Point {
+    (result == next) == (next.x == @x + direction.dx and next.y == @y + direction.dy)
+  }
+
   point(@x + direction.dx, @y + direction.dy)
 }
 
@@ -59,7 +67,14 @@ pub fn Point.direction_to(self, other: Point) -> Direction {
 }
 
 // The handbook's measure, in which a diagonal step counts as one square.
-pub fn Point.distance(self, other: Point) -> Int { max((@x - other.x).abs(), (@y - other.y).abs()) }
+pub fn Point.distance(self, other: Point) -> Int {
+  claim every reach: u8 {
+    (result <= reach)
+      == (-Int(reach) <= other.x - @x <= reach and -Int(reach) <= other.y - @y <= reach)
+  }
+
+  max((@x - other.x).abs(), (@y - other.y).abs())
+}
 
 // Whether at least `margin` squares lie between this one and every edge of the sheet.
 pub fn Point.is_inside(self, margin: u8) -> Bool {
