@@ -4,6 +4,7 @@
 import ./chart { Chart, Kind }
 import ./grid { Point }
 import ./names { Ending }
+import ./rulebook
 
 // How many squares away something can be and still be "nearby".
 pub const nearby = 3
@@ -34,12 +35,16 @@ pub table binds(custom: Custom, kind: Kind) -> Bool {
 }
 
 pub fn applies(sheet: Chart, at: Point, custom: Custom) -> Bool {
+  claim result == rulebook.is_bound(sheet, at, custom)
+
   sheet.at(at).feature is some(feature) and binds(custom, feature.kind)
 }
 
 // Says how the feature at this point breaks the custom. Returns none if it keeps it, if the custom
 // doesn't bind it, or if there's no feature there.
 pub fn evidence(sheet: Chart, at: Point, custom: Custom) -> Text? {
+  claim (result is none) == rulebook.keeps(sheet, at, custom)
+
   feature = try sheet.at(at).feature
   if not binds(custom, feature.kind) { return none }
   match custom {
@@ -56,6 +61,8 @@ pub fn evidence(sheet: Chart, at: Point, custom: Custom) -> Text? {
 }
 
 pub fn breaks(sheet: Chart, at: Point, custom: Custom) -> Bool {
+  claim result == not rulebook.keeps(sheet, at, custom)
+
   evidence(sheet, at, custom) is not none
 }
 
@@ -127,19 +134,26 @@ fn false_name(sheet: Chart, at: Point, name: Str) -> Text? {
 }
 
 fn false_rank(sheet: Chart, at: Point, name: Str) -> Text? {
-  (rank, older_name) = try names.offshoot_of(name)
-  older = sheet.find(older_name) else return "There's no {older_name} for it to be named after."
-  (height, older_height) = (sheet.at(at).height, sheet.at(older).height)
-  is_true = match rank {
-    :upper => height > older_height
-    :nether => height < older_height
-  }
+  claim (result is none) == rulebook.is_ranked_truly(sheet, at, name)
 
-  if is_true {
-    none
-  } else {
-    "It stands at height {height}, and {older_name} at {older_height}."
-  }
+  (rank, older_name) = try names.offshoot_of(name)
+  namesakes = villages_named(sheet, older_name)
+  if namesakes.is_empty() { return "There's no {older_name} for it to be named after." }
+  height = sheet.at(at).height
+  older = try namesakes.first_where(namesake => match rank {
+    :upper => height <= sheet.at(namesake).height
+    :nether => height >= sheet.at(namesake).height
+  })
+
+  "It stands at height {height}, and {older_name} at {sheet.at(older).height}."
+}
+
+fn villages_named(sheet: Chart, name: Str) -> List<Point> {
+  claim every at: Point { result.has(at) == rulebook.is_village(sheet, at, name) }
+
+  sheet.points_where(
+    square => square.feature is some(feature) and feature.kind is :village and feature.name == name
+  )
 }
 
 fn still_wheel(sheet: Chart, at: Point) -> Text? {

@@ -102,6 +102,13 @@ test "an offshoot needs an older village" {
   expect broken_by_village("Upper Ashwood", ["9w"]) == [:upper_nether]
 }
 
+test "only a village will do as the older village" {
+  var sheet = land(["9w1"])
+  offshoot = put(edit sheet, 0, 0, :village, "Upper Ashwood")
+  _ = put(edit sheet, 2, 0, :inn, "Ashwood")
+  expect broken(sheet, offshoot) == [:upper_nether]
+}
+
 fn broken_in_corner(take sheet: Chart, kind: Kind) -> List<Custom> {
   corner = put(edit sheet, 0, 0, kind)
   broken(sheet, corner)

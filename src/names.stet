@@ -15,6 +15,8 @@ pub table Ending | landmark: Str {
 }
 
 pub fn ending_of(name: Str) -> Ending? {
+  claim every ending: Ending { (result == ending) == name.ends_with(ending.name) }
+
   Ending.all.first_where(ending => name.ends_with(ending.name))
 }
 
@@ -26,6 +28,14 @@ pub table Rank | prefix: Str {
 
 // Returns an offshoot's rank, and the name of the older village.
 pub fn offshoot_of(name: Str) -> (Rank, Str)? {
+  claim (result is none) == not (name.starts_with("Upper ") or name.starts_with("Nether "))
+  claim if result is some((rank, older)) {
+    older == match rank {
+      :upper => name.strip_prefix("Upper ")
+      :nether => name.strip_prefix("Nether ")
+    }
+  }
+
   for rank in Rank.all {
     if name.strip_prefix(rank.prefix) is some(older) { return (rank, older) }
   }

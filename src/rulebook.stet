@@ -1,0 +1,105 @@
+// The handbook's nine customs, restated for proofs. None of this is built into the game.
+//
+// It's written from the handbook's words, with its own numbers and names, so that a slip in
+// customs.stet or names.stet can't change both.
+import ./chart { Chart }
+import ./customs { Custom }
+import ./grid { Point }
+
+// Whether there's a feature here of a kind that the custom speaks of.
+pub spec fn is_bound(sheet: Chart, at: Point, custom: Custom) -> Bool {
+  sheet.at(at).feature is some(feature) and match custom {
+    :downhill | :outfall => feature.kind is :stream
+    :narrows => feature.kind is :bridge
+    :naming | :upper_nether => feature.kind is :village
+    :millrace => feature.kind is :mill
+    :fork => feature.kind is :inn
+    :summit => feature.kind is :beacon
+    :firm_ground => feature.kind is :village | :mill | :inn | :beacon
+  }
+}
+
+// A square with no feature keeps every custom, and a feature keeps those that don't bind it.
+pub spec fn keeps(sheet: Chart, at: Point, custom: Custom) -> Bool {
+  feature = sheet.at(at).feature else return true
+  if not is_bound(sheet, at, custom) { return true }
+  match custom {
+    :downhill => never_climbs(sheet, sheet.course(at))
+    :outfall => reaches_water(sheet, sheet.course(at))
+    :narrows => is_narrow(sheet, at)
+    :naming => is_named_truly(sheet, at, feature.name)
+    :upper_nether => is_ranked_truly(sheet, at, feature.name)
+    :millrace => any near: Point {
+      at.distance(near) <= 1 and (sheet.has_stream(near) or sheet.at(near).ground is :river)
+    }
+    :fork => any near: Point { at.distance(near) <= 1 and sheet.road_count(near) >= 3 }
+    :summit => every near: Point {
+      if at.distance(near) <= 3 { sheet.at(near).height <= sheet.at(at).height }
+    }
+    :firm_ground => every near: Point {
+      if at.distance(near) <= 1 { sheet.at(near).ground is not :marsh }
+    }
+  }
+}
+
+spec fn never_climbs(sheet: Chart, course: [Point]) -> Bool {
+  every later in 0..course.size {
+    every earlier in 0..later {
+      sheet.at(course[later]).height <= sheet.at(course[earlier]).height
+    }
+  }
+}
+
+spec fn reaches_water(sheet: Chart, course: [Point]) -> Bool {
+  course.last() is some(end) and sheet.at(end).ground is :river | :lake | :sea
+}
+
+// The bridge doesn't go on over a second and a third square of river.
+spec fn is_narrow(sheet: Chart, first: Point) -> Bool {
+  not any second: Point, third: Point {
+    sheet.is_along(first, 1, second)
+      and sheet.has_bridge(second)
+      and sheet.is_along(first, 2, third)
+      and sheet.has_bridge(third)
+  }
+}
+
+spec fn is_named_truly(sheet: Chart, village: Point, name: Str) -> Bool {
+  any near: Point {
+    village.distance(near) <= 3 and is_named_for(sheet, near, name)
+  }
+}
+
+spec fn is_named_for(sheet: Chart, point: Point, name: Str) -> Bool {
+  (name.ends_with("wood") and sheet.at(point).ground is :wood)
+    or (name.ends_with("beck") and sheet.has_stream(point))
+    or (name.ends_with("bank") and sheet.at(point).ground is :river)
+    or (name.ends_with("mere") and sheet.at(point).ground is :lake)
+    or (name.ends_with("haven") and sheet.at(point).ground is :sea)
+    or (name.ends_with("fen") and sheet.at(point).ground is :marsh)
+    or (name.ends_with("bridge") and sheet.has_bridge(point))
+    or (name.ends_with("fell") and sheet.at(point).height >= 7)
+}
+
+pub spec fn is_ranked_truly(sheet: Chart, village: Point, name: Str) -> Bool {
+  height = sheet.at(village).height
+  if name.strip_prefix("Upper ") is some(older) {
+    has_village(sheet, older) and every other: Point {
+      if is_village(sheet, other, older) { height > sheet.at(other).height }
+    }
+  } else if name.strip_prefix("Nether ") is some(older) {
+    has_village(sheet, older) and every other: Point {
+      if is_village(sheet, other, older) { height < sheet.at(other).height }
+    }
+  } else {
+    true
+  }
+}
+
+spec fn has_village(sheet: Chart, name: Str) -> Bool {
+  any at: Point { is_village(sheet, at, name) }
+}
+
+pub spec fn is_village(sheet: Chart, at: Point, name: Str) -> Bool {
+  sheet.at(at).feature is some(feature) and feature.kind is :village and feature.name == name
+}
