@@ -8,10 +8,14 @@ import ./country
 import ./customs { Custom }
 import ./names { Ending }
 import ./puzzle { Fake, Puzzle, fake_count }
+import ./rulebook
 import ./siting { Plan }
+import ./streams
 
 // The same number always gives the same puzzle.
 pub fn deal(sheet_number: u64) -> Puzzle {
+  claim is_well_forged(result)
+
   var rng = random.new(sheet_number)
   loop {
     real = country.grow(edit rng)
@@ -19,9 +23,16 @@ pub fn deal(sheet_number: u64) -> Puzzle {
   }
 }
 
-// Returns none in the rare case that there's no room, or that one fake has made another true, as a
-// false stream can do for a dry mill.
+// What NOTES.md asks of a dealt sheet, beyond what's true of any Puzzle.
+pub spec fn is_well_forged(dealt: Puzzle) -> Bool {
+  every fake in dealt.fakes { rulebook.is_plain_to_see(dealt.chart, fake.at, fake.custom) }
+}
+
+// Returns none in the rare case that there's no room, or that one fake has spoiled another, as a
+// false stream does if it passes a dry mill or the end of a stream that stops short.
 fn forge(take sheet: Chart, edit rng: Rng) -> Puzzle? {
+  claim if result is some(forged) { is_well_forged(forged) }
+
   // There's always a village that isn't.
   first = one_of(edit rng, [Custom.naming, :upper_nether])
   var others = Custom.all.filter(custom => custom != first)
@@ -33,7 +44,18 @@ fn forge(take sheet: Chart, edit rng: Rng) -> Puzzle? {
     if plant(edit sheet, edit rng, custom) is some(fake) { fakes.push(fake) }
   }
 
+  if not fakes.all(fake => is_plain(sheet, fake)) { return none }
   Puzzle.of(sheet, fakes)
+}
+
+fn is_plain(sheet: Chart, fake: Fake) -> Bool {
+  claim result == rulebook.is_plain_to_see(sheet, fake.at, fake.custom)
+
+  match fake.custom {
+    :downhill => streams.climbs_plainly(sheet, fake.at)
+    :outfall => streams.stops_plainly(sheet, fake.at)
+    else => true
+  }
 }
 
 fn plant(edit sheet: Chart, edit rng: Rng, custom: Custom) -> Fake? {

@@ -1,4 +1,6 @@
-import ./grid
+import ./chart { Square }
+import ./grid { Point }
+import ./sketches { land, path }
 
 test "a sheet has five fakes, which break different customs, and one is a village" (number: u64) {
   set_time_limit(120s)
@@ -44,4 +46,61 @@ test "few countries are thrown away, and every custom gets its share of the fake
 test "a sheet's number decides all of it" {
   expect deal(7).chart == deal(7).chart and deal(7).fakes == deal(7).fakes
   expect deal(7).chart != deal(8).chart
+}
+
+// How far the course climbs in all.
+fn climb(sheet: Chart, course: [Point]) -> Int {
+  List
+    .filled_by(
+      course.size - 1,
+      step => sheet.at(course[step + 1]).height - sheet.at(course[step]).height,
+    )
+    .filter(change => change > 0)
+    .sum()
+}
+
+fn ends_in_the_clear(sheet: Chart, course: [Point]) -> Bool {
+  course[course.size - 1].around(1).all(near => {
+    sheet.at(near).ground is not :marsh and (course.has(near) or not sheet.is_wet(near))
+  })
+}
+
+// This looks at each as it's planted, since `forge` would hide a bad one by throwing the sheet
+// away.
+test "a false stream is planted to climb two heights, or to end clear of water and marsh" {
+  set_time_limit(120s)
+  var rng = random.new(each(1..=8))
+  real = country.grow(edit rng)
+  for _ in 0..8 {
+    var climbing = copy real, short = copy real
+    over = plant(edit climbing, edit rng, :downhill) else panic("there was no room")
+    expect climb(climbing, climbing.course(over.at)) >= 2
+    dry = plant(edit short, edit rng, :outfall) else panic("there was no room")
+    expect ends_in_the_clear(short, short.course(dry.at))
+  }
+}
+
+test "a false stream isn't laid past the dry end of another, as one was on sheet 1998" {
+  dealt = deal(1998)
+  expect dealt.fakes.all(
+    fake => fake.custom is not :outfall
+      or ends_in_the_clear(dealt.chart, dealt.chart.course(fake.at))
+  )
+}
+
+test "a stream that climbs just one height isn't plain enough to be a fake" {
+  (row, is_enough) = each(("5654r", false), ("5754r", true), ("5656r", true))
+  var sheet = land([row])
+  sheet.lay_stream(path(0, 0, "eeee"))
+  expect is_plain(sheet, Fake { at: Point { x: 0, y: 0 }, custom: :downhill }) == is_enough
+}
+
+test "nor is one that stops beside a marsh, open water or another stream" {
+  var sheet = land(["1111", "1111"])
+  sheet.lay_stream(path(0, 0, "ee"))
+  dry = Fake { at: Point { x: 0, y: 0 }, custom: :outfall }
+  expect is_plain(sheet, dry)
+  sheet.at(Point { x: 3, y: 1 }) =
+    each(Square { ground: :marsh }, Square { ground: :lake, height: 0 }, Square { flow: :south })
+  expect not is_plain(sheet, dry)
 }

@@ -21,6 +21,8 @@ pub type Puzzle { pub readonly chart: Chart, pub readonly fakes: List<Fake> }
 
 // Returns none unless the fakes are exactly what's wrong with the chart.
 pub fn Puzzle.of(take sheet: Chart, take fakes: List<Fake>) -> Puzzle? {
+  claim if result is some(made) { identical(made.chart, sheet) and made.fakes == fakes }
+
   if fakes.size != fake_count { return none }
   for i, fake in fakes {
     if fakes[..i].any(earlier => earlier.at == fake.at) { return none }

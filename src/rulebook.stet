@@ -1,7 +1,8 @@
-// The handbook's nine customs, restated for proofs. None of this is built into the game.
+// The handbook's nine customs, and the rule for false streams in NOTES.md, restated for proofs.
+// None of this is built into the game.
 //
-// It's written from the handbook's words, with its own numbers and names, so that a slip in
-// customs.stet or names.stet can't change both.
+// It's written from their words, with its own numbers and names, so that a slip in the
+// game's code can't change both.
 import ./chart { Chart }
 import ./customs { Custom }
 import ./grid { Point }
@@ -102,4 +103,28 @@ spec fn has_village(sheet: Chart, name: Str) -> Bool {
 
 pub spec fn is_village(sheet: Chart, at: Point, name: Str) -> Bool {
   sheet.at(at).feature is some(feature) and feature.kind is :village and feature.name == name
+}
+
+// A stream that's false in this way is false by enough to be noticed.
+pub spec fn is_plain_to_see(sheet: Chart, spring: Point, custom: Custom) -> Bool {
+  match custom {
+    :downhill => climb_in_all(sheet, sheet.course(spring)) >= 2
+    :outfall => ends_in_the_clear(sheet, sheet.course(spring))
+    else => true
+  }
+}
+
+pub spec fn climb_in_all(sheet: Chart, course: [Point]) -> Int {
+  range_list(1, course.size).sum(step => {
+    max(sheet.at(course[step]).height - sheet.at(course[step - 1]).height, 0)
+  })
+}
+
+spec fn ends_in_the_clear(sheet: Chart, course: [Point]) -> Bool {
+  course.last() is some(end) and every near: Point {
+    if end.distance(near) <= 1 {
+      sheet.at(near).ground is not :sea | :lake | :river | :marsh
+        and if sheet.has_stream(near) { course.has(near) }
+    }
+  }
 }

@@ -3,6 +3,7 @@ import random { Rng }
 import ./chart { Chart }
 import ./grid { Direction, Point }
 import ./routes { Leg }
+import ./rulebook
 
 const min_length = 6
 
@@ -52,7 +53,22 @@ fn next_square(sheet: Chart, here: Point, direction: Direction) -> Point? {
   if sheet.at(next).feature is none and not sheet.has_road(next) { next } else { none }
 }
 
+// Whether a stream that's already on the chart climbs enough for a careful eye to catch it.
+pub fn climbs_plainly(sheet: Chart, spring: Point) -> Bool {
+  total_rise(sheet, sheet.course(spring)) >= min_rise
+}
+
+// Whether a stream that's already on the chart ends clear of any marsh, and any water but its own.
+pub fn stops_plainly(sheet: Chart, spring: Point) -> Bool {
+  course = sheet.course(spring)
+  course[course.size - 1].around(1).all(near => {
+    sheet.at(near).ground is :field | :wood and (course.has(near) or not sheet.has_stream(near))
+  })
+}
+
 fn total_rise(sheet: Chart, course: [Point]) -> Int {
+  claim result == rulebook.climb_in_all(sheet, course)
+
   var rise = 0
   for step in 1..course.size {
     rise += max(sheet.at(course[step]).height - sheet.at(course[step - 1]).height, 0)
