@@ -3,7 +3,7 @@
 // A fake is sited, named and given its roads by the same code as a real feature. Only the test that
 // it has to pass is different.
 import random { Rng }
-import ./chart { Chart }
+import ./chart { Chart, Kind }
 import ./country
 import ./customs { Custom }
 import ./names { Ending }
@@ -25,7 +25,9 @@ pub fn deal(sheet_number: u64) -> Puzzle {
 
 // What NOTES.md asks of a dealt sheet, beyond what's true of any Puzzle.
 pub spec fn is_well_forged(dealt: Puzzle) -> Bool {
-  every fake in dealt.fakes { rulebook.is_plain_to_see(dealt.chart, fake.at, fake.custom) }
+  dealt.fakes.all_distinct(fake => fake.custom)
+    and (any fake in dealt.fakes { dealt.chart.at(fake.at).feature?.kind == Kind.village })
+    and every fake in dealt.fakes { rulebook.is_plain_to_see(dealt.chart, fake.at, fake.custom) }
 }
 
 // Returns none in the rare case that there's no room, or that one fake has spoiled another, as a
@@ -36,16 +38,29 @@ fn forge(take sheet: Chart, edit rng: Rng) -> Puzzle? {
   // There's always a village that isn't.
   first = one_of(edit rng, [Custom.naming, :upper_nether])
   var others = Custom.all.filter(custom => custom != first)
+  prove every custom: Custom { Custom.all.count_of(custom) == 1 }
+  prove every custom: Custom { others.count_of(custom) <= 1 }
   rng.shuffle(edit others)
+  prove not others.has(first)
+  prove every custom: Custom { others.count_of(custom) <= 1 }
+  prove others.all_distinct(custom => custom)
 
   var fakes: List<Fake> = [try plant(edit sheet, edit rng, first)]
-  for custom in others {
+  for done, custom in others {
+    invariant fakes.size >= 1 and fakes[0].custom == first
+    invariant every fake in fakes { fake.custom == first or others[..done].has(fake.custom) }
+    invariant fakes.all_distinct(fake => fake.custom)
+
     if fakes.size == fake_count { break }
     if plant(edit sheet, edit rng, custom) is some(fake) { fakes.push(fake) }
   }
 
   if not fakes.all(fake => is_plain(sheet, fake)) { return none }
-  Puzzle.of(sheet, fakes)
+  forged = try Puzzle.of(sheet, fakes)
+  prove forged.fakes.has(Fake { at: forged.fakes[0].at, custom: first })
+  prove customs.breaks(forged.chart, forged.fakes[0].at, first)
+  prove rulebook.is_bound(forged.chart, forged.fakes[0].at, first)
+  forged
 }
 
 fn is_plain(sheet: Chart, fake: Fake) -> Bool {
@@ -59,6 +74,8 @@ fn is_plain(sheet: Chart, fake: Fake) -> Bool {
 }
 
 fn plant(edit sheet: Chart, edit rng: Rng, custom: Custom) -> Fake? {
+  claim if result is some(fake) { fake.custom == custom }
+
   village = Plan.village(one_of(edit rng, Ending.all))
   plan: Plan = match custom {
     :downhill => :stream(:over_a_rise)
