@@ -2,10 +2,8 @@
 import ./chart { Chart }
 import ./customs { Custom }
 import ./drawing { Mark }
-import ./forger
 import ./game { Accusation, Game, Verdict }
 import ./grid { Point }
-import ./puzzle { Fake }
 import ./viewport { Viewport }
 
 pub type Mode = exploring | reading | accusing(Accusation) | confirming(Retreat) | reporting
@@ -29,14 +27,12 @@ pub data App {
   handbook_page: Size = 0,
 }
 
-pub fn App.new(sheet_number: u64) -> App {
-  App { sheet_number, game: Game(forger.deal(sheet_number)) }
-}
+pub fn App.new(sheet_number: u64) -> App { App { sheet_number, game: Game.deal(sheet_number) } }
 
 // A random number is kept short, so that it's easy to pass on to a friend.
 pub fn random_sheet_number() -> u64 { u64(1 + Random.below(999_999)) }
 
-pub fn App.sheet(self) -> read Chart { @game.puzzle.chart }
+pub fn App.sheet(self) -> read Chart { @game.sheet() }
 
 // Moves the cursor to the next feature of the tour, or to the one before. If there's none left,
 // it says so.
@@ -57,7 +53,7 @@ pub fn App.visit(edit self, is_forward: Bool = true) {
 
 // The tour skips what's been dealt with. At the end, it goes round the fakes.
 fn App.tour_stops(self) -> List<Point> {
-  if @game.standing() is not :playing { return @revealed().map(fake => fake.at) }
+  if @game.standing() is not :playing { return @game.revealed().map(fake => fake.at) }
   @sheet()
     .features()
     .map(((at, _)) => at)
@@ -72,13 +68,6 @@ fn tour_order(at: Point) -> (Int, Int, Int) {
 
 // Where the feature under the cursor is kept.
 pub fn App.selected(self) -> Point? { @sheet().feature_through(@viewport.cursor) }
-
-// The fakes that the player may know about: those that she's exposed, or all of them at the end.
-pub fn App.revealed(self) -> List<Fake> {
-  claim if @game.standing() is :playing { result == @game.exposed }
-
-  if @game.standing() is :playing { @game.exposed } else { @game.puzzle.fakes }
-}
 
 // Ticks the feature under the cursor and goes on to the next, or takes its tick away.
 pub fn App.tick(edit self) {
@@ -98,7 +87,7 @@ pub fn App.clear_ticks(edit self) { (@ticked, @mode, @notice) = (Set(), :explori
 pub fn App.marks(self) -> Map<Point, Mark> {
   var marks = Map<Point, Mark>()
   for at in @ticked { marks[at] = :ticked }
-  for fake in @revealed() {
+  for fake in @game.revealed() {
     marks[fake.at] = if @game.is_exposed(fake.at) { :exposed } else { :missed }
   }
 

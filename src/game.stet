@@ -1,5 +1,7 @@
-// The rules of play: what an accusation does, and when the game is over.
+// The rules of play: what an accusation does, when the game is over, and what the player may know.
+import ./chart { Chart }
 import ./customs { Custom, breaks }
+import ./forger
 import ./grid { Point }
 import ./puzzle { Fake, Puzzle }
 
@@ -14,7 +16,8 @@ pub type Standing = playing | won | lost
 pub type Verdict = upheld | wrong | already_tried | already_exposed | not_bound | too_late
 
 pub type Game {
-  pub readonly puzzle: Puzzle,
+  // This has the answers, so it's private. The interface gets `sheet` and `revealed`.
+  puzzle: Puzzle,
   pub readonly exposed: List<Fake> = [],
   pub readonly mistakes: List<Accusation> = [],
   has_given_up: Bool = false,
@@ -37,6 +40,33 @@ pub fn Game.new(take dealt: Puzzle) -> Game {
   claim identical(result.puzzle, dealt)
 
   Game { puzzle: dealt }
+}
+
+pub fn Game.deal(sheet_number: u64) -> Game {
+  claim forger.is_well_forged(result.puzzle)
+
+  Game(forger.deal(sheet_number))
+}
+
+pub fn Game.sheet(self) -> read Chart {
+  claim identical(result, @puzzle.chart)
+
+  @puzzle.chart
+}
+
+// The fakes that the player may know about: those that she's exposed, or all of them at the end.
+pub fn Game.revealed(self) -> List<Fake> {
+  claim result == if @standing() is :playing { @exposed } else { @puzzle.fakes }
+
+  if @standing() is :playing { @exposed } else { @puzzle.fakes }
+}
+
+// Says how a fake breaks its custom, once it's been revealed.
+pub fn Game.evidence(self, fake: Fake) -> Text? {
+  claim (result is not none) == @revealed().has(fake)
+
+  if not @revealed().has(fake) { return none }
+  customs.evidence(@puzzle.chart, fake.at, fake.custom)
 }
 
 pub fn Game.standing(self) -> Standing {

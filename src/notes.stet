@@ -6,7 +6,6 @@ import ./customs { Custom }
 import ./grid { Point }
 import ./handbook
 import ./names
-import ./puzzle { Fake }
 
 // These come from the chart alone, so they can't give a fake away.
 pub fn show(sheet: Chart, cursor: Point) {
@@ -27,12 +26,11 @@ pub fn show(sheet: Chart, cursor: Point) {
 }
 
 // The notes on a fake that's been revealed.
-pub fn show_fake(sheet: Chart, fake: Fake) {
+pub fn show_fake(custom: Custom, evidence: Str) {
   ui.label("A fake!", style: Style { color: :red, bold: true })
   ui.label("")
-  show_custom(fake.custom)
+  show_custom(custom)
   ui.label("")
-  evidence = customs.evidence(sheet, fake.at, fake.custom) else panic("a fake breaks its custom")
   ui.text(evidence, style: Style { color: :yellow })
 }
 

@@ -127,7 +127,7 @@ fn report(edit state: App) {
     }
 
     ui.column(
-      () => for fake in state.revealed() {
+      () => for fake in state.game.revealed() {
         outcome = if state.game.is_exposed(fake.at) { "exposed" } else { "missed" }
         name = state.sheet().feature(fake.at).name
         ui.label("{outcome.pad_end(8)}{name.pad_end(22)}{handbook.heading(fake.custom)}")
@@ -181,8 +181,8 @@ fn side_panel(state: App) {
   selected = state.selected()
   if state.mode is :accusing(accusation) {
     notes.show_charges(state.charges(accusation.at), accusation.custom)
-  } else if state.revealed().first_where(fake => fake.at == selected) is some(fake) {
-    notes.show_fake(state.sheet(), fake)
+  } else if state.game.revealed().first_where(fake => fake.at == selected) is some(fake) {
+    notes.show_fake(fake.custom, state.game.evidence(fake) else panic("it has been revealed"))
   } else {
     notes.show(state.sheet(), state.viewport.cursor)
   }
