@@ -1,8 +1,8 @@
-// A Session runs the view with no terminal.
 import extra/tui { Frame }
 import ./customs { Custom }
 import ./game { Game }
 import ./grid { Point }
+import ./keyboard { render, type_keys }
 import ./names { Ending }
 import ./puzzle { Puzzle }
 import ./sketches
@@ -18,16 +18,6 @@ const shift_right = "\x1b[1;2C"
 fn sketched() -> App {
   (sheet, fakes) = sketches.five_dry_mills()
   App { sheet_number: 0, game: Game(Puzzle.of(sheet, fakes) else panic("the sketch is a puzzle")) }
-}
-
-fn type_keys(edit state: App, keys: Str, size: (Int, Int) = (80, 24)) -> Frame {
-  var session = ui.Session.new(size)
-  session.send_keys(keys)
-  render(edit session, edit state)
-}
-
-fn render(edit session: ui.Session, edit state: App) -> Frame {
-  session.render((edit provider) => with ui.View = edit provider { show(edit state) })
 }
 
 fn screen_after(keys: Str) -> Text {
