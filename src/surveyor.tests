@@ -1,7 +1,8 @@
 // A player who knows only the handbook's words, and sees only the screen, with no colors.
 //
 // She deliberately shares no code with customs.stet or chart.stet, so that a slip there, or
-// evidence that isn't drawn, makes her disagree with the game.
+// evidence that isn't drawn, makes her disagree with the game. She takes every number from the
+// handbook on the screen, so a slip there does too.
 import extra/tui { Frame }
 
 // Terminals of these sizes show the whole sheet below the title bar, at each zoom.
@@ -9,6 +10,65 @@ pub const middle_size = (64 * 2 + 30, 40 + 3)
 pub const close_size = (64 * 4 + 30, 40 * 2 + 3)
 
 pub data Place { x: Int, y: Int, name: Text }
+
+// The page of customs as she understands it, with a # for each number that she has to look up.
+// Whoever rewords the handbook has to change this too, and then teach `judge` what it means.
+const known_page = """
+  1 Streams run downhill  A stream may run level, but it never climbs.
+  2 Streams reach water   A stream, or one that it joins, runs into a river, a lake or the sea.
+  3 Bridges seek narrows  A bridge spans no more than # squares of river.
+  4 Names tell the truth  A village's ending names what's within # squares.
+                          -wood: a wood      -beck: a stream    -bank: a river
+                          -mere: a lake      -haven: the sea    -fen: a marsh
+                          -bridge: a bridge  -fell: land # or higher
+  5 Upper and Nether      Upper X stands higher than the village X, and Nether X lower.
+  6 Mills need water      A mill touches a stream or a river. A lake or the sea won't do.
+  7 Inns wait at forks    An inn touches a square where # or # roads meet.
+  8 Beacons crown hills   No land within # squares of a beacon is higher.
+  9 Builders shun marsh   No village, mill, inn or beacon touches a marsh.
+  A diagonal step counts as one square, so eight squares touch each one.
+  """
+
+// The marks that she goes by, as the legend has to explain them.
+pub const known_marks = [
+  "● spring", "▓ bridge", "⌂ village", "⊗ mill", "¶ inn", "▲ beacon", "─ stream", "═ road",
+  "╦ fork", "╪ ford", "~ sea", "- lake", "≈ river", "♣ wood", "ψ marsh",
+]
+
+pub type Handbook {
+  max_span: Int,
+  name_reach: Int,
+  fell_height: Int,
+  fork_roads: List<Int>,
+  summit_reach: Int,
+}
+
+// Reads the handbook, which is open at its customs.
+pub fn Handbook.new(frame: Frame) -> Handbook {
+  lines = frame.text().lines()
+  shown = prose(lines[4..lines.size - 2].join(" ")).words().list()
+  known = prose(known_page).words().list()
+  if shown.size != known.size { panic("the handbook has been reworded: {shown.join(" ")}") }
+  var numbers = List<Int>()
+  for i, word in shown {
+    if known[i] == "#" {
+      numbers.push(word.to_int() else panic("{word} isn't a number"))
+    } else if word != known[i] {
+      panic("the handbook says {word}, where it said {known[i]}")
+    }
+  }
+
+  Handbook {
+    max_span: numbers[0],
+    name_reach: numbers[1],
+    fell_height: numbers[2],
+    fork_roads: [numbers[3], numbers[4]],
+    summit_reach: numbers[5],
+  }
+}
+
+// The words of some text, without its borders or its layout.
+pub fn prose(text: Str) -> Text { text.replace("│", " ").words().list().join(" ") }
 
 // The whole sheet at the close zoom.
 pub type Sight { lines: List<List<Char>> }
@@ -52,6 +112,16 @@ fn Sight.has_stream(self, x: Int, y: Int) -> Bool {
   "●╵╶╰╷│╭├╴╯─┴╮┤┬┼╪╫".char_list().has(@symbol(x, y))
 }
 
+// How many roads meet in a square, if that's two or more.
+fn Sight.roads(self, x: Int, y: Int) -> Int {
+  match @symbol(x, y) {
+    '╬' => 4
+    '╠' | '╣' | '╦' | '╩' => 3
+    '║' | '═' | '╚' | '╔' | '╝' | '╗' | '╪' | '╫' => 2
+    else => 0
+  }
+}
+
 // Follows the arrow that leads out of a square.
 fn Sight.downstream(self, x: Int, y: Int) -> (Int, Int)? {
   if @char(x, y, 3, 0) == '→' { return (x + 1, y) }
@@ -72,16 +142,16 @@ fn is_within(place: Place, reach: Int, is_wanted: fn(Int, Int) -> Bool) -> Bool 
 }
 
 // The numbers of the customs that a place breaks.
-pub fn Sight.judge(self, place: Place, places: [Place]) -> List<Int> {
+pub fn Sight.judge(self, book: Handbook, place: Place, places: [Place]) -> List<Int> {
   symbol = @symbol(place.x, place.y)
   height = @height(place.x, place.y)
   var checks: List<(Int, Bool)> = match symbol {
     '●' => @stream_checks(place)
-    '▓' => [(3, @span(place) <= 2)]
-    '⌂' => [(4, @is_well_named(place)), (5, @is_well_ranked(place, places))]
+    '▓' => [(3, @span(place) <= book.max_span)]
+    '⌂' => [(4, @is_well_named(book, place)), (5, @is_well_ranked(place, places))]
     '⊗' => [(6, is_within(place, 1, (x, y) => @has_stream(x, y) or @ground(x, y) == '≈'))]
-    '¶' => [(7, is_within(place, 1, (x, y) => @symbol(x, y) is '╠' | '╣' | '╦' | '╩' | '╬'))]
-    '▲' => [(8, not is_within(place, 3, (x, y) => @height(x, y) > height))]
+    '¶' => [(7, is_within(place, 1, (x, y) => book.fork_roads.has(@roads(x, y))))]
+    '▲' => [(8, not is_within(place, book.summit_reach, (x, y) => @height(x, y) > height))]
     else => panic("the legend has no {symbol}")
   }
 
@@ -113,9 +183,9 @@ fn Sight.span(self, bridge: Place) -> Int {
   squares
 }
 
-fn Sight.is_well_named(self, village: Place) -> Bool {
+fn Sight.is_well_named(self, book: Handbook, village: Place) -> Bool {
   name = village.name
-  is_within(village, 3, (x, y) => {
+  is_within(village, book.name_reach, (x, y) => {
     (name.ends_with("wood") and @ground(x, y) == '♣')
       or (name.ends_with("beck") and @has_stream(x, y))
       or (name.ends_with("bank") and @ground(x, y) == '≈')
@@ -123,7 +193,7 @@ fn Sight.is_well_named(self, village: Place) -> Bool {
       or (name.ends_with("haven") and @ground(x, y) == '~')
       or (name.ends_with("fen") and @ground(x, y) == 'ψ')
       or (name.ends_with("bridge") and @symbol(x, y) == '▓')
-      or (name.ends_with("fell") and @height(x, y) >= 7)
+      or (name.ends_with("fell") and @height(x, y) >= book.fell_height)
   })
 }
 

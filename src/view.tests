@@ -6,7 +6,7 @@ import ./keyboard { render, type_keys }
 import ./names { Ending }
 import ./puzzle { Puzzle }
 import ./sketches
-import ./surveyor { Place, Sight }
+import ./surveyor { Handbook, Place, Sight }
 import ./viewport { Zoom }
 
 const shift_tab = "\x1b[Z"
@@ -83,6 +83,32 @@ test "the notes name each feature and have room for all of its customs" {
     expect text.contains("╭ {feature.name} ─") and not text.contains("…")
     for custom in customs.broken(state.sheet(), at) {
       expect text.contains(handbook.heading(custom))
+    }
+  }
+}
+
+// The words of the notes, on a terminal of 80 columns.
+fn notes_text(frame: Frame) -> Text {
+  surveyor.prose(
+    frame.text()
+      .lines()
+      .map(line => line.char_list().last_items(notes_width).map(c => "{c}").join(""))
+      .join(" ")
+  )
+}
+
+test "the notes and the list of charges word each custom as the handbook does" {
+  var state = App(1)
+  for (at, feature) in copy state.sheet().features() {
+    state.viewport.cursor = at
+    beside = notes_text(type_keys(edit state, ""))
+    is_offshoot = feature.name.starts_with("Upper ") or feature.name.starts_with("Nether ")
+    for custom in state.charges(at) {
+      (heading, wording) = (handbook.heading(custom), handbook.wording(custom))
+      expect beside.contains("{heading} {wording}") == (is_offshoot or custom is not :upper_nether)
+      picked = type_keys(edit state, "f{heading.cut(' ').0}")
+      expect notes_text(picked).contains(wording) and ui.highlighted_text(picked).contains(heading)
+      _ = type_keys(edit state, "\x1b")
     }
   }
 }
@@ -210,13 +236,15 @@ fn tour(edit state: App) -> List<Place> {
 test "a player who only reads the screen finds every fake, and makes no mistakes" {
   set_time_limit(120s)
   var state = App(u64(each(1..=25)))
+  book = Handbook(type_keys(edit state, "b\t"))
+  _ = type_keys(edit state, "b")
   places = tour(edit state)
   sight = Sight(type_keys(edit state, "+", surveyor.close_size))
   expect places.size == state.sheet().features().size
 
   // The tour has come back to its start, and she now goes round again.
   for place in places {
-    broken = sight.judge(place, places)
+    broken = sight.judge(book, place, places)
     expect broken.size <= 1
     if state.game.standing() is :won {
       expect broken.is_empty()

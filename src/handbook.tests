@@ -1,0 +1,113 @@
+// Tests that the handbook agrees with the judge. The test player reads it from the screen, and has
+// to reach the game's verdict on each side of every limit.
+import extra/tui { Frame }
+import ./app { App }
+import ./chart { Chart }
+import ./drawing
+import ./game { Game }
+import ./grid { Point }
+import ./keyboard { type_keys }
+import ./puzzle { Puzzle }
+import ./sketches { land, path, put }
+import ./surveyor { Handbook, Place, Sight, prose }
+import ./viewport { Viewport }
+
+fn screen_after(keys: Str) -> Frame {
+  (sheet, fakes) = sketches.five_dry_mills()
+  var state = App {
+    sheet_number: 0,
+    game: Game(Puzzle.of(sheet, fakes) else panic("the sketch is a puzzle")),
+  }
+
+  type_keys(edit state, keys)
+}
+
+// Expects her to agree with the game about every feature in the sheet's north-west corner.
+fn expect_same_verdicts(book: Handbook, sheet: Chart) {
+  var map = Frame.new((56, 28)), screen = Frame.new((56, 29))
+  drawing.draw(edit map, sheet, Viewport { cursor: Point { x: 0, y: 0 }, zoom: :close })
+  screen.put_frame(0, 1, map)
+  (sight, features) = (Sight(screen), sheet.features())
+  places = features.map(((at, feature)) => Place { x: at.x, y: at.y, name: feature.name })
+  for i, (at, _) in features {
+    expect sight.judge(book, places[i], places)
+      == customs.broken(sheet, at).map(custom => Int(custom) + 1)
+  }
+}
+
+// All that a custom could ask about.
+type Thing = ground(Ground) | height(Int) | stream | bridge | road(Text)
+
+fn draw_thing(edit sheet: Chart, at: Point, thing: Thing) {
+  match thing {
+    :ground(ground) => sheet.at(at) = Square { ground, height: if ground.is_water { 0 } else { 1 } }
+    :height(height) => sheet.at(at).height = height
+    :stream => sheet.lay_stream(path(at.x, at.y, "s"))
+    :bridge => {
+      sheet.at(at) = Square { ground: :river, height: 0 }
+      sheet.at(at).roads = [true, false, true, false]
+    }
+    :road(sides) => for side, letter in "nesw".bytes {
+      sheet.at(at).roads[side] = sides.has(letter)
+    }
+  }
+}
+
+test "the handbook and the judge agree on every building, with each thing at each distance" {
+  set_time_limit(120s)
+  book = Handbook(screen_after("b\t"))
+  (kind, name) = each(
+    [(Kind.mill, "Ash Mill"), (:inn, "The Ash Arms"), (:beacon, "Ash Beacon")].map(
+      ((kind, name)) => (kind, "{name}")
+    ) + Ending.all.map(ending => (Kind.village, "Ash{ending.name}"))
+  )
+  things = Ground.all.map(ground => Thing.ground(ground))
+    + [5, 6, 7, 8].map(height => Thing.height(height))
+    + ["ew", "es", "nes", "nesw"].map(sides => Thing.road(sides))
+    + [Thing.stream, :bridge]
+  for thing in things {
+    for distance in 1..=5 {
+      for at in [Point { x: 6 - distance, y: 6 }, Point { x: 6 + distance, y: 6 + distance }] {
+        var sheet = Chart()
+        building = put(edit sheet, 6, 6, kind, name)
+        sheet.at(building).height = 5
+        draw_thing(edit sheet, at, thing)
+        expect_same_verdicts(book, sheet)
+      }
+    }
+  }
+}
+
+test "they agree on bridges of every span, each way" {
+  span = each(1..=6)
+  var sheet = land(["11{"r".repeat(span)}1", "r", "r", "r", "r", "r", "r"][..span + 1])
+  sheet.lay_road(path(1, 0, "e".repeat(span + 1)))
+  sheet.lay_road(path(0, 0, "s".repeat(span + 1)))
+  _ = (put(edit sheet, 2, 0, :bridge), put(edit sheet, 0, 1, :bridge))
+  expect_same_verdicts(Handbook(screen_after("b\t")), sheet)
+}
+
+test "they agree on streams that fall, run level or climb, wherever they end" {
+  var sheet = land(["5{each(4..=6)}{each(4..=6)}{each("r", "l", "s", "m", "w", "1")}"])
+  sheet.lay_stream(path(0, 0, each("ee", "eee")))
+  _ = put(edit sheet, 0, 0, :stream)
+  expect_same_verdicts(Handbook(screen_after("b\t")), sheet)
+}
+
+test "they agree on Upper and Nether, above, below and level" {
+  var sheet = land(["", "", "", "111{each(3..=5)}1w14"])
+  _ = put(edit sheet, 3, 3, :village, "{each("Upper", "Nether")} Ashwood")
+  _ = put(edit sheet, 7, 3, :village, each("Ashwood", "Elmwood"))
+  expect_same_verdicts(Handbook(screen_after("b\t")), sheet)
+}
+
+test "the legend explains the marks as the test player takes them" {
+  legend = prose(screen_after("b\t\t").text())
+  for mark in surveyor.known_marks { expect legend.contains(mark) }
+}
+
+test "the commission gives the real numbers of fakes and of wrong accusations" {
+  commission_text = prose(screen_after("b").text())
+  expect commission_text.contains("planted five false features") and puzzle.fake_count == 5
+  expect commission_text.contains("Your third wrong accusation ends") and game.mistake_limit == 3
+}
