@@ -77,15 +77,69 @@ pub fn Sight.new(frame: Frame) -> Sight {
   Sight { lines: frame.text().lines().map(line => line.char_list()) }
 }
 
-// The square that the cursor is on at the middle zoom, and the name at the top of the notes.
-pub fn place_under_cursor(frame: Frame) -> Place {
+// What's in her copy of the sheet wherever she hasn't looked yet.
+const unseen = '?'
+
+pub fn Sight.blank() -> Sight {
+  Sight { lines: List.filled(1 + 2 * 40, List.filled(4 * 64, unseen)) }
+}
+
+// Copies the part of the map that's on the screen at the close zoom, with the cursor on (x, y).
+pub fn Sight.copy_from(edit self, frame: Frame, x: Int, y: Int) {
+  lines = Sight(frame).lines
+  (cursor_column, cursor_row) = cursor_corner(frame)
+  notes_edge = lines[1].find_last_where(char => char == '╭') else panic("there are no notes")
+  for row in 1..lines.size - 2 {
+    for column, char in lines[row][..notes_edge] {
+      @lines[1 + 2 * y + row - cursor_row][4 * x + column - cursor_column] = char
+    }
+  }
+}
+
+// The first square that she hasn't seen all of.
+pub fn Sight.first_unseen(self) -> (Int, Int)? {
+  for row, line in @lines[1..] {
+    if line.find(unseen) is some(column) { return (column / 4, row / 2) }
+  }
+
+  none
+}
+
+pub fn Sight.count(self, mark: Char) -> Int {
+  @lines[1..].sum(line => line.count(char => char == mark))
+}
+
+// The squares with a feature's symbol. A bridge counts once.
+pub fn Sight.feature_squares(self) -> List<(Int, Int)> {
+  var found = List<(Int, Int)>()
+  for y in 0..40 {
+    for x in 0..64 {
+      is_bridge = @symbol(x, y) == '▓' and @symbol(x - 1, y) != '▓' and @symbol(x, y - 1) != '▓'
+      if is_bridge or @symbol(x, y) is '●' | '⌂' | '⊗' | '¶' | '▲' { found.push((x, y)) }
+    }
+  }
+
+  found
+}
+
+// The column and row of the screen where the cursor begins.
+fn cursor_corner(frame: Frame) -> (Int, Int) {
   rows = frame.runs()
   row = rows.find_where(runs => runs.any(run => run.style.reverse)) else panic("there's no cursor")
   before = rows[row].find_where(run => run.style.reverse) else panic("it's in this row")
-  column = rows[row][..before].sum(run => run.text.char_count())
-  title = rows[1].map(run => run.text).join("")
+  (rows[row][..before].sum(run => run.text.char_count()), row)
+}
+
+pub fn name_in_notes(frame: Frame) -> Text {
+  title = frame.runs()[1].map(run => run.text).join("")
   name = title.split_text("╭ ").last() else panic("there are no notes")
-  Place { x: column / 2, y: row - 1, name: name.cut_text(" ─").0 }
+  name.cut_text(" ─").0
+}
+
+// The square that the cursor is on at the middle zoom, and the name at the top of the notes.
+pub fn place_under_cursor(frame: Frame) -> Place {
+  (column, row) = cursor_corner(frame)
+  Place { x: column / 2, y: row - 1, name: name_in_notes(frame) }
 }
 
 // One of a square's eight characters.
