@@ -6,7 +6,7 @@ limits src/main.stet
 
   // Any of these would tell a fake from a real feature, so they're kept from the interface.
   only src/game may use src/customs.evidence
-  only src/puzzle, src/game may use src/customs.breaks
+  only src/puzzle may use src/customs.breaks
   only src/siting may use src/customs.broken
   only src/forger may use src/puzzle.Puzzle.of
   only src/game may use src/forger.deal

@@ -134,6 +134,21 @@ pub fn App.move_choice(edit self, step: i8) {
 }
 
 pub fn App.accuse(edit self) {
+  // It's the feature that she flagged that's judged, by the custom that she picked.
+  spec before = old @game
+  claim if old @mode is :accusing(made)
+      and before.standing() is :playing
+      and not before.is_exposed(made.at) {
+    if customs.breaks(before.sheet(), made.at, made.custom) {
+      @game.is_exposed(made.at) and @game.mistakes == before.mistakes
+    } else {
+      @game.exposed == before.exposed
+        and if customs.applies(before.sheet(), made.at, made.custom) { @game.mistakes.has(made) }
+    }
+  } else {
+    identical(@game, before)
+  }
+
   :accusing(accusation) = @mode else return
   verdict = @game.accuse(accusation.at, accusation.custom)
   @notice = notice_of(verdict, @sheet().feature(accusation.at).name)

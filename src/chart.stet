@@ -84,6 +84,8 @@ pub fn Chart.is_wet(self, point: Point) -> Bool { @at(point).ground.is_water or 
 // The squares that water passes from here on, through any streams that it joins. The last is the
 // open water that it reaches, or the dry land where it stops.
 pub fn Chart.course(self, spring: Point) -> List<Point> {
+  claim terminates
+  claim never panics
   claim result.size >= 1 and result[0] == spring
   claim every step in 1..result.size { @flows(result[step - 1], result[step]) }
 
@@ -101,8 +103,11 @@ pub fn Chart.course(self, spring: Point) -> List<Point> {
       and here.step(direction) is some(next)
       and not points.has(next) {
     invariant points.size >= 1 and points[0] == spring and points[points.size - 1] == here
+    invariant points.all_distinct(point => point.index()) and points.size <= area
+    decreases area - points.size
 
     points.push(next)
+    proof pigeonhole_in_range(points, point => point.index(), 0, area)
     here = next
   }
 
@@ -167,6 +172,7 @@ pub fn Chart.deck(self, first: Point) -> List<Point> {
   var points: List<Point> = [first], here = first
   while here.step(way) is some(next) and @has_bridge(next) {
     invariant points.size >= 1 and points[points.size - 1] == here
+    decreases area - here.index()
 
     points.push(next)
     here = next

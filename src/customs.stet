@@ -61,6 +61,8 @@ pub fn evidence(sheet: Chart, at: Point, custom: Custom) -> Text? {
 }
 
 pub fn breaks(sheet: Chart, at: Point, custom: Custom) -> Bool {
+  claim terminates
+  claim never panics
   claim result == not rulebook.keeps(sheet, at, custom)
 
   evidence(sheet, at, custom) is not none

@@ -1,10 +1,10 @@
 import extra/tui { Frame }
 import ./customs { Custom }
-import ./game { Game }
+import ./game { Accusation, Game, Standing }
 import ./grid { Point }
 import ./keyboard { render, type_keys }
 import ./names { Ending }
-import ./puzzle { Puzzle }
+import ./puzzle { Fake, Puzzle }
 import ./sketches
 import ./surveyor { Handbook, Place, Sight }
 import ./viewport { Zoom }
@@ -202,19 +202,61 @@ test "q asks first if there's work to lose" {
   expect session.has_quit() == quits
 }
 
-test "no keys can crash the game or show a fake early" (choices: List<u8>) {
+test "no keys can crash the game or show a fake early" (choices: List<u8>, exposed: u8) {
   set_time_limit(120s)
   var state = sketched(), session = ui.Session.new((80, 24))
+  if exposed % 5 > 0 { session.send_keys("\t" + "\tf\r".repeat(exposed % 5)) }
   _ = render(edit session, edit state)
   for choice in choices {
     events = session.active_events()
     session.send_event(events[choice % events.size])
     text = render(edit session, edit state).text()
     if session.has_quit() { return }
-    if state.game.standing() is :playing and state.game.exposed.is_empty() {
-      expect not ["A fake!", "missed", "✗", "⊗!"].any(sign => text.contains(sign))
+    if state.game.standing() is :playing {
+      expect not text.contains("missed") and not text.contains("⊗!")
+      expect text.count("✗") <= state.game.exposed.size
+      if text.contains("A fake!") {
+        expect state.game.exposed.any(fake => fake.at == state.selected())
+      }
     }
   }
+}
+
+// What decides the result.
+fn score(state: App) -> (Standing, List<Fake>, List<Accusation>) {
+  (state.game.standing(), state.game.exposed, state.game.mistakes)
+}
+
+test "during play, only accusing and giving up change the score" {
+  var state = sketched(), session = ui.Session.new((80, 24))
+  session.send_keys("\t\tf\r\tf9\r" + each("", " ", "b", "f", "f9", "c", "g", "q"))
+  _ = render(edit session, edit state)
+  (before, mode) = (score(state), state.mode)
+  expect before.1.size == 1 and before.2.size == 1
+  event = each(session.active_events())
+  session.send_event(event)
+  _ = render(edit session, edit state)
+  is_accusing = mode is :accusing(_) and event is :key(:enter, _)
+  is_giving_up = mode is :confirming(:give_up) and event is :key(:char('y'), _)
+  if not is_accusing and not is_giving_up { expect score(state) == before }
+}
+
+test "once the game is over, no key changes the result, short of dealing a new sheet" {
+  var state = sketched(), session = ui.Session.new((80, 24))
+  session.send_keys(each("\t" + "\tf\r".repeat(5), "\t" + "\tf9\r".repeat(3), "\t\tf\rgy"))
+  _ = render(edit session, edit state)
+  before = score(state)
+  expect before.0 is not :playing
+
+  // She may be at the report, on the map or in the handbook, and tries to carry on from there.
+  session.send_keys(each("", "\r", "\rb"))
+  _ = render(edit session, edit state)
+  event = each(session.active_events())
+  if event is :key(:char('r'), _) { return }
+  session.send_event(event)
+  session.send_keys("f6\rgy")
+  _ = render(edit session, edit state)
+  expect score(state) == before
 }
 
 test "a screen of any size can be drawn" (columns: u8, rows: u8, view: Viewport, mode: u8) {
