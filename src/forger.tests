@@ -1,4 +1,4 @@
-import ./chart { Square }
+import ./chart { Feature, Square }
 import ./grid { Point }
 import ./sketches { land, path }
 
@@ -13,6 +13,35 @@ test "a sheet has five fakes, which break different customs, and one is a villag
   for (at, _) in features {
     expect at.is_inside(customs.nearby)
     expect customs.broken(dealt.chart, at).size == if dealt.fake_at(at) is none { 0 } else { 1 }
+  }
+}
+
+fn is_named_like_its_kind(feature: Feature) -> Bool {
+  words = feature.name.words().list()
+  feature.name == words.join(" ")
+    and feature.name.bytes.all(byte => byte.is_letter() or byte == ' ')
+    and match feature.kind {
+      :stream => words is [_, "Brook"]
+      :bridge => words is [_, "Bridge"]
+      :village => words is [_] | ["Upper" | "Nether", _]
+      :mill => words is [_, "Mill"]
+      :inn => words is ["The", _, "Arms"]
+      :beacon => words is [_, "Beacon"]
+    }
+}
+
+test "every feature, fake or real, is named like its kind and can be selected" {
+  set_time_limit(120s)
+  sheet = deal(u64(each(1..=12))).chart
+  for (at, feature) in sheet.features() {
+    expect is_named_like_its_kind(feature) and sheet.feature_through(at) == at
+  }
+
+  for point in grid.all_points() {
+    if sheet.has_stream(point) or sheet.has_bridge(point) {
+      owner = sheet.feature_through(point) else panic("nothing is selected there")
+      expect sheet.has_kind(owner, if sheet.has_bridge(point) { :bridge } else { :stream })
+    }
   }
 }
 
