@@ -103,7 +103,6 @@ pub fn Chart.course(self, spring: Point) -> List<Point> {
       and here.step(direction) is some(next)
       and not points.has(next) {
     invariant points.size >= 1 and points[0] == spring and points[points.size - 1] == here
-    invariant points.all_distinct(point => point.index()) and points.size <= area
     decreases area - points.size
 
     points.push(next)

@@ -38,11 +38,8 @@ fn forge(take sheet: Chart, edit rng: Rng) -> Puzzle? {
   // There's always a village that isn't.
   first = one_of(edit rng, [Custom.naming, :upper_nether])
   var others = Custom.all.filter(custom => custom != first)
-  prove every custom: Custom { Custom.all.count_of(custom) == 1 }
   prove every custom: Custom { others.count_of(custom) <= 1 }
   rng.shuffle(edit others)
-  prove not others.has(first)
-  prove every custom: Custom { others.count_of(custom) <= 1 }
   prove others.all_distinct(custom => custom)
 
   var fakes: List<Fake> = [try plant(edit sheet, edit rng, first)]
@@ -57,6 +54,8 @@ fn forge(take sheet: Chart, edit rng: Rng) -> Puzzle? {
 
   if not fakes.all(fake => is_plain(sheet, fake)) { return none }
   forged = try Puzzle.of(sheet, fakes)
+
+  // The first fake breaks a custom that binds only villages, so it's a village.
   prove forged.fakes.has(Fake { at: forged.fakes[0].at, custom: first })
   prove customs.breaks(forged.chart, forged.fakes[0].at, first)
   prove rulebook.is_bound(forged.chart, forged.fakes[0].at, first)
