@@ -23,21 +23,43 @@ uses none, and can still be played.
 | `g`, `r`, `q` | Give up, deal a new sheet once the game is over, or quit |
 
 ## What's proved
+- All nine customs are judged as src/rulebook.stet restates them, on any chart, down to which custom
+  binds which feature. Judging never panics or hangs. A bridge is measured from the square where the
+  chart keeps it, and it's only tested that this is its north or west end.
 - During play, an accusation against a feature that isn't yet exposed is upheld exactly when the
-  feature breaks that custom. Nothing real is ever exposed, and a true accusation is never a mistake.
+  feature breaks that custom. Nothing real is ever exposed, a true accusation is never a mistake,
+  and nothing counts twice. Until the game is over, some accusation would still be upheld.
 - The game is lost at the third mistake or by giving up, and is otherwise won when every fake is
-  exposed. After that, no accusation or giving up changes it.
-- Six customs are measured as the handbook words them: a stream's descent, a village's name, a
-  mill's water, an inn's fork, a beacon's summit and the distance from a marsh. Applying each to the
-  right features is only tested, and so is recognizing a stream's course, a fork or a landmark.
+  exposed. After that, no accusation or giving up changes it. Giving up leaves the puzzle, the
+  exposed fakes and the mistakes as they were.
+- The five fakes of a dealt sheet break five different customs, and at least one is a village.
+- During play, the game's list of revealed fakes has just those that are exposed, and it explains
+  no others.
+
+The proofs stop short of the keys and the screen. Apart from judging, they cover the calls that
+return, so they don't show that a deal ever finishes.
 
 ## What's checked as each sheet is dealt
-Each of the five fakes breaks exactly one custom, and every other feature keeps them all. It's
-proved that no game can begin on a sheet that hasn't passed this check. One that fails is thrown
-away for another, and it's only tested that this is rare.
+- Each of the five fakes breaks exactly one custom, and every other feature keeps them all.
+- A false stream climbs at least two heights in all, or ends clear of any water or marsh.
+
+It's proved that every sheet that's dealt has passed both checks. One that fails is thrown away for
+another, and it's only tested that this is rare.
+
+## What the build enforces
+The answers are private to the game, and package.stet keeps the interface from calling the judge.
+Code that worked them out again for itself would still build.
 
 ## What's only tested
 - The evidence is on the screen. A test player, who shares no code with the game's rules, reads the
-  screen's characters and wins 25 sheets with no mistakes. That also tests all nine customs.
-- Fakes look like everything else. The map is drawn from a chart that doesn't record which they are.
-- How the country grows, the keys, and the rest of the interface.
+  screen's characters and wins with no mistakes. She plays 25 sheets on a very large terminal, and 6
+  at 80 by 24, by panning, with a tick or a cross on every feature.
+- The handbook agrees with the judge. She takes its numbers from the screen, and reaches the game's
+  verdict on each side of every limit. Any other change to its page of customs fails the tests.
+- Fakes look like everything else. For each way to be a fake, a hand-drawn fake and its real twin
+  get the same keys, and every character and color has to match, but for the squares of evidence.
+  On dealt sheets, the map is drawn from a chart that doesn't record which features are fakes, and
+  each feature is named like its kind.
+- Only accusing and giving up change the score, and once the game is over no key does, short of
+  dealing a new sheet.
+- How the country grows, the words that explain an exposed fake, and the rest of the interface.
