@@ -141,6 +141,12 @@ test "nothing is lost by flagging open country, picking a custom that doesn't ap
   expect state.game.mistakes.is_empty() and state.mode is :exploring
 }
 
+test "accusing a beacon of a stream's custom costs nothing" {
+  var state = sketched()
+  text = type_keys(edit state, "\tf1\r").text()
+  expect state.game.mistakes.is_empty() and text.contains("nothing to do with True Beacon")
+}
+
 test "Space ticks a feature and moves on, and the tour then skips it" {
   var state = sketched()
   _ = type_keys(edit state, "\t ")
