@@ -116,6 +116,11 @@ pub fn App.flag(edit self) {
 }
 
 pub fn App.choose(edit self, custom: Custom) {
+  // Whichever custom she picks is the one that she'll accuse it of.
+  claim if old @mode is :accusing(flagged) {
+    @mode == Mode.accusing(Accusation { at: flagged.at, custom })
+  }
+
   :accusing(Accusation { at, .. }) = @mode else return
   if @charges(at).has(custom) {
     @mode = :accusing(Accusation { at, custom })
@@ -143,7 +148,11 @@ pub fn App.accuse(edit self) {
       @game.is_exposed(made.at) and @game.mistakes == before.mistakes
     } else {
       @game.exposed == before.exposed
-        and if customs.applies(before.sheet(), made.at, made.custom) { @game.mistakes.has(made) }
+        and if customs.applies(before.sheet(), made.at, made.custom) {
+          @game.mistakes.has(made)
+        } else {
+          @game.mistakes == before.mistakes
+        }
     }
   } else {
     identical(@game, before)

@@ -147,6 +147,20 @@ test "accusing a beacon of a stream's custom costs nothing" {
   expect state.game.mistakes.is_empty() and text.contains("nothing to do with True Beacon")
 }
 
+test "Enter accuses by the last number that was pressed, whatever was picked before it" {
+  // These lead to the real beacon and to a fake mill.
+  var state = sketched()
+  _ = type_keys(edit state, each("\tf", "\t\tf") + each("", "j", "k", "1", "9", "3j", "7k"))
+  custom = each(Custom.all)
+  var expected = copy state
+  _ = expected.game.accuse(state.viewport.cursor, custom)
+
+  picked = type_keys(edit state, "{Int(custom) + 1}")
+  expect ui.highlighted_text(picked).contains(handbook.heading(custom))
+  _ = type_keys(edit state, "\r")
+  expect score(state) == score(expected)
+}
+
 test "Space ticks a feature and moves on, and the tour then skips it" {
   var state = sketched()
   _ = type_keys(edit state, "\t ")
