@@ -122,20 +122,24 @@ pub fn App.choose(edit self, custom: Custom) {
   }
 
   :accusing(Accusation { at, .. }) = @mode else return
-  if @charges(at).has(custom) {
-    @mode = :accusing(Accusation { at, custom })
-    @notice = none
+  @mode = :accusing(Accusation { at, custom })
+  @notice = if @charges(at).has(custom) {
+    none
   } else {
-    @notice = notice_of(:not_bound, @sheet().feature(at).name)
+    notice_of(:not_bound, @sheet().feature(at).name)
   }
 }
 
-// Moves the choice down the list of charges, or up it if `step` is negative.
-pub fn App.move_choice(edit self, step: i8) {
-  :accusing(accusation) = @mode else return
-  charges = @charges(accusation.at)
-  position = charges.find(accusation.custom) else panic("only a charge can be chosen")
-  @choose(charges[(position + step).floor_mod(charges.size)])
+// Moves the choice to the next charge in the list, or to the one before.
+pub fn App.move_choice(edit self, is_forward: Bool) {
+  :accusing(Accusation { at, custom }) = @mode else return
+  var charges = @charges(at)
+  if not is_forward { charges.reverse() }
+  ahead = charges.first_where(charge => {
+    if is_forward { Int(charge) > Int(custom) } else { Int(charge) < Int(custom) }
+  })
+
+  @choose(ahead else charges[0])
 }
 
 pub fn App.accuse(edit self) {

@@ -147,8 +147,11 @@ fn report(edit state: App) {
 
 fn pick_custom(edit state: App) {
   map_and_notes(state)
-  if ui.is_pressed(:down, help: "choose") or ui.is_pressed(:char('j')) { state.move_choice(1) }
-  if ui.is_pressed(:up) or ui.is_pressed(:char('k')) { state.move_choice(-1) }
+  if ui.is_pressed(:down, help: "choose") or ui.is_pressed(:char('j')) {
+    state.move_choice(is_forward: true)
+  }
+
+  if ui.is_pressed(:up) or ui.is_pressed(:char('k')) { state.move_choice(is_forward: false) }
   for custom in Custom.all {
     if ui.is_pressed(:char(Char(u8('1' + Int(custom))))) { state.choose(custom) }
   }

@@ -161,6 +161,16 @@ test "Enter accuses by the last number that was pressed, whatever was picked bef
   expect score(state) == score(expected)
 }
 
+test "the arrows go round the customs that apply, even from one that doesn't" {
+  // A mill's customs are 6 and 9.
+  (keys, number) =
+    each(("j", 9), ("jj", 6), ("k", 9), ("kk", 6), ("7j", 9), ("7k", 6), ("1j", 6), ("1k", 9))
+  var state = sketched()
+  picked = type_keys(edit state, "\t\tf{keys}")
+  expect ui.highlighted_text(picked).contains(handbook.heading(Custom.all[number - 1]))
+  expect not picked.text().contains("nothing to do with")
+}
+
 test "Space ticks a feature and moves on, and the tour then skips it" {
   var state = sketched()
   _ = type_keys(edit state, "\t ")
