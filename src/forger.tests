@@ -1,5 +1,5 @@
 import ./chart { Feature, Square }
-import ./grid { Point }
+import ./grid { Direction, Point }
 import ./sketches { land, path }
 
 test "a sheet has five fakes, which break different customs, and one is a village" (number: u64) {
@@ -42,6 +42,39 @@ test "every feature, fake or real, is named like its kind and can be selected" {
       owner = sheet.feature_through(point) else panic("nothing is selected there")
       expect sheet.has_kind(owner, if sheet.has_bridge(point) { :bridge } else { :stream })
     }
+  }
+}
+
+// Whether there's a way with dry feet and no bridges.
+fn can_walk(sheet: Chart, start: Point, goal: Point) -> Bool {
+  var reached = Set.of([start]), waiting: List<Point> = [start]
+  while waiting.pop() is some(here) {
+    for next in Direction.all.filter_map(side => here.step(side)) {
+      if sheet.at(next).ground.is_water or reached.has(next) { continue }
+      reached.add(next)
+      waiting.push(next)
+    }
+  }
+
+  reached.has(goal)
+}
+
+test "every bridge, fake or real, runs from one bank to another that the water cuts off from it" {
+  set_time_limit(120s)
+  sheet = deal(u64(each(1..=30))).chart
+  for (at, feature) in sheet.features() {
+    if feature.kind is not :bridge { continue }
+    deck = sheet.deck(at)
+    banks = deck
+      .flat_map(point => {
+        Direction.all
+          .filter(side => sheet.has_road_toward(point, side))
+          .filter_map(side => point.step(side))
+      })
+      .filter(point => not deck.has(point))
+
+    expect banks.size == 2 and banks.all(bank => not sheet.at(bank).ground.is_water)
+    expect not can_walk(sheet, banks[0], banks[1])
   }
 }
 
