@@ -24,6 +24,7 @@
   off the sheet. No two features have the same name.
 - An accusation costs nothing if it repeats an earlier one, or if its custom doesn't bind that kind
   of feature.
+- A bridge, fake or real, joins two banks that have no way between them by land.
 - Any square of a stream or a bridge selects it. Below a confluence, that's the longest stream.
 - A false stream that runs uphill climbs at least two heights in all. One that stops short ends
   clear of any water or marsh: none touches its last square, not even another stream.

@@ -142,8 +142,9 @@ test "a false stream is planted to climb two heights, or to end clear of water a
   }
 }
 
-test "a false stream isn't laid past the dry end of another, as one was on sheet 1998" {
-  dealt = deal(1998)
+test "a false stream isn't laid past the dry end of another" {
+  // The first country that's grown for sheet 32481 has one, and so has to be thrown away.
+  dealt = deal(each(1998, 32481))
   expect dealt.fakes.all(
     fake => fake.custom is not :outfall
       or ends_in_the_clear(dealt.chart, dealt.chart.course(fake.at))

@@ -28,14 +28,32 @@ pub fn serve_village(edit sheet: Chart, edit rng: Rng, village: Point) -> Bool {
 // Returns false, with the work half done, if it can't.
 pub fn build_bridge(edit sheet: Chart, edit rng: Rng, first: Point) -> Bool {
   crossing = crossing_from(sheet, first) else return false
+  banks = [crossing[0], crossing[crossing.size - 1]]
+
+  // Such a bridge would only clip a bulge in the river's side.
+  if is_joined_by_land(sheet, banks[0], banks[1]) { return false }
   sheet.lay_road(crossing)
-  for bank in [crossing[0], crossing[crossing.size - 1]] {
+  for bank in banks {
     approach = way_out(sheet, edit rng, bank, crossing) else return false
     if approach.size > max_lane_length { return false }
     lay(edit sheet, approach)
   }
 
   true
+}
+
+fn is_joined_by_land(sheet: Chart, from: Point, to: Point) -> Bool {
+  walk = routes.cheapest(
+    from,
+    0,
+    point => point == to,
+    (here, direction) => {
+      next = try here.step(direction)
+      if sheet.at(next).ground.is_water { none } else { Leg { to: next, cost: 1 } }
+    },
+  )
+
+  walk is not none
 }
 
 // The shortest straight way over the river at this square, from bank to bank. It's none unless the
