@@ -31,6 +31,14 @@ test "a village's name is printed beside it, clear of streams" {
   expect corner(sheet, :middle, (10, 2)) == ["Ashbeck", "⌂ ╶─≈"]
 }
 
+test "a name doesn't hide the water that a stream runs into" {
+  var sheet = land(["1", "1llll"])
+  sheet.lay_stream(path(2, 0, "s"))
+  sheet.lay_road(path(0, 1, "seeee"))
+  _ = put(edit sheet, 0, 1, :village, "Ashmere")
+  expect corner(sheet, :middle, (12, 3))[1] == "⌂ - - - -"
+}
+
 test "a road fords a stream, bridges a river and forks" {
   var sheet = land(["111rr1", "111rr1", "1r1rr1"])
   sheet.lay_stream(path(1, 0, "ss"))
