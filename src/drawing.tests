@@ -1,3 +1,4 @@
+import ./forger
 import ./sketches { land, path, put }
 import ./viewport { Zoom }
 
@@ -37,6 +38,25 @@ test "a name doesn't hide the water that a stream runs into" {
   sheet.lay_road(path(0, 1, "seeee"))
   _ = put(edit sheet, 0, 1, :village, "Ashmere")
   expect corner(sheet, :middle, (12, 3))[1] == "⌂ - - - -"
+}
+
+test "no name is printed over a feature, a road, or a stream from its spring to its mouth" {
+  set_time_limit(120s)
+  sheet = forger.deal(u64(each(1..=12))).chart
+  kept_clear = sheet.points_where(square => square.roads.has(true))
+    + sheet.features().flat_map(((at, feature)) => {
+      if feature.kind is :stream { sheet.course(at) } else { [at] }
+    })
+
+  for zoom in [Zoom.middle, :close] {
+    scale = zoom.scale
+    lines = corner(sheet, zoom, (grid.columns * scale, grid.rows * scale / 2))
+    expect lines.any(line => line.bytes.any(byte => byte.is_letter()))
+    for point in kept_clear {
+      shown = lines[point.y * scale / 2].pad_end(grid.columns * scale).char_list()
+      expect not shown[point.x * scale..][..scale].any(char => char is 'a'..='z' | 'A'..='Z')
+    }
+  }
 }
 
 test "a road fords a stream, bridges a river and forks" {
