@@ -28,7 +28,8 @@
 - Any square of a stream or a bridge selects it. Below a confluence, that's the longest stream.
 - A false stream that runs uphill climbs at least two heights in all. One that stops short ends
   clear of any water or marsh: none touches its last square, not even another stream.
-- A village's name is left off the map where it has no room, but is always in the notes beside it.
+- A village's name never covers a feature, a road, a stream or the water that a stream runs into.
+  It's left off the map where it has no room, but is always in the notes beside it.
 - Ticks are only the player's reminders. Tab skips ticked and exposed features, and once the game is
   over it goes round the fakes.
 - Giving up and clearing the ticks ask first, and so does quitting once there's work to lose.

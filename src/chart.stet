@@ -74,7 +74,7 @@ pub fn Chart.has_stream(self, point: Point) -> Bool {
   not @at(point).ground.is_water and Direction.all.any(side => @has_stream_toward(point, side))
 }
 
-// Whether the square has nothing on it but its ground.
+// Whether the square has nothing on it but its ground. Open water that a stream runs into is bare.
 pub fn Chart.is_bare(self, point: Point) -> Bool {
   @at(point).feature is none and not @has_stream(point) and not @has_road(point)
 }

@@ -1,6 +1,6 @@
 // Finds room on the map for the villages' names.
 import ./chart { Chart }
-import ./grid { Point }
+import ./grid { Direction, Point }
 import ./viewport { Zoom }
 
 // The text begins at the top left corner of `start`.
@@ -15,7 +15,7 @@ pub fn place(sheet: Chart, zoom: Zoom) -> List<Label> {
 
     // The extra column keeps a gap after the name.
     spots = spots_around(at, (feature.name.size + 1).ceil_div(zoom.scale)).filter(spot => {
-      spot.all(point => sheet.is_bare(point) and not taken.has(point))
+      spot.all(point => can_cover(sheet, point) and not taken.has(point))
         and belongs_to(sheet, at, spot)
     })
 
@@ -25,6 +25,11 @@ pub fn place(sheet: Chart, zoom: Zoom) -> List<Label> {
   }
 
   placed
+}
+
+// The water that a stream runs into has to show, or the stream would seem to stop short.
+fn can_cover(sheet: Chart, point: Point) -> Bool {
+  sheet.is_bare(point) and not Direction.all.any(side => sheet.has_stream_toward(point, side))
 }
 
 // Each run of `length` squares along a row that comes within two squares of `at`.
