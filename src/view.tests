@@ -190,6 +190,12 @@ test "a tick can be taken away, and there's a way out if everything is ticked" {
   expect state.ticked.is_empty()
 }
 
+test "taking a tick away takes back the notice that everything is ticked" {
+  var state = sketched()
+  expect type_keys(edit state, "\t      ").text().contains("ticked everything")
+  expect not type_keys(edit state, " ").text().contains("ticked everything")
+}
+
 test "an exposed fake is crossed out at each zoom, and leaves the tour" {
   var state = sketched()
   expect type_keys(edit state, "\t\tf\rh{each("", "+", "-")}").text().contains("✗")
