@@ -196,6 +196,23 @@ test "taking a tick away takes back the notice that everything is ticked" {
   expect not type_keys(edit state, " ").text().contains("ticked everything")
 }
 
+test "a notice about the ticks or the cursor goes as soon as it stops being true" {
+  set_time_limit(120s)
+  (keys, notice) = each(("\t      ", "ticked everything"), ("\thf", "nothing to flag here"))
+  var state = sketched(), session = ui.Session.new((80, 24))
+  session.send_keys(keys)
+  expect render(edit session, edit state).text().contains(notice)
+
+  // She presses any key, and goes through with whatever it begins.
+  session.send_event(each(session.active_events()))
+  session.send_keys(each("", "y", "\r"))
+  text = render(edit session, edit state).text()
+  if text.contains("nothing to flag here") { expect state.selected() is none }
+  if text.contains("ticked everything") {
+    expect state.sheet().features().all(((at, _)) => state.ticked.has(at))
+  }
+}
+
 test "an exposed fake is crossed out at each zoom, and leaves the tour" {
   var state = sketched()
   expect type_keys(edit state, "\t\tf\rh{each("", "+", "-")}").text().contains("✗")
