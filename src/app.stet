@@ -74,6 +74,7 @@ pub fn App.tick(edit self) {
   at = @selected() else return
   if @ticked.has(at) {
     @ticked.retain(other => other != at)
+    @notice = none
   } else {
     @ticked.add(at)
     @viewport.cursor = at
