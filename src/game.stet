@@ -58,6 +58,9 @@ pub fn Game.sheet(self) -> read Chart {
 pub fn Game.revealed(self) -> List<Fake> {
   claim result == if @standing() is :playing { @exposed } else { @puzzle.fakes }
 
+  // She's never shown a fake that she could still expose for herself.
+  claim every fake in result { @is_exposed(fake.at) or @standing() is not :playing }
+
   if @standing() is :playing { @exposed } else { @puzzle.fakes }
 }
 
