@@ -7,6 +7,14 @@
   as a wrong accusation, and she isn't told that the feature is a fake.
 - It doesn't say what a feature is. Streams, bridges, villages, mills, inns and beacons are
   features. The land, the open water and the roads are their surroundings, and can't be accused.
+- It says that only their surroundings give the fakes away. May counting narrow the search? Today it
+  does, since a real country has a fixed mix of villages. Offshoots aside, a village whose ending no
+  other has is hardly ever a fake, which clears two villages in five. Of two -bridge villages, or of
+  four offshoots, one is a fake. A more random mix would blur this, but would change every sheet,
+  and some would lack some endings.
+- It doesn't say whose the water is below a confluence. It's the longest stream's, even if that's a
+  fake, as it is on one sheet in three. Once that fake is exposed, the notes say "A fake!" on
+  squares that a real stream also runs through. They could go to the real stream from then on.
 
 ## Rules that must always hold
 1. Every real feature keeps every custom in the handbook.
@@ -23,7 +31,7 @@
 - At least three squares lie between each building or spring and the edge, so no evidence is
   off the sheet. No two features have the same name.
 - An accusation costs nothing if it repeats an earlier one, or if its custom doesn't bind that kind
-  of feature.
+  of feature. Its number can still be picked, but the arrows skip it.
 - A bridge, fake or real, joins two banks that have no way between them by land.
 - Any square of a stream or a bridge selects it. Below a confluence, that's the longest stream.
 - A false stream that runs uphill climbs at least two heights in all. One that stops short ends

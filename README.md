@@ -29,6 +29,7 @@ uses none, and can still be played.
 - During play, an accusation against a feature that isn't yet exposed is upheld exactly when the
   feature breaks that custom. Nothing real is ever exposed, a true accusation is never a mistake,
   and nothing counts twice. Until the game is over, some accusation would still be upheld.
+- The custom that you pick is the one that's judged. One that doesn't bind the feature is free.
 - The game is lost at the third mistake or by giving up, and is otherwise won when every fake is
   exposed. After that, no accusation or giving up changes it. Giving up leaves the puzzle, the
   exposed fakes and the mistakes as they were.
@@ -48,7 +49,8 @@ another, and it's only tested that this is rare.
 
 ## What the build enforces
 The answers are private to the game, and package.stet keeps the interface from calling the judge.
-Code that worked them out again for itself would still build.
+Code that worked them out again for itself, or that gave up on a copy of the game, would still
+build.
 
 ## What's only tested
 - The evidence is on the screen. A test player, who shares no code with the game's rules, reads the
@@ -59,7 +61,10 @@ Code that worked them out again for itself would still build.
 - Fakes look like everything else. For each way to be a fake, a hand-drawn fake and its real twin
   get the same keys, and every character and color has to match, but for the squares of evidence.
   On dealt sheets, the map is drawn from a chart that doesn't record which features are fakes, and
-  each feature is named like its kind.
+  each feature is named like its kind. Counting villages can still hint at a fake (see NOTES.md).
 - Only accusing and giving up change the score, and once the game is over no key does, short of
   dealing a new sheet.
+- Each number key picks its own custom.
+- On 30 sheets, every bridge joins two banks that have no way between them by land. On 12, no name
+  covers a feature, a road, a stream or its mouth.
 - How the country grows, the words that explain an exposed fake, and the rest of the interface.
