@@ -67,7 +67,17 @@ fn tour_order(at: Point) -> (Int, Int, Int) {
 }
 
 // Where the feature under the cursor is kept.
-pub fn App.selected(self) -> Point? { @sheet().feature_through(@viewport.cursor) }
+pub fn App.selected(self) -> Point? {
+  spec here = @sheet().features_through(@viewport.cursor)
+  claim if result is some(at) { here.has(at) } else { here.is_empty() }
+
+  // A revealed fake is never selected on a square that anything real runs through.
+  claim if @game.revealed().any(fake => fake.at == result) {
+    every at in here { any custom: Custom { customs.breaks(@sheet(), at, custom) } }
+  }
+
+  @sheet().feature_through(@viewport.cursor)
+}
 
 // Ticks the feature under the cursor and goes on to the next, or takes its tick away.
 pub fn App.tick(edit self) {

@@ -205,9 +205,13 @@ pub fn Chart.extent(self, at: Point) -> List<Point> {
   }
 }
 
+// Where each feature that's drawn on this square is kept, in reading order.
+pub fn Chart.features_through(self, point: Point) -> List<Point> {
+  @features().map(((at, _)) => at).filter(at => @extent(at).has(point))
+}
+
 // Where the feature that's drawn on this square is kept. Below a confluence, that's the longest of
 // the streams.
 pub fn Chart.feature_through(self, point: Point) -> Point? {
-  drawn_here = @features().map(((at, _)) => at).filter(at => @extent(at).has(point))
-  try drawn_here.max_by(at => @extent(at).size)
+  try @features_through(point).max_by(at => @extent(at).size)
 }

@@ -1,11 +1,15 @@
 // Tests of whose the water is below a confluence, before and after a false stream is revealed.
+import extra/tui { Frame }
 import ./app { App }
-import ./chart { Square }
+import ./chart { Chart, Kind, Square }
+import ./customs
 import ./game { Game }
 import ./grid { Point }
 import ./keyboard { type_keys }
+import ./palette
 import ./puzzle { Fake, Puzzle }
 import ./sketches { path, put }
+import ./surveyor
 
 // The false stream runs east from here, over a rise, and its last square on land is at x = 29.
 const spring = Point { x: 10, y: 20 }
@@ -96,4 +100,66 @@ test "of two real streams that are as long, it goes to the one whose spring is f
   _ = type_at(edit state, spring.x, "f1\r")
   expect has_ordinary_notes(type_at(edit state, 25, ""), "Stan Brook")
   expect has_ordinary_notes(type_at(edit state, 26, ""), "Yew Brook")
+}
+
+// A stream's squares on land, from its spring down.
+fn land_course(sheet: Chart, from: Point) -> List<Point> {
+  sheet.course(from).filter(point => sheet.at(point).height > 0)
+}
+
+// Expects just these squares to keep their color, of those that a screen of 80 by 24 shows up
+// close.
+fn expect_lit(screen: Frame, state: App, lit: [Point]) {
+  backgrounds = screen.runs().map(runs => {
+    runs.flat_map(run => List.filled(run.text.char_count(), run.style.background))
+  })
+
+  layout = state.viewport.layout(50, 21)
+  for point in state.viewport.cursor.around(4) {
+    if point == state.viewport.cursor { continue }
+    (column, row) = layout.corner(point)
+    has_color = backgrounds[1 + row][column] == palette.wash(state.sheet().at(point)).color()
+    expect has_color == lit.has(point)
+  }
+}
+
+// The first game from this number on whose false stream shares water.
+fn game_with_shared_water(from: u64) -> (App, Point) {
+  for number in from..from + 20 {
+    state = App(number)
+    springs = state.sheet().points_where(square => square.feature?.kind == Kind.stream)
+    fake = springs.first_where(at => customs.breaks(state.sheet(), at, :downhill)) else continue
+    mouth = land_course(state.sheet(), fake).last()
+    if springs.count(at => land_course(state.sheet(), at).last() == mouth) > 1 {
+      return (state, fake)
+    }
+  }
+
+  panic("none of those sheets has one")
+}
+
+test "on dealt sheets, water is the longest stream's, and a revealed fake's only if it's alone" {
+  set_time_limit(120s)
+  var (state, fake) = game_with_shared_water(u64(20 * each(0..8)))
+  (keys, is_revealed) = each(("f2\r", false), ("f1\r", true), ("gy\r", true))
+  state.viewport.cursor = fake
+  _ = type_keys(edit state, "+{keys}")
+
+  sheet = copy state.sheet()
+  streams = sheet
+    .points_where(square => square.feature?.kind == Kind.stream)
+    .map(at => land_course(sheet, at))
+  for point in land_course(sheet, fake) {
+    var owner = fake, longest = 0
+    for stream in streams {
+      if is_revealed and stream[0] == fake { continue }
+      if stream.has(point) and stream.size > longest { (owner, longest) = (stream[0], stream.size) }
+    }
+
+    state.viewport.cursor = point
+    screen = type_keys(edit state, "")
+    expect state.selected() == owner and surveyor.name_in_notes(screen) == sheet.feature(owner).name
+    expect screen.text().contains("A fake!") == (is_revealed and owner == fake)
+    expect_lit(screen, state, sheet.course(owner))
+  }
 }
