@@ -12,18 +12,17 @@
   other has is hardly ever a fake, which clears two villages in five. Of two -bridge villages, or of
   four offshoots, one is a fake. A more random mix would blur this, but would change every sheet,
   and some would lack some endings.
-- It doesn't say whose the water is below a confluence. It's the longest stream's, even if that's a
-  fake, as it is on one sheet in three. Once that fake is exposed, the notes say "A fake!" on
-  squares that a real stream also runs through. They could go to the real stream from then on.
 
 ## Rules that must always hold
 1. Every real feature keeps every custom in the handbook.
 2. Every fake breaks exactly one custom.
-3. A fake looks like anything else of its kind, until I expose it or the game ends.
+3. A fake is revealed once I expose it or the game ends. Until then it looks like anything else of
+   its kind, and the screen and the keys treat it as they would a real feature.
 4. I can expose every fake from what the screen shows.
 5. If I name a custom that a feature breaks, I'm upheld. If I name one that it keeps, I'm not.
 6. I win when I've exposed every fake, I lose at my third wrong accusation or by giving up, and
    nothing changes the result after that.
+7. The notes never say "A fake!" on a square that a real stream runs through.
 
 ## Other rules
 - The five fakes break five different customs, and at least one is a village.
@@ -33,7 +32,11 @@
 - An accusation costs nothing if it repeats an earlier one, or if its custom doesn't bind that kind
   of feature. Its number can still be picked, but the arrows skip it.
 - A bridge, fake or real, joins two banks that have no way between them by land.
-- Any square of a stream or a bridge selects it. Below a confluence, that's the longest stream.
+- Any square of a bridge, or of a stream on land, selects it. Below a confluence, that's the longest
+  stream that isn't a revealed fake. A tie goes to the spring that's further north, and then west.
+- Exposing a stream from a square that it shares moves the cursor to its spring.
+- Up close, the selected stream keeps its color all the way to its end, whoever holds the water
+  below a confluence, since its customs ask about all of it. So does a revealed fake.
 - A false stream that runs uphill climbs at least two heights in all. One that stops short ends
   clear of any water or marsh: none touches its last square, not even another stream.
 - A village's name never covers a feature, a road, a stream or the water that a stream runs into.

@@ -13,3 +13,6 @@ limits src/main.stet
   only src/forger may use src/country.grow
   only src/forger, src/country may use src/siting.add
   only src/forger may use src/streams.climbs_plainly, src/streams.stops_plainly
+
+  // App.selected alone decides whose a square is, so that the screen and the keys agree.
+  only src/app may use src/chart.Chart.feature_through

@@ -66,17 +66,19 @@ fn tour_order(at: Point) -> (Int, Int, Int) {
   (band, if band % 2 == 0 { at.x } else { -at.x }, at.y)
 }
 
-// Where the feature under the cursor is kept.
+// Where the feature under the cursor is kept. The notes, the map and the keys all go by this.
 pub fn App.selected(self) -> Point? {
   spec here = @sheet().features_through(@viewport.cursor)
   claim if result is some(at) { here.has(at) } else { here.is_empty() }
 
   // A revealed fake is never selected on a square that anything real runs through.
   claim if @game.revealed().any(fake => fake.at == result) {
-    every at in here { any custom: Custom { customs.breaks(@sheet(), at, custom) } }
+    every at in here {
+      any custom: Custom { customs.breaks(@sheet(), at, custom) }
+    }
   }
 
-  @sheet().feature_through(@viewport.cursor)
+  @sheet().feature_through(@viewport.cursor, @game.revealed().map(fake => fake.at))
 }
 
 // Ticks the feature under the cursor and goes on to the next, or takes its tick away.
@@ -177,6 +179,11 @@ pub fn App.accuse(edit self) {
   verdict = @game.accuse(accusation.at, accusation.custom)
   @notice = notice_of(verdict, @sheet().feature(accusation.at).name)
   @mode = if @game.standing() is :playing { :exploring } else { :reporting }
+
+  // An exposed stream loses the water that it shares, so she's shown the evidence at its spring.
+  if verdict is :upheld and @sheet().features_through(@viewport.cursor).size > 1 {
+    @viewport.cursor = accusation.at
+  }
 }
 
 pub fn App.give_up(edit self) {

@@ -211,7 +211,17 @@ pub fn Chart.features_through(self, point: Point) -> List<Point> {
 }
 
 // Where the feature that's drawn on this square is kept. Below a confluence, that's the longest of
-// the streams.
-pub fn Chart.feature_through(self, point: Point) -> Point? {
-  try @features_through(point).max_by(at => @extent(at).size)
+// the streams, except that those in `giving_way` yield to any other.
+pub fn Chart.feature_through(self, point: Point, giving_way: [Point]) -> Point? {
+  spec here = @features_through(point)
+  claim if result is some(owner) { here.has(owner) } else { here.is_empty() }
+  claim if result is some(owner) {
+    every other in here {
+      if not giving_way.has(other) {
+        not giving_way.has(owner) and @extent(other).size <= @extent(owner).size
+      }
+    }
+  }
+
+  try @features_through(point).max_by(at => (not giving_way.has(at), @extent(at).size))
 }

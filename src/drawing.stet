@@ -29,9 +29,15 @@ const cursor_style = Style {
 // `lit` has the squares that stay bright while the rest fade, or is none if they all do.
 type Scene { sheet: read Chart, layout: Layout, cursor: Point, lit: Set<Point>? }
 
-pub fn draw(edit frame: Frame, sheet: Chart, view: Viewport, marks: Map<Point, Mark> = Map()) {
+pub fn draw(
+  edit frame: Frame,
+  sheet: Chart,
+  view: Viewport,
+  selected: Point? = none,
+  marks: Map<Point, Mark> = Map(),
+) {
   layout = view.layout(frame.columns, frame.rows)
-  scene = Scene { sheet, layout, cursor: view.cursor, lit: lit_squares(sheet, view) }
+  scene = Scene { sheet, layout, cursor: view.cursor, lit: lit_squares(sheet, view, selected) }
   for point in grid.all_points() {
     (column, row) = layout.corner(point)
     if not (-4 < column < frame.columns and -2 < row < frame.rows) { continue }
@@ -47,10 +53,10 @@ pub fn draw(edit frame: Frame, sheet: Chart, view: Viewport, marks: Map<Point, M
   for at, mark in marks { scene.draw_mark(edit frame, at, mark) }
 }
 
-// Up close, a feature's surroundings are lit, which saves counting squares.
-fn lit_squares(sheet: Chart, view: Viewport) -> Set<Point>? {
+// Up close, the selected feature's surroundings are lit, which saves counting squares.
+fn lit_squares(sheet: Chart, view: Viewport, selected: Point?) -> Set<Point>? {
   if view.zoom is not :close { return none }
-  Set.of(customs.surroundings(sheet, try sheet.feature_through(view.cursor)))
+  Set.of(customs.surroundings(sheet, try selected))
 }
 
 fn Scene.style(self, glyph: Glyph, point: Point) -> Style {

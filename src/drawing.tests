@@ -80,7 +80,7 @@ test "a name is left out if its only room is beside another village" {
 test "up close, the squares within a village's reach are the only ones that don't fade" {
   var sheet = Chart(), frame = Frame.new((40, 2))
   village = put(edit sheet, 0, 0, :village, "Ashfen")
-  draw(edit frame, sheet, Viewport { cursor: village, zoom: :close })
+  draw(edit frame, sheet, Viewport { cursor: village, zoom: :close }, selected: village)
   bright = palette.wash(sheet.at(village)).color()
   beside = frame.runs()[1].filter(run => run.style.background == bright)
   expect beside.sum(run => run.text.size) == 4 * customs.nearby

@@ -34,12 +34,12 @@ test "every feature, fake or real, is named like its kind and can be selected" {
   set_time_limit(120s)
   sheet = deal(u64(each(1..=12))).chart
   for (at, feature) in sheet.features() {
-    expect is_named_like_its_kind(feature) and sheet.feature_through(at) == at
+    expect is_named_like_its_kind(feature) and sheet.features_through(at) == [at]
   }
 
   for point in grid.all_points() {
     if sheet.has_stream(point) or sheet.has_bridge(point) {
-      owner = sheet.feature_through(point) else panic("nothing is selected there")
+      owner = sheet.feature_through(point, []) else panic("nothing is selected there")
       expect sheet.has_kind(owner, if sheet.has_bridge(point) { :bridge } else { :stream })
     }
   }

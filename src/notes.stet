@@ -8,9 +8,9 @@ import ./handbook
 import ./names
 
 // These come from the chart alone, so they can't give a fake away.
-pub fn show(sheet: Chart, cursor: Point) {
+pub fn show(sheet: Chart, cursor: Point, selected: Point?) {
   ui.label(describe_square(sheet, cursor), style: ui.theme().muted)
-  at = sheet.feature_through(cursor) else {
+  at = selected else {
     ui.label("")
     return handbook.legend()
   }
@@ -54,8 +54,8 @@ fn show_custom(custom: Custom) {
   ui.text(handbook.wording(custom))
 }
 
-pub fn title(sheet: Chart, cursor: Point) -> Text {
-  at = sheet.feature_through(cursor) else return "Legend"
+pub fn title(sheet: Chart, selected: Point?) -> Text {
+  at = selected else return "Legend"
   sheet.feature(at).name
 }
 

@@ -5,7 +5,7 @@ import ./app { App, Retreat, Tone }
 import ./customs { Custom }
 import ./drawing
 import ./game { mistake_limit }
-import ./grid { Direction }
+import ./grid { Direction, Point }
 import ./handbook
 import ./notes
 import ./puzzle { fake_count }
@@ -161,16 +161,23 @@ fn pick_custom(edit state: App) {
 }
 
 fn map_and_notes(state: App) {
+  selected = state.selected()
   ui.with_size((columns, _) => ui.row(height: :fill, () => {
     ui.canvas(
-      (edit frame) => drawing.draw(edit frame, state.sheet(), state.viewport, state.marks())
+      (edit frame) => drawing.draw(
+        edit frame,
+        state.sheet(),
+        state.viewport,
+        selected,
+        state.marks(),
+      )
     )
 
     // The far zoom is for seeing the whole sheet, so the notes make way if they have to.
     is_in_the_way = state.viewport.zoom is :far and columns < grid.columns + notes_width
     if is_in_the_way and state.mode is :exploring { return }
-    title = notes.title(state.sheet(), state.viewport.cursor)
-    ui.panel(title, width: :fixed(notes_width), padding: (1, 0), () => side_panel(state))
+    title = notes.title(state.sheet(), selected)
+    ui.panel(title, width: :fixed(notes_width), padding: (1, 0), () => side_panel(state, selected))
   }))
 
   if state.notice is some(notice) {
@@ -180,14 +187,13 @@ fn map_and_notes(state: App) {
   }
 }
 
-fn side_panel(state: App) {
-  selected = state.selected()
+fn side_panel(state: App, selected: Point?) {
   if state.mode is :accusing(accusation) {
     notes.show_charges(state.charges(accusation.at), accusation.custom)
   } else if state.game.revealed().first_where(fake => fake.at == selected) is some(fake) {
     notes.show_fake(fake.custom, state.game.evidence(fake) else panic("it has been revealed"))
   } else {
-    notes.show(state.sheet(), state.viewport.cursor)
+    notes.show(state.sheet(), state.viewport.cursor, selected)
   }
 }
 

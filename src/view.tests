@@ -359,7 +359,7 @@ test "the map on the screen is drawn from the chart alone, whichever feature is 
     state.viewport.cursor = at
     var plain = Frame.new((70, 21)), expected = type_keys(edit state, "", (100, 24))
     shown = expected.runs()
-    drawing.draw(edit plain, state.sheet(), state.viewport)
+    drawing.draw(edit plain, state.sheet(), state.viewport, selected: at)
     expected.put_frame(0, 1, plain)
     expect shown == expected.runs()
   }
