@@ -1,24 +1,25 @@
 // Tests that the handbook agrees with the judge. The test player reads it from the screen, and has
 // to reach the game's verdict on each side of every limit.
+import extra/term_ui as ui
 import extra/tui { Frame }
 import ./app { App }
 import ./chart { Chart }
 import ./drawing
 import ./game { Game }
 import ./grid { Point }
-import ./keyboard { type_keys }
+import ./keyboard { render, type_keys }
 import ./puzzle { Puzzle }
 import ./sketches { land, path, put }
 import ./surveyor { Handbook, Place, Sight, prose }
 import ./viewport { Viewport }
 
-fn screen_after(keys: Str) -> Frame {
+fn sketched() -> App {
   (sheet, fakes) = sketches.five_dry_mills()
-  var state = App {
-    sheet_number: 0,
-    game: Game(Puzzle.of(sheet, fakes) else panic("the sketch is a puzzle")),
-  }
+  App { sheet_number: 0, game: Game(Puzzle.of(sheet, fakes) else panic("the sketch is a puzzle")) }
+}
 
+fn screen_after(keys: Str) -> Frame {
+  var state = sketched()
   type_keys(edit state, keys)
 }
 
@@ -110,4 +111,41 @@ test "the commission gives the real numbers of fakes and of wrong accusations" {
   commission_text = prose(screen_after("b").text())
   expect commission_text.contains("planted five false features") and puzzle.fake_count == 5
   expect commission_text.contains("Your third wrong accusation ends") and game.mistake_limit == 3
+}
+
+const up = "\x1b[A"
+const down = "\x1b[B"
+
+// The handbook on a terminal that stays open, and so remembers how far a page has scrolled.
+type Reader { state: App, session: ui.Session }
+
+fn Reader.new(page: Size, size: (Int, Int)) -> Reader {
+  var reader = Reader { state: sketched(), session: ui.Session.new(size) }
+  _ = reader.press("b" + "\t".repeat(page))
+  reader
+}
+
+// The lines of the page that are in view, without their borders or scroll bar, and the line of
+// keys.
+type Shown { lines: List<Text>, keys: Text }
+
+fn Reader.press(edit self, typed: Str) -> Shown {
+  @session.send_keys(typed)
+  screen = render(edit @session, edit @state).text()
+  lines = screen.lines()
+  Shown {
+    lines: lines[4..lines.size - 2].map(line => prose(line.replace("┃", ""))),
+    keys: lines[lines.size - 1],
+  }
+}
+
+test "at 80 by 20, the arrows scroll the customs, and the line of keys says so" {
+  var reader = Reader(1, (80, 20))
+  top = reader.press("")
+  expect reader.press(down).lines[0] == top.lines[1]
+  expect top.keys.contains("scroll") and not top.lines.join(" ").contains("9 Builders")
+
+  bottom = reader.press(down.repeat(10)).lines.join(" ")
+  expect bottom.contains("9 Builders shun marsh") and bottom.ends_with("touch each one.")
+  expect reader.press(up.repeat(10)).lines[0].starts_with("1 Streams run downhill")
 }
