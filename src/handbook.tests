@@ -115,6 +115,8 @@ test "the commission gives the real numbers of fakes and of wrong accusations" {
 
 const up = "\x1b[A"
 const down = "\x1b[B"
+const page_up = "\x1b[5~"
+const page_down = "\x1b[6~"
 
 // The handbook on a terminal that stays open, and so remembers how far a page has scrolled.
 type Reader { state: App, session: ui.Session }
@@ -148,4 +150,51 @@ test "at 80 by 20, the arrows scroll the customs, and the line of keys says so" 
   bottom = reader.press(down.repeat(10)).lines.join(" ")
   expect bottom.contains("9 Builders shun marsh") and bottom.ends_with("touch each one.")
   expect reader.press(up.repeat(10)).lines[0].starts_with("1 Streams run downhill")
+}
+
+test "every word of every page can be reached a line at a time, and a page that fits stays still" {
+  set_time_limit(120s)
+  (page, columns) = each((0, 50), (0, 80), (1, 80), (1, 120), (2, 50), (2, 80))
+  whole = prose(Reader(page, (columns, 100)).press("").lines.join(" "))
+  rows = each(8..=28)
+  (on, back) = each((down, up), ("j", "k"))
+  var reader = Reader(page, (columns, rows))
+  top = reader.press("")
+  fits = prose(top.lines.join(" ")) == whole
+  if columns >= 80 and rows >= 24 { expect fits }
+  if fits {
+    expect top.keys == "tab next page  enter to the map  q quit"
+    expect reader.press(on) == top and reader.press(back) == top
+    return
+  }
+
+  var views: List<Shown> = [top], seen = copy top.lines
+  while prose(seen.join(" ")) != whole {
+    (before, after) = (views[views.size - 1], reader.press(on))
+    expect after != before and after.lines[..after.lines.size - 1] == before.lines[1..]
+    seen.extend(after.lines.last_items(1))
+    views.push(after)
+  }
+
+  // It stops at each end.
+  expect reader.press(on) == views.last()
+  for view in reverse views {
+    expect reader.press("") == view and view.keys.contains("scroll")
+    _ = reader.press(back)
+  }
+
+  expect reader.press("") == top
+  expect reader.press(page_down.repeat(views.size)) == views.last()
+  expect reader.press(page_up.repeat(views.size)) == top
+}
+
+test "the line of keys follows a change of page or of size" {
+  var reader = Reader(1, (80, 24))
+  roomy = reader.press("")
+  reader.session.resize((80, 22))
+  expect reader.press("").keys.contains("scroll")
+  expect not reader.press("{down}\t").keys.contains("scroll")
+  expect reader.press("\t\t{down}").keys.contains("scroll")
+  reader.session.resize((80, 24))
+  expect reader.press("") == roomy
 }
