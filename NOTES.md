@@ -44,4 +44,6 @@
 - Ticks are only the player's reminders. Tab skips ticked and exposed features, and once the game is
   over it goes round the fakes.
 - Giving up and clearing the ticks ask first, and so does quitting once there's work to lose.
+- A page of the handbook that doesn't fit scrolls a line at a time with Up and Down, or k and j, as
+  well as with Page Up and Page Down. The line of keys says so only on such a page.
 - Nothing is saved.

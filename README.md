@@ -19,7 +19,7 @@ uses none, and can still be played.
 | Tab, Shift-Tab, or `n` `p` | Go to the next feature, or the one before |
 | Space, `c` | Tick off a feature that you believe in, or clear every tick |
 | `f` | Flag the feature. Pick a custom by its number or the arrows, and Enter accuses |
-| `b` `?` | Open the handbook |
+| `b` `?` | Open the handbook. Up and Down scroll a page that doesn't fit |
 | `g`, `r`, `q` | Give up, deal a new sheet once the game is over, or quit |
 
 ## What's proved

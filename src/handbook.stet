@@ -56,12 +56,28 @@ pub fn show(edit page: Size) {
     ui.tabs("pages", page_titles, edit page, takes_focus: false)
     if ui.is_pressed(:tab, help: "next page") { page = (page + 1) % page_titles.size }
     ui.separator()
-    ui.scroll("page {page}", takes_focus: false, () => match page {
+    scrolling("page {page}", () => match page {
       0 => commission_page()
       1 => customs_page()
       else => legend_page()
     })
   })
+}
+
+// Shows a page, which takes the keys that scroll it only if it's longer than the room that it has.
+fn scrolling(name: Str, content: fn()) {
+  ui.with_size((_, room) => ui.scroll(name, takes_focus: false, () => {
+    ui.with_size(height: :fit, (_, length) => {
+      content()
+      if length > room { scroll_keys(name) }
+    })
+  }))
+}
+
+// Page Up and Page Down come with `ui.scroll`.
+fn scroll_keys(name: Str) {
+  if ui.is_pressed(:down, help: "scroll") or ui.is_pressed(:char('j')) { ui.scroll_by(name, 1) }
+  if ui.is_pressed(:up) or ui.is_pressed(:char('k')) { ui.scroll_by(name, -1) }
 }
 
 fn commission_page() {

@@ -135,9 +135,12 @@ fn Reader.press(edit self, typed: Str) -> Shown {
   @session.send_keys(typed)
   screen = render(edit @session, edit @state).text()
   lines = screen.lines()
+
+  // On a narrow terminal, the keys can take more than one line.
+  border = lines.find_where(line => line.starts_with("╰")) else panic("the handbook isn't open")
   Shown {
-    lines: lines[4..lines.size - 2].map(line => prose(line.replace("┃", ""))),
-    keys: lines[lines.size - 1],
+    lines: lines[4..border].map(line => prose(line.replace("┃", ""))),
+    keys: lines[border + 1..].join(" "),
   }
 }
 
