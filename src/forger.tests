@@ -167,3 +167,24 @@ test "nor is one that stops beside a marsh, open water or another stream" {
     each(Square { ground: :marsh }, Square { ground: :lake, height: 0 }, Square { flow: :south })
   expect not is_plain(sheet, dry)
 }
+
+test "two -bridge villages can both be real, and a village whose ending is its own can be false" {
+  set_time_limit(120s)
+  var has_real_pair = false, has_lone_fake = false
+  for number in 1..=60 {
+    dealt = deal(u64(number))
+    for ending in Ending.all {
+      alike = dealt.chart.features().filter(((_, feature)) => {
+        feature.name.ends_with(ending.name) and not feature.name.contains(" ")
+      })
+
+      fakes = alike.count(((at, _)) => dealt.fake_at(at) is not none)
+      if ending is :bridge and alike.size == 2 and fakes == 0 { has_real_pair = true }
+      if alike.size == 1 and fakes == 1 { has_lone_fake = true }
+    }
+
+    if has_real_pair and has_lone_fake { break }
+  }
+
+  expect has_real_pair and has_lone_fake
+}
