@@ -7,11 +7,6 @@
   as a wrong accusation, and she isn't told that the feature is a fake.
 - It doesn't say what a feature is. Streams, bridges, villages, mills, inns and beacons are
   features. The land, the open water and the roads are their surroundings, and can't be accused.
-- It says that only their surroundings give the fakes away. May counting narrow the search? Today it
-  does, since a real country has a fixed mix of villages. Offshoots aside, a village whose ending no
-  other has is hardly ever a fake, which clears two villages in five. Of two -bridge villages, or of
-  four offshoots, one is a fake. A more random mix would blur this, but would change every sheet,
-  and some would lack some endings.
 
 ## Rules that must always hold
 1. Every real feature keeps every custom in the handbook.
@@ -23,9 +18,11 @@
 6. I win when I've exposed every fake, I lose at my third wrong accusation or by giving up, and
    nothing changes the result after that.
 7. The notes never say "A fake!" on a square that a real stream runs through.
+8. Counting a sheet's features, by kind or by ending, doesn't give its fakes away.
 
 ## Other rules
 - The five fakes break five different customs, and at least one is a village.
+- A sheet averages 43 features. Offshoots aside, it has one or two villages with each ending.
 - No real feature depends on a fake to keep a custom.
 - At least three squares lie between each building or spring and the edge, so no evidence is
   off the sheet. No two features have the same name.

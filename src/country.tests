@@ -2,9 +2,16 @@ import ./chart { Kind }
 import ./customs
 import ./grid
 
+fn whole_country(seed: Int) -> Chart {
+  var rng = random.new(seed)
+  plans = roster(edit rng)
+  loop {
+    if grow(edit rng, plans) is some(sheet) { return sheet }
+  }
+}
+
 test "a country has several of each kind of feature, and they keep every custom" {
-  var rng = random.new(each(1..=12))
-  sheet = grow(edit rng)
+  sheet = whole_country(each(1..=12))
   for kind in Kind.all {
     expect sheet.features().count(((_, feature)) => feature.kind == kind) >= 3
   }
@@ -12,22 +19,23 @@ test "a country has several of each kind of feature, and they keep every custom"
   for (at, _) in sheet.features() { expect customs.broken(sheet, at) == [] }
 }
 
-test "the rivers nearly always have room for three bridges" {
+test "most land has room for a whole roster, with its four or five bridges" {
   set_time_limit(120s)
-  var too_few = 0
+  var roomy = 0
   for seed in 100..160 {
     var rng = random.new(seed)
-    if grow(edit rng).features().count(((_, feature)) => feature.kind is :bridge) < 3 {
-      too_few += 1
-    }
+    plans = roster(edit rng)
+    sheet = grow(edit rng, plans) else continue
+    expect sheet.features().size == plans.size
+    expect sheet.features().count(((_, feature)) => feature.kind is :bridge) >= 4
+    roomy += 1
   }
 
-  expect too_few <= 2
+  expect roomy >= 36
 }
 
 test "every village has a road, and no road stops in the open or runs into the sea or a lake" {
-  var rng = random.new(each(1..=12))
-  sheet = grow(edit rng)
+  sheet = whole_country(each(1..=12))
   for point in grid.all_points() {
     exits = sheet.road_count(point)
     expect if sheet.has_kind(point, :village) { exits >= 1 } else { exits != 1 }

@@ -6,7 +6,6 @@ import random { Rng }
 import ./chart { Chart, Kind }
 import ./country
 import ./customs { Custom }
-import ./names { Ending }
 import ./puzzle { Fake, Puzzle, fake_count }
 import ./rulebook
 import ./siting { Plan }
@@ -17,9 +16,13 @@ pub fn deal(sheet_number: u64) -> Puzzle {
   claim is_well_forged(result)
 
   var rng = random.new(sheet_number)
+
+  // The scheme is kept when a country is thrown away. If it were drawn again, the mixes of totals
+  // and fakes that are easiest to find room for would turn up more often, and that would be a tell.
+  scheme = Scheme(edit rng)
   loop {
-    real = country.grow(edit rng)
-    if forge(real, edit rng) is some(forged) { return forged }
+    real = country.grow(edit rng, scheme.real) else continue
+    if forge(real, edit rng, scheme) is some(forged) { return forged }
   }
 }
 
@@ -30,10 +33,32 @@ pub spec fn is_well_forged(dealt: Puzzle) -> Bool {
     and every fake in dealt.fakes { rulebook.is_plain_to_see(dealt.chart, fake.at, fake.custom) }
 }
 
-// Returns none in the rare case that there's no room, or that one fake has spoiled another, as a
-// false stream does if it passes a dry mill or the end of a stream that stops short.
-fn forge(take sheet: Chart, edit rng: Rng) -> Puzzle? {
-  claim if result is some(forged) { is_well_forged(forged) }
+// A fake that has yet to be sited.
+type Forgery { plan: Plan, custom: Custom }
+
+// A sheet's roster, split into what will be real and what will be false.
+type Scheme { real: List<Plan>, forgeries: List<Forgery> }
+  claim @forgeries.all_distinct(forgery => forgery.custom)
+  claim @forgeries.size >= 1 and @forgeries[0].custom is :naming | :upper_nether
+
+fn Scheme.new(edit rng: Rng) -> Scheme {
+  var real = country.roster(edit rng), forgeries = List<Forgery>()
+  broken = customs_to_break(edit rng)
+  for done, custom in broken {
+    invariant forgeries.size == done and every i in 0..done { forgeries[i].custom == broken[i] }
+
+    plan = plan_to_forge(real, edit rng, custom)
+    real.remove(real.find(plan) else panic("a roster has several of each kind"))
+    forgeries.push(Forgery { plan, custom })
+  }
+
+  Scheme { real, forgeries }
+}
+
+// This doesn't see the roster, so a kind is as likely to have a fake whatever its total.
+fn customs_to_break(edit rng: Rng) -> List<Custom> {
+  claim result.all_distinct(custom => custom)
+  claim result.size >= 1 and result[0] is :naming | :upper_nether
 
   // There's always a village that isn't.
   first = one_of(edit rng, [Custom.naming, :upper_nether])
@@ -41,21 +66,45 @@ fn forge(take sheet: Chart, edit rng: Rng) -> Puzzle? {
   prove every custom: Custom { others.count_of(custom) <= 1 }
   rng.shuffle(edit others)
   prove others.all_distinct(custom => custom)
+  others.insert(0, first)
+  others.truncate(fake_count)
+  others
+}
 
-  var fakes: List<Fake> = [try plant(edit sheet, edit rng, first)]
-  for done, custom in others {
-    invariant fakes.size >= 1 and fakes[0].custom == first
-    invariant every fake in fakes { fake.custom == first or others[..done].has(fake.custom) }
-    invariant fakes.all_distinct(fake => fake.custom)
+// Picks the entry of the roster that's to break this custom. It picks among the villages, and not
+// the endings, so that a village is as likely to be false however many share its ending.
+fn plan_to_forge(roster: [Plan], edit rng: Rng, custom: Custom) -> Plan {
+  village = one_of(edit rng, roster.filter(plan => plan is :village(_)))
+  match custom {
+    :downhill | :outfall => :stream(:downhill)
+    :narrows => :bridge
+    :naming => village
+    :upper_nether => :offshoot
+    :millrace => :mill
+    :fork => :inn
+    :summit => :beacon
+    :firm_ground => one_of(edit rng, [village, :mill, :inn])
+  }
+}
 
-    if fakes.size == fake_count { break }
-    if plant(edit sheet, edit rng, custom) is some(fake) { fakes.push(fake) }
+// Returns none if there's no room, or if one fake has spoiled another, as a false stream does if it
+// passes a dry mill or the end of a stream that stops short.
+fn forge(take sheet: Chart, edit rng: Rng, scheme: Scheme) -> Puzzle? {
+  claim if result is some(forged) { is_well_forged(forged) }
+
+  var fakes = List<Fake>()
+  for done, forgery in scheme.forgeries {
+    invariant fakes.size == done
+    invariant every i in 0..done { fakes[i].custom == scheme.forgeries[i].custom }
+
+    fakes.push(try plant(edit sheet, edit rng, forgery))
   }
 
   if not fakes.all(fake => is_plain(sheet, fake)) { return none }
   forged = try Puzzle.of(sheet, fakes)
 
   // The first fake breaks a custom that binds only villages, so it's a village.
+  spec first = scheme.forgeries[0].custom
   prove forged.fakes.has(Fake { at: forged.fakes[0].at, custom: first })
   prove customs.breaks(forged.chart, forged.fakes[0].at, first)
   prove rulebook.is_bound(forged.chart, forged.fakes[0].at, first)
@@ -72,20 +121,14 @@ fn is_plain(sheet: Chart, fake: Fake) -> Bool {
   }
 }
 
-fn plant(edit sheet: Chart, edit rng: Rng, custom: Custom) -> Fake? {
-  claim if result is some(fake) { fake.custom == custom }
+fn plant(edit sheet: Chart, edit rng: Rng, forgery: Forgery) -> Fake? {
+  claim if result is some(fake) { fake.custom == forgery.custom }
 
-  village = Plan.village(one_of(edit rng, Ending.all))
+  custom = forgery.custom
   plan: Plan = match custom {
     :downhill => :stream(:over_a_rise)
     :outfall => :stream(:cut_short)
-    :narrows => :bridge
-    :naming => village
-    :upper_nether => :offshoot
-    :millrace => :mill
-    :fork => :inn
-    :summit => :beacon
-    :firm_ground => one_of(edit rng, [village, :mill, :inn])
+    else => forgery.plan
   }
 
   Fake { at: try siting.add(edit sheet, edit rng, plan, breaking: [custom]), custom }

@@ -1,5 +1,6 @@
 import ./chart { Feature, Square }
 import ./grid { Direction, Point }
+import ./names { Ending }
 import ./sketches { land, path }
 
 test "a sheet has five fakes, which break different customs, and one is a village" (number: u64) {
@@ -78,10 +79,38 @@ test "every bridge, fake or real, runs from one bank to another that the water c
   }
 }
 
-test "the fakes are extra: they move nothing real, and nothing real depends on them" {
+// The entry of a roster that a feature was built for.
+fn plan_of(feature: Feature) -> Plan {
+  match feature.kind {
+    :stream => :stream(:downhill)
+    :bridge => :bridge
+    :village if names.offshoot_of(feature.name) is not none => :offshoot
+    :village => :village(names.ending_of(feature.name) else panic("it has no ending"))
+    :mill => :mill
+    :inn => :inn
+    :beacon => :beacon
+  }
+}
+
+test "a sheet has just what was on its roster before any fake was picked" (number: u64) {
+  set_time_limit(120s)
+  var rng = random.new(number)
+  roster = country.roster(edit rng)
+  shown = deal(number).chart.features().map(((_, feature)) => plan_of(feature))
+  expect shown.map(plan => "{plan}").sorted() == roster.map(plan => "{plan}").sorted()
+}
+
+fn real_country(edit rng: Rng, scheme: Scheme) -> Chart {
+  loop {
+    if country.grow(edit rng, scheme.real) is some(sheet) { return sheet }
+  }
+}
+
+test "the fakes move nothing real, and nothing real depends on them" {
   var rng = random.new(each(1..=12))
-  real = country.grow(edit rng)
-  forged = forge(real, edit rng) else return
+  scheme = Scheme(edit rng)
+  real = real_country(edit rng, scheme)
+  forged = forge(real, edit rng, scheme) else return
   for at in grid.all_points() {
     (before, after) = (real.at(at), forged.chart.at(at))
     expect before.ground == after.ground and before.height == after.height
@@ -90,13 +119,14 @@ test "the fakes are extra: they move nothing real, and nothing real depends on t
   }
 }
 
-test "few countries are thrown away, and every custom gets its share of the fakes" {
+test "few countries are thrown away for their fakes, and every custom gets its share of those" {
   set_time_limit(120s)
   var planted = List<Custom>()
   for number in 0..60 {
     var rng = random.new(number)
-    real = country.grow(edit rng)
-    if forge(real, edit rng) is some(forged) {
+    scheme = Scheme(edit rng)
+    real = real_country(edit rng, scheme)
+    if forge(real, edit rng, scheme) is some(forged) {
       planted.append(forged.fakes.map(fake => fake.custom))
     }
   }
@@ -132,19 +162,23 @@ fn ends_in_the_clear(sheet: Chart, course: [Point]) -> Bool {
 test "a false stream is planted to climb two heights, or to end clear of water and marsh" {
   set_time_limit(120s)
   var rng = random.new(each(1..=8))
-  real = country.grow(edit rng)
+  scheme = Scheme(edit rng)
+  real = real_country(edit rng, scheme)
+  plan = Plan.stream(:downhill)
   for _ in 0..8 {
     var climbing = copy real, short = copy real
-    over = plant(edit climbing, edit rng, :downhill) else panic("there was no room")
+    over = plant(edit climbing, edit rng, Forgery { plan, custom: :downhill })
+      else panic("there was no room")
     expect climb(climbing, climbing.course(over.at)) >= 2
-    dry = plant(edit short, edit rng, :outfall) else panic("there was no room")
+    dry = plant(edit short, edit rng, Forgery { plan, custom: :outfall })
+      else panic("there was no room")
     expect ends_in_the_clear(short, short.course(dry.at))
   }
 }
 
 test "a false stream isn't laid past the dry end of another" {
-  // The first country that's grown for sheet 32481 has one, and so has to be thrown away.
-  dealt = deal(each(1998, 32481))
+  // A country that's grown for each of these sheets has one, and so has to be thrown away.
+  dealt = deal(each(15143, 20684))
   expect dealt.fakes.all(
     fake => fake.custom is not :outfall
       or ends_in_the_clear(dealt.chart, dealt.chart.course(fake.at))

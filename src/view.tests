@@ -41,7 +41,9 @@ test "arrows and letters move the cursor, and Shift moves it further" {
 }
 
 test "panning brings the far side of the sheet into view" {
-  expect not screen_after("").contains("~ ~") and screen_after("LLLLLL").contains("~ ~")
+  var state = App(8)  // Its sea is in the east.
+  expect not type_keys(edit state, "").text().contains("~ ~")
+  expect type_keys(edit state, "LLLLLL").text().contains("~ ~")
 }
 
 test "zooming stops at each end" {
