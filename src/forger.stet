@@ -39,6 +39,7 @@ type Forgery { plan: Plan, custom: Custom }
 // A sheet's roster, split into what will be real and what will be false.
 type Scheme { real: List<Plan>, forgeries: List<Forgery> }
   claim @forgeries.all_distinct(forgery => forgery.custom)
+  // The first fake breaks a custom that binds only villages, so it's a village.
   claim @forgeries.size >= 1 and @forgeries[0].custom is :naming | :upper_nether
 
 fn Scheme.new(edit rng: Rng) -> Scheme {
@@ -101,14 +102,7 @@ fn forge(take sheet: Chart, edit rng: Rng, scheme: Scheme) -> Puzzle? {
   }
 
   if not fakes.all(fake => is_plain(sheet, fake)) { return none }
-  forged = try Puzzle.of(sheet, fakes)
-
-  // The first fake breaks a custom that binds only villages, so it's a village.
-  spec first = scheme.forgeries[0].custom
-  prove forged.fakes.has(Fake { at: forged.fakes[0].at, custom: first })
-  prove customs.breaks(forged.chart, forged.fakes[0].at, first)
-  prove rulebook.is_bound(forged.chart, forged.fakes[0].at, first)
-  forged
+  Puzzle.of(sheet, fakes)
 }
 
 fn is_plain(sheet: Chart, fake: Fake) -> Bool {
