@@ -1,16 +1,8 @@
 # Notes
 
-## Open questions about the spec
-- It says "a few" fakes and "a few" wrong accusations. A sheet has five fakes, and the third wrong
-  accusation ends the game.
-- It doesn't say what happens when the player flags a fake but picks the wrong custom. That counts
-  as a wrong accusation, and she isn't told that the feature is a fake.
-- It doesn't say what a feature is. Streams, bridges, villages, mills, inns and beacons are
-  features. The land, the open water and the roads are their surroundings, and can't be accused.
-
 ## Rules that must always hold
 1. Every real feature keeps every custom in the handbook.
-2. Every fake breaks exactly one custom.
+2. A sheet has five fakes, and each breaks exactly one custom.
 3. A fake is revealed once I expose it or the game ends. Until then it looks like anything else of
    its kind, and the screen and the keys treat it as they would a real feature.
 4. I can expose every fake from what the screen shows.
@@ -21,6 +13,9 @@
 8. Counting a sheet's features, by kind or by ending, doesn't give its fakes away.
 
 ## Other rules
+- Streams, bridges, villages, mills, inns and beacons are features. The land, the open water and the
+  roads are their surroundings, and can't be accused.
+- Accusing a fake by a custom that it keeps is a mistake, and doesn't show that it's a fake.
 - The five fakes break five different customs, and at least one is a village.
 - A sheet averages 43 features. Offshoots aside, it has one or two villages with each ending.
 - No real feature depends on a fake to keep a custom.

@@ -22,6 +22,13 @@ uses none, and can still be played.
 | `b` `?` | Open the handbook. Up and Down scroll a page that doesn't fit |
 | `g`, `r`, `q` | Give up, deal a new sheet once the game is over, or quit |
 
+## What you can tell without the map
+Counting won't find the fakes. How many features a sheet has of each kind, and how many villages of
+each ending, is settled before any is picked to be false. There are two limits:
+- Some kinds are false more often than others. It's about one offshoot (an Upper or Nether village)
+  in five, one inn in seven, and from one in eight to one in twelve of each other kind.
+- No real offshoot is named after a fake, so a village that has an offshoot is hardly ever false.
+
 ## What's proved
 - All nine customs are judged as src/rulebook.stet restates them, on any chart, down to which custom
   binds which feature. Judging never panics or hangs. A bridge is measured from the square where the
@@ -36,6 +43,8 @@ uses none, and can still be played.
 - The five fakes of a dealt sheet break five different customs, and at least one is a village.
 - During play, the game's list of revealed fakes has just those that are exposed, and it explains
   no others.
+- Of the features that are found on a square, one is selected, and it's never a revealed fake if a
+  real one is among them. Finding them, and what the notes then say, are only tested.
 
 The proofs stop short of the keys and the screen. Apart from judging, they cover the calls that
 return, so they don't show that a deal ever finishes.
@@ -45,7 +54,8 @@ return, so they don't show that a deal ever finishes.
 - A false stream climbs at least two heights in all, or ends clear of any water or marsh.
 
 It's proved that every sheet that's dealt has passed both checks. One that fails is thrown away for
-another, and it's only tested that this is rare.
+another, as is land that has no room for all of its features. It's only tested that most countries
+are kept, and about three in four are.
 
 ## What the build enforces
 The answers are private to the game, and package.stet keeps the interface from calling the judge.
@@ -61,7 +71,13 @@ build.
 - Fakes look like everything else. For each way to be a fake, a hand-drawn fake and its real twin
   get the same keys, and every character and color has to match, but for the squares of evidence.
   On dealt sheets, the map is drawn from a chart that doesn't record which features are fakes, and
-  each feature is named like its kind. Counting villages can still hint at a fake (see NOTES.md).
+  each feature is named like its kind.
+- Counting says next to nothing, over sheets 1 to 1,000 (test/counting.stet). Offshoots aside, a
+  village whose ending no other has is false about as often as the rest, and those that share an
+  ending are usually all real. Each common total of a kind has a fake about as often as any other.
+- Below a confluence, the notes, the colors, flagging and ticking go to the longest stream that
+  isn't a revealed fake.
+- All of each page of the handbook can be reached a line at a time, on terminals of 8 to 28 rows.
 - Only accusing and giving up change the score, and once the game is over no key does, short of
   dealing a new sheet.
 - Each number key picks its own custom.
