@@ -1,18 +1,39 @@
 # Notes
 
 ## Rules that must always hold
+These hold at every grade.
 1. Every real feature keeps every custom in the handbook.
 2. A sheet has five fakes, and each breaks exactly one custom.
 3. A fake is revealed once I expose it or the game ends. Until then it looks like anything else of
    its kind, and the screen and the keys treat it as they would a real feature.
 4. I can expose every fake from what the screen shows.
 5. If I name a custom that a feature breaks, I'm upheld. If I name one that it keeps, I'm not.
-6. I win when I've exposed every fake, I lose at my third wrong accusation or by giving up, and
-   nothing changes the result after that.
+6. I win when I've exposed every fake. I lose by giving up, or at my fifth wrong accusation as an
+   apprentice, my third as a journeyman or my second as a master. Nothing changes the result after
+   that.
 7. The notes never say "A fake!" on a square that a real stream runs through.
-8. Counting a sheet's features, by kind or by ending, doesn't give its fakes away.
+8. Counting a sheet's features, by kind or by ending, doesn't give its fakes away. README.md's two
+   limits on this are accepted.
+9. Every fake on a master's sheet is a near miss, and none on an apprentice's is.
+10. A custom has a star exactly when I'm an apprentice and an unrevealed fake breaks it. Stars and
+    Tab never tell a fake from its real twin.
+11. I never lose a survey by changing grade without being asked.
 
 ## Other rules
+- A near miss only just breaks its custom, measured on the finished sheet. By custom:
+  1. The stream climbs exactly two heights in all.
+  2. The nearest river, lake or sea is 2 squares from the stream's last square.
+  3. The bridge spans 3 squares.
+  4. The nearest thing that the ending promises is 4 squares away.
+  5. The offshoot is level with its village, or one height the wrong way.
+  6. The nearest stream or river is 2 squares away.
+  7. The nearest square where 3 or 4 roads meet is 2 squares away.
+  8. The highest land within 3 squares is one higher than the beacon.
+  9. Marsh touches the building only diagonally.
+- All nine customs get broken at each grade, and real features come as close to their limits at
+  each. A deal takes under a second.
+- A journeyman's sheet is the one that its number gave before there were grades. One number's sheets
+  at different grades are unrelated.
 - Streams, bridges, villages, mills, inns and beacons are features. The land, the open water and the
   roads are their surroundings, and can't be accused.
 - Accusing a fake by a custom that it keeps is a mistake, and doesn't show that it's a fake.
@@ -35,7 +56,17 @@
   It's left off the map where it has no room, but is always in the notes beside it.
 - Ticks are only the player's reminders. Tab skips ticked and exposed features, and once the game is
   over it goes round the fakes.
-- Giving up and clearing the ticks ask first, and so does quitting once there's work to lose.
+- Stars are on the handbook's page of customs, in the notes and in the list that I accuse from. A
+  custom's star is the same whichever feature is selected.
+- During play, an apprentice's Tab also skips any feature that no starred custom binds. For this,
+  custom 5 binds only offshoots. She can still move to a skipped feature, and tick or accuse it.
+- Giving up and clearing the ticks ask first. So do quitting and dealing from the list of grades,
+  once there's work to lose, which is a tick or an accusation in a game that isn't over.
+- The list of grades opens from the map or the report, and starts on mine. Its arrows go round, and
+  Enter deals a random sheet, even at the grade that I have. Escape, or answering no, takes me back
+  to where I opened it, with nothing changed.
+- The title bar and the report name my grade, and the score and the handbook give its limit. At 80
+  by 24 nothing is cut and no page scrolls. None of it needs color.
 - A page of the handbook that doesn't fit scrolls a line at a time with Up and Down, or k and j, as
   well as with Page Up and Page Down. The line of keys says so only on such a page.
 - Nothing is saved.
