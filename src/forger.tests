@@ -222,3 +222,9 @@ test "two -bridge villages can both be real, and a village whose ending is its o
 
   expect has_real_pair and has_lone_fake
 }
+
+test "sheet 77 has the fakes that it has always had" {
+  dealt = deal(77)
+  expect dealt.fakes.map(fake => "{dealt.chart.feature(fake.at).name} {Int(fake.custom) + 1}")
+    == ["Yewmere 4", "Upper Amberfell 5", "Lynd Mill 6", "The Skel Arms 7", "Wen Bridge 3"]
+}
