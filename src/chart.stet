@@ -1,5 +1,6 @@
 // A map sheet: everything that's printed on it, and nothing else.
 import ./grid { Direction, Point, area }
+import ./rulebook
 
 pub table Ground | is_water: Bool {
   sea            | true
@@ -111,6 +112,18 @@ pub fn Chart.course(self, spring: Point) -> List<Point> {
   }
 
   points
+}
+
+// How far a course climbs in all. What it falls doesn't count against that.
+pub fn Chart.total_rise(self, course: [Point]) -> Int {
+  claim result == rulebook.climb_in_all(self, course)
+
+  var rise = 0
+  for step in 1..course.size {
+    rise += max(@at(course[step]).height - @at(course[step - 1]).height, 0)
+  }
+
+  rise
 }
 
 pub fn Chart.lay_stream(edit self, course: [Point]) {

@@ -72,6 +72,29 @@ pub fn broken(sheet: Chart, at: Point) -> List<Custom> {
   Custom.all.filter(custom => breaks(sheet, at, custom))
 }
 
+// Whether the feature at this point breaks the custom, but only just.
+pub fn is_near_miss(sheet: Chart, at: Point, custom: Custom) -> Bool {
+  claim result == rulebook.only_just_breaks(sheet, at, custom)
+
+  if not breaks(sheet, at, custom) { return false }
+
+  // Since the custom is broken, there's nothing nearer than what these look for.
+  match custom {
+    :downhill => sheet.total_rise(sheet.course(at)) == 2
+    :outfall => stops_two_short(sheet, sheet.course(at))
+    :narrows => sheet.deck(at).size == max_span + 1
+    :naming => names.ending_of(sheet.feature(at).name) is some(ending)
+      and at.around(nearby + 1).any(near => is_landmark(sheet, near, ending))
+    :upper_nether => is_nearly_ranked(sheet, at, sheet.feature(at).name)
+    :millrace => at.around(2).any(near => has_running_water(sheet, near))
+    :fork => at.around(2).any(near => is_fork(sheet, near))
+    :summit => at.around(nearby).all(near => sheet.at(near).height <= sheet.at(at).height + 1)
+    :firm_ground => at.around(1).all(near => {
+      sheet.at(near).ground is not :marsh or (near.x != at.x and near.y != at.y)
+    })
+  }
+}
+
 // The squares that the handbook asks about for the feature at this point, apart from an offshoot's
 // older village.
 pub fn surroundings(sheet: Chart, at: Point) -> List<Point> {
@@ -104,6 +127,12 @@ fn climb(sheet: Chart, course: [Point]) -> Text? {
 fn dry_end(sheet: Chart, course: [Point]) -> Text? {
   end = course.last() else panic("a course includes its spring")
   if sheet.at(end).ground.is_water { none } else { "It stops on dry land, short of any water." }
+}
+
+fn stops_two_short(sheet: Chart, course: [Point]) -> Bool {
+  end = course.last() else panic("a course includes its spring")
+  end.around(2).any(near => sheet.at(near).ground.is_water)
+    and not end.around(1).any(near => sheet.at(near).ground.is_water)
 }
 
 fn long_span(deck: [Point]) -> Text? {
@@ -150,6 +179,17 @@ fn false_rank(sheet: Chart, at: Point, name: Str) -> Text? {
   "It stands at height {height}, and {older_name} at {sheet.at(older).height}."
 }
 
+// Whether an offshoot is at most one height the wrong way from its village.
+fn is_nearly_ranked(sheet: Chart, at: Point, name: Str) -> Bool {
+  (rank, older_name) = names.offshoot_of(name) else return false
+  namesakes = villages_named(sheet, older_name)
+  height = sheet.at(at).height
+  not namesakes.is_empty() and namesakes.all(namesake => match rank {
+    :upper => height + 1 >= sheet.at(namesake).height
+    :nether => height - 1 <= sheet.at(namesake).height
+  })
+}
+
 fn villages_named(sheet: Chart, name: Str) -> List<Point> {
   claim every at: Point { result.has(at) == rulebook.is_village(sheet, at, name) }
 
@@ -158,23 +198,26 @@ fn villages_named(sheet: Chart, name: Str) -> List<Point> {
   )
 }
 
+fn has_running_water(sheet: Chart, point: Point) -> Bool {
+  sheet.has_stream(point) or sheet.at(point).ground is :river
+}
+
 fn still_wheel(sheet: Chart, at: Point) -> Text? {
   claim (result is none) == any near: Point {
     at.distance(near) <= 1 and (sheet.has_stream(near) or sheet.at(near).ground is :river)
   }
 
-  if at.around(1).any(near => sheet.has_stream(near) or sheet.at(near).ground is :river) {
-    return none
-  }
-
+  if at.around(1).any(near => has_running_water(sheet, near)) { return none }
   "No stream or river touches it, so nothing turns its wheel."
 }
+
+fn is_fork(sheet: Chart, point: Point) -> Bool { sheet.road_count(point) >= 3 }
 
 fn no_fork(sheet: Chart, at: Point) -> Text? {
   claim (result is none)
     == any near: Point { at.distance(near) <= 1 and sheet.road_count(near) >= 3 }
 
-  if at.around(1).any(near => sheet.road_count(near) >= 3) { return none }
+  if at.around(1).any(near => is_fork(sheet, near)) { return none }
   "No fork or crossroads touches it."
 }
 

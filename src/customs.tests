@@ -154,3 +154,96 @@ test "a building can't touch a marsh, even at a corner" {
 }
 
 test "an empty square breaks nothing" (at: Point) { expect broken(Chart(), at) == [] }
+
+// How a feature stands with one custom.
+type Margin = kept | near_miss | wide_miss
+
+fn margin(sheet: Chart, at: Point, custom: Custom) -> Margin {
+  if is_near_miss(sheet, at, custom) { return :near_miss }
+  if breaks(sheet, at, custom) { :wide_miss } else { :kept }
+}
+
+// The feature is in the north-west corner.
+fn margin_in_corner(take sheet: Chart, kind: Kind, custom: Custom, name: Str = "Test") -> Margin {
+  corner = put(edit sheet, 0, 0, kind, name)
+  margin(sheet, corner, custom)
+}
+
+fn margin_of_stream(rows: [Str], custom: Custom) -> Margin {
+  var sheet = land(rows)
+  sheet.lay_stream(path(0, 0, "eeee"))
+  margin_in_corner(sheet, :stream, custom)
+}
+
+test "a stream is a near miss if it climbs exactly two heights in all" {
+  expect margin_of_stream(["5544r"], :downhill) is :kept
+  expect margin_of_stream([each("5754r", "5656r", "5345r")], :downhill) is :near_miss
+  expect margin_of_stream([each("5654r", "5854r", "5756r")], :downhill) is :wide_miss
+}
+
+test "a stream is a near miss if it stops 2 squares from open water, and not from a marsh" {
+  water = each("r", "l", "s")
+  expect margin_of_stream(["1111{water}"], :outfall) is :kept
+  expect margin_of_stream(["111111{water}"], :outfall) is :near_miss
+  expect margin_of_stream(["", "", "111111{water}"], :outfall) is :near_miss
+  expect margin_of_stream(["1111111{water}"], :outfall) is :wide_miss
+  expect margin_of_stream(["111111m"], :outfall) is :wide_miss
+  expect margin_of_stream(["11111{water}{water}"], :outfall) is :wide_miss
+}
+
+test "a bridge is a near miss if it spans 3 squares" {
+  (span, expected) = each((2, Margin.kept), (3, :near_miss), (4, :wide_miss))
+  var sheet = land(["1{"r".repeat(span)}1"])
+  sheet.lay_road(path(0, 0, "e".repeat(span + 1)))
+  bridge = put(edit sheet, 1, 0, :bridge)
+  expect margin(sheet, bridge, :narrows) == expected
+}
+
+test "a village is a near miss if the nearest thing that its ending promises is 4 squares away" {
+  (row, expected) = each(
+    ("111ll", Margin.kept),
+    ("1111l", :near_miss),
+    ("11111l", :wide_miss),
+    ("1111r", :wide_miss),
+  )
+  expect margin_in_corner(land([row]), :village, :naming, "Ashmere") == expected
+}
+
+test "an offshoot is a near miss if it's level with its village, or one height the wrong way" {
+  (wrong_way, expected) = each((-1, Margin.kept), (0, :near_miss), (1, :near_miss), (2, :wide_miss))
+  (prefix, height) = each(("Upper", 4 - wrong_way), ("Nether", 4 + wrong_way))
+  var sheet = land(["{height}w4"])
+  expect margin_in_corner(sheet, :village, :upper_nether, "{prefix} Ashwood") is :wide_miss
+  _ = put(edit sheet, 2, 0, :village, "Ashwood")
+  expect margin_in_corner(sheet, :village, :upper_nether, "{prefix} Ashwood") == expected
+}
+
+test "a mill or an inn is a near miss if the nearest of what it needs is 2 squares away" {
+  (away, expected) = each((1, Margin.kept), (2, :near_miss), (3, :wide_miss))
+  var sheet = Chart()
+  sheet.lay_stream(path(away, 0, "s"))
+  expect margin_in_corner(each(sheet, land(["1{"l".repeat(away - 1)}r"])), :mill, :millrace)
+    == expected
+
+  var forked = Chart()
+  forked.lay_road(path(0, away, "ee"))
+  forked.lay_road(path(1, away, "s"))
+  expect margin_in_corner(forked, :inn, :fork) == expected
+}
+
+test "a beacon is a near miss if the highest land within 3 squares is one higher" {
+  (row, expected) = each(("66669", Margin.kept), ("66679", :near_miss), ("6768", :wide_miss))
+  expect margin_in_corner(land([row]), :beacon, :summit) == expected
+}
+
+test "a building is a near miss if marsh touches it only diagonally" {
+  (north, middle, south, expected) = each(
+    ("111m", "111", "111", Margin.kept),
+    ("11m", "111", "m11", :near_miss),
+    ("1mm", "111", "111", :wide_miss),
+    ("111", "m11", "111", :wide_miss),
+  )
+  var sheet = land([north, middle, south])
+  mill = put(edit sheet, 1, 1, :mill)
+  expect margin(sheet, mill, :firm_ground) == expected
+}

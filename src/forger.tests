@@ -228,3 +228,13 @@ test "sheet 77 has the fakes that it has always had" {
   expect dealt.fakes.map(fake => "{dealt.chart.feature(fake.at).name} {Int(fake.custom) + 1}")
     == ["Yewmere 4", "Upper Amberfell 5", "Lynd Mill 6", "The Skel Arms 7", "Wen Bridge 3"]
 }
+
+test "on sheet 77, Yewmere and Upper Amberfell are near misses, and Wen Bridge isn't" {
+  (name, custom, is_near) = each(
+    ("Yewmere", Custom.naming, true),
+    ("Upper Amberfell", Custom.upper_nether, true),
+    ("Wen Bridge", Custom.narrows, false),
+  )
+  sheet = deal(77).chart
+  expect customs.is_near_miss(sheet, sheet.find(name) else panic("it's there"), custom) == is_near
+}

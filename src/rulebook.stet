@@ -1,5 +1,5 @@
-// The handbook's nine customs, and the rule for false streams in NOTES.md, restated for proofs.
-// None of this is built into the game.
+// The handbook's nine customs, and the rules for false streams and near misses in NOTES.md,
+// restated for proofs. None of this is built into the game.
 //
 // It's written from their words, with its own numbers and names, so that a slip in the
 // game's code can't change both.
@@ -126,5 +126,62 @@ spec fn ends_in_the_clear(sheet: Chart, course: [Point]) -> Bool {
       sheet.at(near).ground is not :sea | :lake | :river | :marsh
         and if sheet.has_stream(near) { course.has(near) }
     }
+  }
+}
+
+// A near miss, by the list in NOTES.md.
+pub spec fn only_just_breaks(sheet: Chart, at: Point, custom: Custom) -> Bool {
+  feature = sheet.at(at).feature else return false
+  not keeps(sheet, at, custom) and match custom {
+    :downhill => climb_in_all(sheet, sheet.course(at)) == 2
+    :outfall => ends_two_from_water(sheet, sheet.course(at))
+    :narrows => spans_three(sheet, at)
+    :naming => any near: Point {
+      at.distance(near) == 4 and is_named_for(sheet, near, feature.name)
+    }
+    :upper_nether => is_level_or_one_out(sheet, at, feature.name)
+    :millrace => any near: Point {
+      at.distance(near) == 2 and (sheet.has_stream(near) or sheet.at(near).ground is :river)
+    }
+    :fork => any near: Point { at.distance(near) == 2 and sheet.road_count(near) >= 3 }
+    :summit => every near: Point {
+      if at.distance(near) <= 3 { sheet.at(near).height - sheet.at(at).height <= 1 }
+    }
+    :firm_ground => every near: Point {
+      if (near.x - at.x).abs() + (near.y - at.y).abs() <= 1 { sheet.at(near).ground is not :marsh }
+    }
+  }
+}
+
+pub spec fn ends_two_from_water(sheet: Chart, course: [Point]) -> Bool {
+  course.last() is some(end)
+    and (any near: Point {
+      end.distance(near) == 2 and sheet.at(near).ground is :river | :lake | :sea
+    })
+    and every near: Point {
+      if end.distance(near) < 2 { sheet.at(near).ground is not :river | :lake | :sea }
+    }
+}
+
+// The bridge goes on over a second and a third square of river, and not a fourth.
+spec fn spans_three(sheet: Chart, first: Point) -> Bool {
+  not is_narrow(sheet, first) and not any fourth: Point {
+    sheet.is_along(first, 3, fourth) and sheet.has_bridge(fourth)
+  }
+}
+
+// This is asked only of a village that isn't ranked truly.
+pub spec fn is_level_or_one_out(sheet: Chart, village: Point, name: Str) -> Bool {
+  height = sheet.at(village).height
+  if name.strip_prefix("Upper ") is some(older) {
+    has_village(sheet, older) and every other: Point {
+      if is_village(sheet, other, older) { sheet.at(other).height - height <= 1 }
+    }
+  } else if name.strip_prefix("Nether ") is some(older) {
+    has_village(sheet, older) and every other: Point {
+      if is_village(sheet, other, older) { height - sheet.at(other).height <= 1 }
+    }
+  } else {
+    false
   }
 }

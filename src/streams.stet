@@ -3,7 +3,6 @@ import random { Rng }
 import ./chart { Chart }
 import ./grid { Direction, Point }
 import ./routes { Leg }
-import ./rulebook
 
 const min_length = 6
 
@@ -18,7 +17,7 @@ pub fn find_course(sheet: Chart, edit rng: Rng, spring: Point, manner: Manner) -
   var course = try run_to_water(sheet, edit rng, spring, may_climb: manner is :over_a_rise)
   match manner {
     :downhill => {}
-    :over_a_rise => if total_rise(sheet, course) < min_rise { return none }
+    :over_a_rise => if sheet.total_rise(course) < min_rise { return none }
     :cut_short =>
       course.truncate(1 + try course.find_last_where(point => is_plainly_dry(sheet, point)))
   }
@@ -55,7 +54,7 @@ fn next_square(sheet: Chart, here: Point, direction: Direction) -> Point? {
 
 // Whether a stream that's already on the chart climbs enough for a careful eye to catch it.
 pub fn climbs_plainly(sheet: Chart, spring: Point) -> Bool {
-  total_rise(sheet, sheet.course(spring)) >= min_rise
+  sheet.total_rise(sheet.course(spring)) >= min_rise
 }
 
 // Whether a stream that's already on the chart ends clear of any marsh, and any water but its own.
@@ -64,17 +63,6 @@ pub fn stops_plainly(sheet: Chart, spring: Point) -> Bool {
   course[course.size - 1].around(1).all(near => {
     sheet.at(near).ground is :field | :wood and (course.has(near) or not sheet.has_stream(near))
   })
-}
-
-fn total_rise(sheet: Chart, course: [Point]) -> Int {
-  claim result == rulebook.climb_in_all(sheet, course)
-
-  var rise = 0
-  for step in 1..course.size {
-    rise += max(sheet.at(course[step]).height - sheet.at(course[step - 1]).height, 0)
-  }
-
-  rise
 }
 
 // A stream that ended here couldn't be taken to reach water or a marsh, or to run off the sheet.
