@@ -7,8 +7,8 @@ limits src/main.stet
   // Any of these would tell a fake from a real feature, so they're kept from the interface.
   only src/game may use src/customs.evidence
   only src/puzzle may use src/customs.breaks
-  only src/siting may use src/customs.broken
-  only src/siting, src/forger may use src/customs.is_near_miss
+  only src/siting may use src/customs.broken, src/customs.is_near_miss
+  only src/forger may use src/siting.suits_grade
   only src/forger may use src/puzzle.Puzzle.of
   only src/game may use src/forger.deal
   only src/forger may use src/country.grow

@@ -1,4 +1,5 @@
 import ./forger
+import ./grades { Grade }
 import ./sketches { land, path, put }
 import ./viewport { Zoom }
 
@@ -42,7 +43,7 @@ test "a name doesn't hide the water that a stream runs into" {
 
 test "no name is printed over a feature, a road, or a stream from its spring to its mouth" {
   set_time_limit(120s)
-  sheet = forger.deal(u64(each(1..=12))).chart
+  sheet = forger.deal(u64(each(1..=12)), each(Grade.all)).chart
   kept_clear = sheet.points_where(square => square.roads.has(true))
     + sheet.features().flat_map(((at, feature)) => {
       if feature.kind is :stream { sheet.course(at) } else { [at] }

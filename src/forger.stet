@@ -6,31 +6,43 @@ import random { Rng }
 import ./chart { Chart, Kind }
 import ./country
 import ./customs { Custom }
+import ./grades { Grade }
 import ./puzzle { Fake, Puzzle, fake_count }
 import ./rulebook
 import ./siting { Plan }
 import ./streams
 
-// The same number always gives the same puzzle.
-pub fn deal(sheet_number: u64) -> Puzzle {
-  claim is_well_forged(result)
+// The same number and grade always give the same puzzle.
+pub fn deal(sheet_number: u64, grade: Grade = :journeyman) -> Puzzle {
+  claim is_well_forged(result, grade)
 
-  var rng = random.new(sheet_number)
+  var rng = random.stream(sheet_number, stream_of(grade))
 
   // The scheme is kept when a country is thrown away. If it were drawn again, the mixes of totals
   // and fakes that are easiest to find room for would turn up more often, and that would be a tell.
   scheme = Scheme(edit rng)
   loop {
     real = country.grow(edit rng, scheme.real) else continue
-    if forge(real, edit rng, scheme) is some(forged) { return forged }
+    if forge(real, edit rng, scheme, grade) is some(forged) { return forged }
   }
 }
 
+// Each grade has random numbers of its own, so that playing a sheet at one doesn't spoil another.
+// Stream 0 is the one that dealt every sheet before there were grades.
+table stream_of(grade: Grade) -> Int {
+  :journeyman => 0
+  :apprentice => 1
+  :master     => 2
+}
+
 // What NOTES.md asks of a dealt sheet, beyond what's true of any Puzzle.
-pub spec fn is_well_forged(dealt: Puzzle) -> Bool {
+pub spec fn is_well_forged(dealt: Puzzle, grade: Grade) -> Bool {
   dealt.fakes.all_distinct(fake => fake.custom)
     and (any fake in dealt.fakes { dealt.chart.at(fake.at).feature?.kind == Kind.village })
-    and every fake in dealt.fakes { rulebook.is_plain_to_see(dealt.chart, fake.at, fake.custom) }
+    and (every fake in dealt.fakes { rulebook.is_plain_to_see(dealt.chart, fake.at, fake.custom) })
+    and every fake in dealt.fakes {
+      rulebook.suits_grade(dealt.chart, fake.at, fake.custom, grade)
+    }
 }
 
 // A fake that has yet to be sited.
@@ -89,19 +101,21 @@ fn plan_to_forge(roster: [Plan], edit rng: Rng, custom: Custom) -> Plan {
 }
 
 // Returns none if there's no room, or if one fake has spoiled another, as a false stream does if it
-// passes a dry mill or the end of a stream that stops short.
-fn forge(take sheet: Chart, edit rng: Rng, scheme: Scheme) -> Puzzle? {
-  claim if result is some(forged) { is_well_forged(forged) }
+// passes a dry mill or the end of a stream that stops short. It can also turn a wide miss into a
+// near one, so the grade is checked again on the finished sheet.
+fn forge(take sheet: Chart, edit rng: Rng, scheme: Scheme, grade: Grade) -> Puzzle? {
+  claim if result is some(forged) { is_well_forged(forged, grade) }
 
   var fakes = List<Fake>()
   for done, forgery in scheme.forgeries {
     invariant fakes.size == done
     invariant every i in 0..done { fakes[i].custom == scheme.forgeries[i].custom }
 
-    fakes.push(try plant(edit sheet, edit rng, forgery))
+    fakes.push(try plant(edit sheet, edit rng, forgery, grade))
   }
 
   if not fakes.all(fake => is_plain(sheet, fake)) { return none }
+  if not fakes.all(fake => siting.suits_grade(sheet, fake.at, fake.custom, grade)) { return none }
   Puzzle.of(sheet, fakes)
 }
 
@@ -115,7 +129,7 @@ fn is_plain(sheet: Chart, fake: Fake) -> Bool {
   }
 }
 
-fn plant(edit sheet: Chart, edit rng: Rng, forgery: Forgery) -> Fake? {
+fn plant(edit sheet: Chart, edit rng: Rng, forgery: Forgery, grade: Grade) -> Fake? {
   claim if result is some(fake) { fake.custom == forgery.custom }
 
   custom = forgery.custom
@@ -125,7 +139,7 @@ fn plant(edit sheet: Chart, edit rng: Rng, forgery: Forgery) -> Fake? {
     else => forgery.plan
   }
 
-  Fake { at: try siting.add(edit sheet, edit rng, plan, breaking: [custom]), custom }
+  Fake { at: try siting.add(edit sheet, edit rng, plan, breaking: [custom], grade: grade), custom }
 }
 
 fn one_of<T: Copy>(edit rng: Rng, choices: [T]) -> T {

@@ -3,9 +3,12 @@ import ./grid { Direction, Point }
 import ./names { Ending }
 import ./sketches { land, path }
 
-test "a sheet has five fakes, which break different customs, and one is a village" (number: u64) {
+test "a sheet has five fakes, which break different customs, and one is a village" (
+  number: u64,
+  grade: Grade,
+) {
   set_time_limit(120s)
-  dealt = deal(number)
+  dealt = deal(number, grade)
   expect dealt.fakes.any(fake => dealt.chart.has_kind(fake.at, :village))
   expect Set.of(dealt.fakes.map(fake => fake.custom)).size == 5
 
@@ -33,7 +36,7 @@ fn is_named_like_its_kind(feature: Feature) -> Bool {
 
 test "every feature, fake or real, is named like its kind and can be selected" {
   set_time_limit(120s)
-  sheet = deal(u64(each(1..=12))).chart
+  sheet = deal(u64(each(1..=12)), each(Grade.all)).chart
   for (at, feature) in sheet.features() {
     expect is_named_like_its_kind(feature) and sheet.features_through(at) == [at]
   }
@@ -62,7 +65,7 @@ fn can_walk(sheet: Chart, start: Point, goal: Point) -> Bool {
 
 test "every bridge, fake or real, runs from one bank to another that the water cuts off from it" {
   set_time_limit(120s)
-  sheet = deal(u64(each(1..=30))).chart
+  sheet = deal(u64(each(1..=30)), each(Grade.all)).chart
   for (at, feature) in sheet.features() {
     if feature.kind is not :bridge { continue }
     deck = sheet.deck(at)
@@ -92,11 +95,14 @@ fn plan_of(feature: Feature) -> Plan {
   }
 }
 
-test "a sheet has just what was on its roster before any fake was picked" (number: u64) {
+test "a sheet has just what was on its roster before any fake was picked" (
+  number: u64,
+  grade: Grade,
+) {
   set_time_limit(120s)
-  var rng = random.new(number)
+  var rng = random.stream(number, stream_of(grade))
   roster = country.roster(edit rng)
-  shown = deal(number).chart.features().map(((_, feature)) => plan_of(feature))
+  shown = deal(number, grade).chart.features().map(((_, feature)) => plan_of(feature))
   expect shown.map(plan => "{plan}").sorted() == roster.map(plan => "{plan}").sorted()
 }
 
@@ -110,7 +116,7 @@ test "the fakes move nothing real, and nothing real depends on them" {
   var rng = random.new(each(1..=12))
   scheme = Scheme(edit rng)
   real = real_country(edit rng, scheme)
-  forged = forge(real, edit rng, scheme) else return
+  forged = forge(real, edit rng, scheme, each(Grade.all)) else return
   for at in grid.all_points() {
     (before, after) = (real.at(at), forged.chart.at(at))
     expect before.ground == after.ground and before.height == after.height
@@ -126,7 +132,7 @@ test "few countries are thrown away for their fakes, and every custom gets its s
     var rng = random.new(number)
     scheme = Scheme(edit rng)
     real = real_country(edit rng, scheme)
-    if forge(real, edit rng, scheme) is some(forged) {
+    if forge(real, edit rng, scheme, :journeyman) is some(forged) {
       planted.append(forged.fakes.map(fake => fake.custom))
     }
   }
@@ -135,9 +141,16 @@ test "few countries are thrown away for their fakes, and every custom gets its s
   for custom in Custom.all { expect planted.count(broken => broken == custom) >= 12 }
 }
 
-test "a sheet's number decides all of it" {
-  expect deal(7).chart == deal(7).chart and deal(7).fakes == deal(7).fakes
-  expect deal(7).chart != deal(8).chart
+test "a sheet's number and grade decide all of it" {
+  grade = each(Grade.all)
+  (first, again) = (deal(7, grade), deal(7, grade))
+  expect first.chart == again.chart and first.fakes == again.fakes
+  expect first.chart != deal(8, grade).chart
+}
+
+test "one number's sheets at different grades don't even share their land" {
+  waters = Grade.all.map(grade => deal(77, grade).chart.points_where(square => square.height == 0))
+  expect Set.of(waters).size == 3
 }
 
 // How far the course climbs in all.
@@ -167,10 +180,10 @@ test "a false stream is planted to climb two heights, or to end clear of water a
   plan = Plan.stream(:downhill)
   for _ in 0..8 {
     var climbing = copy real, short = copy real
-    over = plant(edit climbing, edit rng, Forgery { plan, custom: :downhill })
+    over = plant(edit climbing, edit rng, Forgery { plan, custom: :downhill }, :journeyman)
       else panic("there was no room")
     expect climb(climbing, climbing.course(over.at)) >= 2
-    dry = plant(edit short, edit rng, Forgery { plan, custom: :outfall })
+    dry = plant(edit short, edit rng, Forgery { plan, custom: :outfall }, :journeyman)
       else panic("there was no room")
     expect ends_in_the_clear(short, short.course(dry.at))
   }

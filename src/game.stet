@@ -2,6 +2,7 @@
 import ./chart { Chart }
 import ./customs { Custom, breaks }
 import ./forger
+import ./grades { Grade }
 import ./grid { Point }
 import ./puzzle { Fake, Puzzle }
 
@@ -42,10 +43,10 @@ pub fn Game.new(take dealt: Puzzle) -> Game {
   Game { puzzle: dealt }
 }
 
-pub fn Game.deal(sheet_number: u64) -> Game {
-  claim forger.is_well_forged(result.puzzle)
+pub fn Game.deal(sheet_number: u64, grade: Grade = :journeyman) -> Game {
+  claim forger.is_well_forged(result.puzzle, grade)
 
-  Game(forger.deal(sheet_number))
+  Game(forger.deal(sheet_number, grade))
 }
 
 pub fn Game.sheet(self) -> read Chart {

@@ -5,6 +5,7 @@
 // game's code can't change both.
 import ./chart { Chart }
 import ./customs { Custom }
+import ./grades { Grade }
 import ./grid { Point }
 
 // Whether there's a feature here of a kind that the custom speaks of.
@@ -127,6 +128,12 @@ spec fn ends_in_the_clear(sheet: Chart, course: [Point]) -> Bool {
         and if sheet.has_stream(near) { course.has(near) }
     }
   }
+}
+
+// Every fake on a master's sheet is a near miss, and none on an apprentice's is.
+pub spec fn suits_grade(sheet: Chart, at: Point, custom: Custom, grade: Grade) -> Bool {
+  (if grade is :master { only_just_breaks(sheet, at, custom) })
+    and if grade is :apprentice { not only_just_breaks(sheet, at, custom) }
 }
 
 // A near miss, by the list in NOTES.md.

@@ -2,9 +2,11 @@
 import random { Rng }
 import ./chart { Chart, Feature, Kind }
 import ./customs { Custom }
+import ./grades { Grade }
 import ./grid { Point }
 import ./names { Ending, Rank }
 import ./roads
+import ./rulebook
 import ./streams { Manner }
 
 // No feature is nearer the edge than this, so all that the handbook asks about is on the sheet.
@@ -24,9 +26,16 @@ table kind_of(plan: Plan) -> Kind {
   :beacon                  => :beacon
 }
 
-// Adds a feature that keeps every custom but those in `breaking`, and returns where it is. If
-// there's no such place, it returns none and changes nothing.
-pub fn add(edit sheet: Chart, edit rng: Rng, plan: Plan, breaking: [Custom] = []) -> Point? {
+// Adds a feature that keeps every custom but those in `breaking`, which it breaks by a margin that
+// suits the grade, and returns where it is. If there's no such place, it returns none and changes
+// nothing.
+pub fn add(
+  edit sheet: Chart,
+  edit rng: Rng,
+  plan: Plan,
+  breaking: [Custom] = [],
+  grade: Grade = :journeyman,
+) -> Point? {
   root = try names.fresh_root(sheet, edit rng)
   var sites = grid.all_points().filter(at => is_vacant(sheet, at) and suits(sheet, plan, at))
   rng.shuffle(edit sites)
@@ -35,14 +44,14 @@ pub fn add(edit sheet: Chart, edit rng: Rng, plan: Plan, breaking: [Custom] = []
     feature = Feature { kind: kind_of(plan), name }
 
     // A building can be judged before its roads are laid, which saves looking for them.
-    if feature.kind.is_building and broken_if_built(edit sheet, at, feature) != breaking {
+    if feature.kind.is_building and not fits_if_built(edit sheet, at, feature, breaking, grade) {
       continue
     }
 
     var draft = sheet
     if not connect(edit draft, edit rng, plan, at) { continue }
     draft.at(at).feature = feature
-    if customs.broken(draft, at) == breaking {
+    if fits(draft, at, breaking, grade) {
       sheet = draft
       return at
     }
@@ -52,11 +61,33 @@ pub fn add(edit sheet: Chart, edit rng: Rng, plan: Plan, breaking: [Custom] = []
 }
 
 // Leaves the sheet as it was.
-fn broken_if_built(edit sheet: Chart, at: Point, feature: Feature) -> List<Custom> {
+fn fits_if_built(
+  edit sheet: Chart,
+  at: Point,
+  feature: Feature,
+  breaking: [Custom],
+  grade: Grade,
+) -> Bool {
   sheet.at(at).feature = feature
-  broken = customs.broken(sheet, at)
+  is_fit = fits(sheet, at, breaking, grade)
   sheet.at(at).feature = none
-  broken
+  is_fit
+}
+
+fn fits(sheet: Chart, at: Point, breaking: [Custom], grade: Grade) -> Bool {
+  customs.broken(sheet, at) == breaking
+    and breaking.all(custom => suits_grade(sheet, at, custom, grade))
+}
+
+// Whether a feature that breaks this custom could be a fake at this grade.
+pub fn suits_grade(sheet: Chart, at: Point, custom: Custom, grade: Grade) -> Bool {
+  claim result == rulebook.suits_grade(sheet, at, custom, grade)
+
+  match grade {
+    :apprentice => not customs.is_near_miss(sheet, at, custom)
+    :journeyman => true
+    :master => customs.is_near_miss(sheet, at, custom)
+  }
 }
 
 fn is_vacant(sheet: Chart, at: Point) -> Bool {

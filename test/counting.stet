@@ -1,8 +1,10 @@
-// Deals sheets 1 to 1,000, and checks that counting their features says next to nothing about which
-// are false. It's a script because the tests aren't optimized, and would take minutes to deal them.
+// Deals sheets 1 to 1,000 at each grade, and checks that counting their features says next to
+// nothing about which are false. It's a script because the tests aren't optimized, and would take
+// minutes to deal them.
 import parallel
 import /src/chart { Feature }
 import /src/game { Game }
+import /src/grades { Grade }
 
 const sheet_count = 1000
 const endings = ["wood", "beck", "bank", "mere", "haven", "fen", "bridge", "fell"]
@@ -21,8 +23,8 @@ fn entry_of(feature: Feature, is_false: Bool) -> Entry {
   Entry { kind: feature.kind.name, ending, is_false }
 }
 
-fn census_of(sheet_number: u64) -> Census {
-  var dealt = Game.deal(sheet_number)
+fn census_of(sheet_number: u64, grade: Grade) -> Census {
+  var dealt = Game.deal(sheet_number, grade)
   dealt.give_up()
   fakes = dealt.revealed().map(fake => fake.at)
   dealt.sheet().features().map(((at, feature)) => entry_of(feature, fakes.has(at)))
@@ -93,14 +95,19 @@ fn fullness(sheets: [Census]) -> Finding {
   }
 }
 
-fn main() -> u8 {
-  sheets = parallel.filled_by(sheet_count, index => census_of(u64(index + 1)))
+// Prints what it finds.
+fn is_fair_at(grade: Grade) -> Bool {
+  sheets = parallel.filled_by(sheet_count, index => census_of(u64(index + 1), grade))
   findings = endings.flat_map(ending => counts_of_ending(sheets, ending))
     + kinds.flat_map(kind => counts_of_kind(sheets, kind))
     + [lone_endings(sheets), fullness(sheets)]
   for finding in findings.sorted_by(finding => not finding.is_fair) {
-    Console.print("{if finding.is_fair { "ok" } else { "FAILED" }}: {finding.text}")
+    Console.print("{if finding.is_fair { "ok" } else { "FAILED" }}: {grade}: {finding.text}")
   }
 
-  if findings.all(finding => finding.is_fair) { 0 } else { 1 }
+  findings.all(finding => finding.is_fair)
+}
+
+fn main() -> u8 {
+  if Grade.all.map(grade => is_fair_at(grade)).has(false) { 1 } else { 0 }
 }
