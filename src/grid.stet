@@ -86,6 +86,7 @@ pub fn Point.around(self, reach: u8) -> List<Point> {
   claim every other: Point { result.has(other) == (@distance(other) <= reach) }
 
   var near = List<Point>()
+  near.reserve((2 * Int(reach) + 1) * (2 * Int(reach) + 1))
   for y in max(@y - reach, 0)..min(@y + reach + 1, rows) {
     for x in max(@x - reach, 0)..min(@x + reach + 1, columns) {
       invariant every other: Point {

@@ -43,17 +43,18 @@ pub fn build_bridge(edit sheet: Chart, edit rng: Rng, first: Point) -> Bool {
 }
 
 fn is_joined_by_land(sheet: Chart, from: Point, to: Point) -> Bool {
-  walk = routes.cheapest(
-    from,
-    0,
-    point => point == to,
-    (here, direction) => {
-      next = try here.step(direction)
-      if sheet.at(next).ground.is_water { none } else { Leg { to: next, cost: 1 } }
-    },
-  )
+  var is_reached = List.filled(grid.area, false), waiting: List<Point> = [from]
+  while waiting.pop() is some(here) {
+    if here == to { return true }
+    for direction in Direction.all {
+      next = here.step(direction) else continue
+      if sheet.at(next).ground.is_water or is_reached[next.index()] { continue }
+      is_reached[next.index()] = true
+      waiting.push(next)
+    }
+  }
 
-  walk is not none
+  false
 }
 
 // The shortest straight way over the river at this square, from bank to bank. It's none unless the

@@ -16,16 +16,21 @@ pub fn cheapest(
 ) -> List<Point>? {
   var search = graph.Search.new(4 * grid.area)
   search.start(Direction.all.map(heading => graph.Step { to: node(from, heading), cost: 0 }))
+  var is_visited = List.filled(grid.area, false)
   while search.next() is some((reached, _)) {
     here = point_of(reached)
-    if is_goal(here) {
+    is_first_visit = not replace(edit is_visited[here.index()], true)
+    if is_first_visit and is_goal(here) {
       path = search.paths.path(reached) else panic("the search has just reached it")
       return fill_in(from, path.nodes.map(passed => point_of(passed)))
     }
 
     for direction in Direction.all {
+      // A later way into a square costs no less, so it can only gain by not having to turn.
+      is_straight_on = reached == node(here, direction)
+      if not is_first_visit and not is_straight_on { continue }
       next = leg(here, direction) else continue
-      turn = if reached == node(here, direction) { 0 } else { turn_cost }
+      turn = if is_straight_on { 0 } else { turn_cost }
       _ = search.relax(graph.Step { to: node(next.to, direction), cost: u32(next.cost + turn) })
     }
   }

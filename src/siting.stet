@@ -37,7 +37,8 @@ pub fn add(
   grade: Grade = :journeyman,
 ) -> Point? {
   root = try names.fresh_root(sheet, edit rng)
-  var sites = grid.all_points().filter(at => is_vacant(sheet, at) and suits(sheet, plan, at))
+  built = sheet.features().map(((at, feature)) => (at, feature.kind))
+  var sites = grid.all_points().filter(at => suits(sheet, built, plan, at) and is_vacant(sheet, at))
   rng.shuffle(edit sites)
   for at in sites {
     name = name_for(sheet, edit rng, plan, at, root) else continue
@@ -95,28 +96,28 @@ fn is_vacant(sheet: Chart, at: Point) -> Bool {
 }
 
 // Whether the site would look likely at a glance. The customs have the last word.
-fn suits(sheet: Chart, plan: Plan, at: Point) -> Bool {
+fn suits(sheet: Chart, built: [(Point, Kind)], plan: Plan, at: Point) -> Bool {
   square = sheet.at(at)
   match plan {
     :stream(_) =>
       square.height >= 4 and sheet.is_bare(at) and not at.around(2).any(near => sheet.is_wet(near))
     :bridge => roads.crossing_from(sheet, at) is some(crossing)
       and crossing.size <= longest_crossing
-      and not is_near(sheet, at, :bridge, 7)
+      and not is_near(built, at, :bridge, 7)
     :village(_) | :offshoot =>
-      is_clearing(sheet, at) and square.height <= 6 and not is_near(sheet, at, :village, 4)
+      is_clearing(sheet, at) and square.height <= 6 and not is_near(built, at, :village, 4)
     :mill => is_clearing(sheet, at)
+      and is_near(built, at, :village, 6)
+      and not is_near(built, at, :mill, 6)
       and at.around(2).any(near => sheet.is_wet(near))
-      and is_near(sheet, at, :village, 6)
-      and not is_near(sheet, at, :mill, 6)
     :inn => is_clearing(sheet, at)
+      and not is_near(built, at, :village, 2)
+      and not is_near(built, at, :inn, 6)
       and at.around(1).any(near => is_waypoint(sheet, near))
-      and not is_near(sheet, at, :village, 2)
-      and not is_near(sheet, at, :inn, 6)
     :beacon => is_clearing(sheet, at)
       and square.height >= 5
       and at.around(1).all(near => sheet.at(near).height <= square.height)
-      and not is_near(sheet, at, :beacon, 7)
+      and not is_near(built, at, :beacon, 7)
   }
 }
 
@@ -132,8 +133,8 @@ fn is_waypoint(sheet: Chart, at: Point) -> Bool {
     and not sheet.can_cross(at, :east)
 }
 
-fn is_near(sheet: Chart, at: Point, kind: Kind, reach: u8) -> Bool {
-  at.around(reach).any(near => sheet.has_kind(near, kind))
+fn is_near(built: [(Point, Kind)], at: Point, kind: Kind, reach: u8) -> Bool {
+  built.any(((other, other_kind)) => other_kind == kind and at.distance(other) <= reach)
 }
 
 fn name_for(sheet: Chart, edit rng: Rng, plan: Plan, at: Point, root: Str) -> Text? {

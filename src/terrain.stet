@@ -55,8 +55,8 @@ fn flood(edit land: Chart, x: F64, y: F64, radius: F64, water: Ground) {
   center = grid.point(x.to_int_clamped(0, grid.columns - 1), y.to_int_clamped(0, grid.rows - 1))
     else panic("it was clamped to the sheet")
   for point in center.around(4) {
-    is_inside = (F64(point.x) - x).hypot(F64(point.y) - y) < radius
-    if is_inside and land.at(point).ground is :field {
+    if land.at(point).ground is not :field { continue }
+    if (F64(point.x) - x).hypot(F64(point.y) - y) < radius {
       land.at(point) = Square { ground: water, height: 0 }
     }
   }
@@ -89,8 +89,9 @@ fn cut_river(edit land: Chart, edit rng: Rng, inland: F64, side: F64) {
 }
 
 fn fill_lake(edit land: Chart, edit rng: Rng) {
-  sites = grid.all_points()
-    .filter(point => point.around(6).count(near => { land.at(near).ground is :field }) == 13 * 13)
+  sites = grid.all_points().filter(
+    point => point.is_inside(6) and point.around(6).all(near => land.at(near).ground is :field)
+  )
   center = rng.choice(sites) else return
   for _ in 0..4 {
     x = F64(center.x) + 3.0 * (rng.float() - 0.5)
