@@ -18,10 +18,14 @@ pub fn deal(sheet_number: u64, grade: Grade = :journeyman) -> Puzzle {
 
   var rng = random.stream(sheet_number, stream_of(grade))
 
-  // The scheme is kept when a country is thrown away. If it were drawn again, the mixes of totals
-  // and fakes that are easiest to find room for would turn up more often, and that would be a tell.
-  scheme = Scheme(edit rng)
+  // The scheme is kept when a country is thrown away. If it were drawn each time, the mixes of
+  // totals and fakes that are easiest to find room for would turn up more often, and that would be
+  // a tell.
+  roster = country.roster(edit rng)
+  var scheme = Scheme(edit rng, roster), tries = 0
   loop {
+    if tries == patience(grade) { (scheme, tries) = (Scheme(edit rng, roster), 0) }
+    tries += 1
     real = country.grow(edit rng, scheme.real) else continue
     if forge(real, edit rng, scheme, grade) is some(forged) { return forged }
   }
@@ -33,6 +37,14 @@ table stream_of(grade: Grade) -> Int {
   :journeyman => 0
   :apprentice => 1
   :master     => 2
+}
+
+// How many countries are tried before other fakes are picked from the same roster. A few schemes
+// seldom have room for an apprentice or a master, and would keep the player waiting. This is high
+// enough that few sheets reach it. A journeyman's fakes always have room soon enough.
+table patience(grade: Grade) -> Int? {
+  :apprentice or :master => 12
+  :journeyman            => none
 }
 
 // What NOTES.md asks of a dealt sheet, beyond what's true of any Puzzle.
@@ -54,8 +66,8 @@ type Scheme { real: List<Plan>, forgeries: List<Forgery> }
   // The first fake breaks a custom that binds only villages, so it's a village.
   claim @forgeries.size >= 1 and @forgeries[0].custom is :naming | :upper_nether
 
-fn Scheme.new(edit rng: Rng) -> Scheme {
-  var real = country.roster(edit rng), forgeries = List<Forgery>()
+fn Scheme.new(edit rng: Rng, take roster: List<Plan>) -> Scheme {
+  var real = roster, forgeries = List<Forgery>()
   broken = customs_to_break(edit rng)
   for done, custom in broken {
     invariant forgeries.size == done and every i in 0..done { forgeries[i].custom == broken[i] }

@@ -106,6 +106,11 @@ test "a sheet has just what was on its roster before any fake was picked" (
   expect shown.map(plan => "{plan}").sorted() == roster.map(plan => "{plan}").sorted()
 }
 
+fn new_scheme(edit rng: Rng) -> Scheme {
+  roster = country.roster(edit rng)
+  Scheme(edit rng, roster)
+}
+
 fn real_country(edit rng: Rng, scheme: Scheme) -> Chart {
   loop {
     if country.grow(edit rng, scheme.real) is some(sheet) { return sheet }
@@ -114,7 +119,7 @@ fn real_country(edit rng: Rng, scheme: Scheme) -> Chart {
 
 test "the fakes move nothing real, and nothing real depends on them" {
   var rng = random.new(each(1..=12))
-  scheme = Scheme(edit rng)
+  scheme = new_scheme(edit rng)
   real = real_country(edit rng, scheme)
   forged = forge(real, edit rng, scheme, each(Grade.all)) else return
   for at in grid.all_points() {
@@ -130,7 +135,7 @@ test "few countries are thrown away for their fakes, and every custom gets its s
   var planted = List<Custom>()
   for number in 0..60 {
     var rng = random.new(number)
-    scheme = Scheme(edit rng)
+    scheme = new_scheme(edit rng)
     real = real_country(edit rng, scheme)
     if forge(real, edit rng, scheme, :journeyman) is some(forged) {
       planted.append(forged.fakes.map(fake => fake.custom))
@@ -175,7 +180,7 @@ fn ends_in_the_clear(sheet: Chart, course: [Point]) -> Bool {
 test "a false stream is planted to climb two heights, or to end clear of water and marsh" {
   set_time_limit(120s)
   var rng = random.new(each(1..=8))
-  scheme = Scheme(edit rng)
+  scheme = new_scheme(edit rng)
   real = real_country(edit rng, scheme)
   plan = Plan.stream(:downhill)
   for _ in 0..8 {
@@ -250,4 +255,16 @@ test "on sheet 77, Yewmere and Upper Amberfell are near misses, and Wen Bridge i
   )
   sheet = deal(77).chart
   expect customs.is_near_miss(sheet, sheet.find(name) else panic("it's there"), custom) == is_near
+}
+
+test "a sheet that has no room for its first fakes gets others, from the same roster" {
+  set_time_limit(120s)
+  (number, grade) = each((444, Grade.apprentice), (756, Grade.master))
+  var rng = random.stream(number, stream_of(grade))
+  roster = country.roster(edit rng)
+  first = Scheme(edit rng, roster)
+  dealt = deal(u64(number), grade)
+  expect dealt.fakes.map(fake => fake.custom) != first.forgeries.map(forgery => forgery.custom)
+  shown = dealt.chart.features().map(((_, feature)) => plan_of(feature))
+  expect shown.map(plan => "{plan}").sorted() == roster.map(plan => "{plan}").sorted()
 }
