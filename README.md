@@ -72,7 +72,7 @@ build.
   get the same keys, and every character and color has to match, but for the squares of evidence.
   On dealt sheets, the map is drawn from a chart that doesn't record which features are fakes, and
   each feature is named like its kind.
-- Counting says next to nothing, over sheets 1 to 1,000 (test/counting.stet). Offshoots aside, a
+- Counting says next to nothing, over sheets 1 to 1,000 (checks/counting.stet). Offshoots aside, a
   village whose ending no other has is false about as often as the rest, and those that share an
   ending are usually all real. Each common total of a kind has a fake about as often as any other.
 - Below a confluence, the notes, the colors, flagging and ticking go to the longest stream that

@@ -1,6 +1,5 @@
 // Deals sheets 1 to 1,000 at each grade, and checks that counting their features says next to
-// nothing about which are false. It's a script because the tests aren't optimized, and would take
-// minutes to deal them.
+// nothing about which are false.
 import parallel
 import /src/chart { Feature }
 import /src/game { Game }

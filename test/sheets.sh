@@ -1,0 +1,10 @@
+#!/bin/sh
+# Builds and runs the programs in checks/, which deal thousands of sheets. As scripts of their own
+# they wouldn't be optimized, and would take minutes.
+set -e
+built=$PWD
+cd "$(dirname "$0")/.."
+for check in journeyman grades counting; do
+  stet build "checks/$check.stet" -o "$built/$check"
+  "$built/$check"
+done
