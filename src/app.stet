@@ -3,6 +3,7 @@ import ./chart { Chart }
 import ./customs { Custom }
 import ./drawing { Mark }
 import ./game { Accusation, Game, Verdict }
+import ./grades { Grade }
 import ./grid { Point }
 import ./viewport { Viewport }
 
@@ -27,7 +28,9 @@ pub data App {
   handbook_page: Size = 0,
 }
 
-pub fn App.new(sheet_number: u64) -> App { App { sheet_number, game: Game.deal(sheet_number) } }
+pub fn App.new(sheet_number: u64, grade: Grade = :journeyman) -> App {
+  App { sheet_number, game: Game.deal(sheet_number, grade) }
+}
 
 // A random number is kept short, so that it's easy to pass on to a friend.
 pub fn random_sheet_number() -> u64 { u64(1 + Random.below(999_999)) }

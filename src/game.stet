@@ -6,9 +6,6 @@ import ./grades { Grade }
 import ./grid { Point }
 import ./puzzle { Fake, Puzzle }
 
-// The game is lost at this many wrong accusations.
-pub const mistake_limit = 3
-
 pub data Accusation { at: Point, custom: Custom }
 
 pub type Standing = playing | won | lost
@@ -19,6 +16,7 @@ pub type Verdict = upheld | wrong | already_tried | already_exposed | not_bound 
 pub type Game {
   // This has the answers, so it's private. The interface gets `sheet` and `revealed`.
   puzzle: Puzzle,
+  pub readonly grade: Grade,
   pub readonly exposed: List<Fake> = [],
   pub readonly mistakes: List<Accusation> = [],
   has_given_up: Bool = false,
@@ -27,7 +25,7 @@ pub type Game {
   claim every fake in @exposed { @puzzle.fakes.has(fake) }
   // A true accusation is never held against the player.
   claim every mistake in @mistakes { not breaks(@puzzle.chart, mistake.at, mistake.custom) }
-  claim @mistakes.size <= mistake_limit
+  claim @mistakes.size <= @grade.mistake_limit
   // Nothing counts twice, for the player or against her.
   claim every i in 0..@exposed.size {
     every j in 0..i { @exposed[i].at != @exposed[j].at }
@@ -36,17 +34,17 @@ pub type Game {
     every j in 0..i { @mistakes[i] != @mistakes[j] }
   }
 
-pub fn Game.new(take dealt: Puzzle) -> Game {
+pub fn Game.new(take dealt: Puzzle, grade: Grade = :journeyman) -> Game {
   claim result.standing() is :playing and result.exposed.is_empty() and result.mistakes.is_empty()
-  claim identical(result.puzzle, dealt)
+  claim identical(result.puzzle, dealt) and result.grade == grade
 
-  Game { puzzle: dealt }
+  Game { puzzle: dealt, grade }
 }
 
 pub fn Game.deal(sheet_number: u64, grade: Grade = :journeyman) -> Game {
-  claim forger.is_well_forged(result.puzzle, grade)
+  claim forger.is_well_forged(result.puzzle, grade) and result.grade == grade
 
-  Game(forger.deal(sheet_number, grade))
+  Game(forger.deal(sheet_number, grade), grade)
 }
 
 pub fn Game.sheet(self) -> read Chart {
@@ -74,11 +72,17 @@ pub fn Game.evidence(self, fake: Fake) -> Text? {
 }
 
 pub fn Game.standing(self) -> Standing {
-  claim (result is :lost) == (@has_given_up or @mistakes.size >= 3)
+  spec limit = match @grade {
+    :apprentice => 5
+    :journeyman => 3
+    :master => 2
+  }
+
+  claim (result is :lost) == (@has_given_up or @mistakes.size >= limit)
   claim (result is :won)
     == (result is not :lost and every fake in @puzzle.fakes { @exposed.has(fake) })
 
-  if @has_given_up or @mistakes.size >= mistake_limit { return :lost }
+  if @has_given_up or @mistakes.size >= @grade.mistake_limit { return :lost }
   if @puzzle.fakes.all(fake => @exposed.has(fake)) { :won } else { :playing }
 }
 
@@ -101,7 +105,9 @@ pub fn Game.accuse(edit self, at: Point, custom: Custom) -> Verdict {
     == if result is :upheld { old @exposed + [Fake { at, custom }] } else { old @exposed }
   claim @mistakes
     == if result is :wrong { old @mistakes + [Accusation { at, custom }] } else { old @mistakes }
-  claim identical(@puzzle, old @puzzle) and @has_given_up == old @has_given_up
+  claim identical(@puzzle, old @puzzle)
+    and @has_given_up == old @has_given_up
+    and @grade == old @grade
   claim if (old self).standing() is not :playing { identical(self, old self) }
 
   if @standing() is not :playing { return :too_late }
@@ -124,8 +130,9 @@ pub fn Game.give_up(edit self) {
     identical(self, old self)
   }
 
-  // The puzzle, the exposed fakes and the mistakes all stay as they were.
+  // The puzzle, the exposed fakes, the mistakes and the grade all stay as they were.
   claim identical(@puzzle, old @puzzle) and @exposed == old @exposed and @mistakes == old @mistakes
+  claim @grade == old @grade
 
   if @standing() is :playing { @has_given_up = true }
 }

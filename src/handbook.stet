@@ -4,6 +4,7 @@ import extra/tui { Run, Style }
 import ./chart { Ground, Kind, Square }
 import ./customs { Custom }
 import ./glyphs { Glyph }
+import ./grades { Grade }
 import ./names { Ending }
 import ./palette
 
@@ -31,14 +32,16 @@ const bold = Style { bold: true }
 
 const page_titles = ["Your commission", "Customs", "Legend"]
 
-const commission = [
-  "A rival has planted five false features on this map, to catch anyone who copies it. At least "
-    + "one is a village. They're drawn like everything else, but each breaks exactly one custom of "
-    + "the country, and every real feature keeps them all.",
-  "Visit the streams, bridges, villages, mills, inns and beacons, and zoom in to read the height "
-    + "of each square. When you're sure of a fake, flag it and pick the custom that it breaks. "
-    + "Your third wrong accusation ends the survey.",
-]
+fn commission(grade: Grade) -> List<Text> {
+  [
+    "A rival has planted five false features on this map, to catch anyone who copies it. At least "
+      + "one is a village. They're drawn like everything else, but each breaks exactly one custom "
+      + "of the country, and every real feature keeps them all.",
+    "Visit the streams, bridges, villages, mills, inns and beacons, and zoom in to read the height "
+      + "of each square. When you're sure of a fake, flag it and pick the custom that it breaks. "
+      + "Your {grade.last_mistake} wrong accusation ends the survey.",
+  ]
+}
 
 const keys = [
   ("arrows, hjkl", "move, or with Shift, move five squares"),
@@ -51,13 +54,13 @@ const keys = [
 ]
 
 // Shows the handbook, open at `page`.
-pub fn show(edit page: Size) {
+pub fn show(edit page: Size, grade: Grade) {
   ui.panel("The Surveyor's Handbook", height: :fill, padding: (1, 0), () => {
     ui.tabs("pages", page_titles, edit page, takes_focus: false)
     if ui.is_pressed(:tab, help: "next page") { page = (page + 1) % page_titles.size }
     ui.separator()
     scrolling("page {page}", () => match page {
-      0 => commission_page()
+      0 => commission_page(grade)
       1 => customs_page()
       else => legend_page()
     })
@@ -80,8 +83,8 @@ fn scroll_keys(name: Str) {
   if ui.is_pressed(:up) or ui.is_pressed(:char('k')) { ui.scroll_by(name, -1) }
 }
 
-fn commission_page() {
-  for paragraph in commission {
+fn commission_page(grade: Grade) {
+  for paragraph in commission(grade) {
     ui.text(paragraph)
     ui.label("")
   }

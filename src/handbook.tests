@@ -13,9 +13,10 @@ import ./sketches { land, path, put }
 import ./surveyor { Handbook, Place, Sight, prose }
 import ./viewport { Viewport }
 
-fn sketched() -> App {
+fn sketched(grade: Grade = :journeyman) -> App {
   (sheet, fakes) = sketches.five_dry_mills()
-  App { sheet_number: 0, game: Game(Puzzle.of(sheet, fakes) else panic("the sketch is a puzzle")) }
+  dealt = Puzzle.of(sheet, fakes) else panic("the sketch is a puzzle")
+  App { sheet_number: 0, game: Game(dealt, grade) }
 }
 
 fn screen_after(keys: Str) -> Frame {
@@ -108,9 +109,16 @@ test "the legend explains the marks as the test player takes them" {
 }
 
 test "the commission gives the real numbers of fakes and of wrong accusations" {
-  commission_text = prose(screen_after("b").text())
+  (grade, word, limit) = each(
+    (Grade.apprentice, "fifth", 5),
+    (Grade.journeyman, "third", 3),
+    (Grade.master, "second", 2),
+  )
+  var state = sketched(grade)
+  commission_text = prose(type_keys(edit state, "b").text())
   expect commission_text.contains("planted five false features") and puzzle.fake_count == 5
-  expect commission_text.contains("Your third wrong accusation ends") and game.mistake_limit == 3
+  expect commission_text.contains("Your {word} wrong accusation ends")
+    and grade.mistake_limit == limit
 }
 
 const up = "\x1b[A"

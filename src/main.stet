@@ -1,4 +1,4 @@
-// village [--sheet N]
+// village [--sheet N] [--grade GRADE]
 //
 // The Village That Isn't: a map-reading game that fills the terminal.
 import cli
@@ -7,14 +7,16 @@ import screen_io { ScreenIo }
 import terminal
 import extra/term_ui as ui
 import ./app { App }
+import ./grades { Grade }
 import ./view
 
 // Find the false features that a cartographer has planted on a map.
 data Options {
-  sheet: u64?,  // play the sheet with this number, and not a random one
+  sheet: u64?,                 // play the sheet with this number, and not a random one
+  grade: Grade = :journeyman,  // how hard the survey is
 }
 
-Options is cli.Cli { sheet as "--sheet N" }
+Options is cli.Cli { sheet as "--sheet N", grade as "--grade" }
 
 // How long the program has to finish after a signal such as SIGTERM.
 const time_to_stop = 5s
@@ -41,7 +43,7 @@ fn run_on_screen(edit state: App) -> ui.Ending {
 
 fn main() -> u8 {
   options = cli.read<Options>("village") catch e { return cli.report(e) }
-  var state = App(options.sheet else app.random_sheet_number())
+  var state = App(options.sheet else app.random_sheet_number(), options.grade)
   state.mode = :reading  // A new player needs to be told what to do.
   ending = run_on_screen(edit state) catch e {
     return io.report(1, "village: can't use the terminal: {e}")

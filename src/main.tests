@@ -58,3 +58,22 @@ test "a terminal with only sixteen colors gets a map without any" {
   expect Stdout.out.contains("48;5;") == has_color
   expect not Stdout.out.contains(";103m")  // That's the bright yellow that fields would be.
 }
+
+test "--grade chooses the grade, with or without --sheet, and the default is journeyman" {
+  run_as_written()
+  (words, grade, limit) = each(
+    ("", "journeyman", 3),
+    ("--grade apprentice", "apprentice", 5),
+    ("--grade journeyman", "journeyman", 3),
+    ("--grade master", "master", 2),
+  )
+  Env.arguments = "{words} {each("", "--sheet 77")}".words().map(word => "{word}")
+  Stdin.after(1s, "q")
+  expect main() == 0 and Stdout.out.contains("· {grade}") and Stdout.out.contains("Wrong 0/{limit}")
+}
+
+test "any other grade is refused, and the message names the three" {
+  Env.arguments = ["--grade", each("expert", "Master", "1", "")]
+  expect main() == 2
+  expect Log.lines.join("\n").contains(each("apprentice", "journeyman", "master"))
+}

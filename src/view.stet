@@ -4,7 +4,6 @@ import extra/tui { Key, Run, Style }
 import ./app { App, Retreat, Tone }
 import ./customs { Custom }
 import ./drawing
-import ./game { mistake_limit }
 import ./grid { Direction, Point }
 import ./handbook
 import ./notes
@@ -39,14 +38,14 @@ fn title_bar(state: App) {
     ui.styled_text(
       [
         Run { text: "The Village That Isn't", style: Style { bold: true } },
-        Run { text: " · Sheet {state.sheet_number}" },
+        Run { text: " · Sheet {state.sheet_number} · {state.game.grade.name}" },
       ],
       wraps: false,
       width: :fill,
     )
     ui.label("Exposed {state.game.exposed.size}/{fake_count}  ", style: tone_style(:good))
     ui.label(
-      "Wrong {state.game.mistakes.size}/{mistake_limit}",
+      "Wrong {state.game.mistakes.size}/{state.game.grade.mistake_limit}",
       style: tone_style(if state.game.mistakes.is_empty() { :plain } else { :bad }),
     )
   })
@@ -91,7 +90,9 @@ fn survey_keys(edit state: App) {
 }
 
 fn new_sheet_key(edit state: App) {
-  if ui.is_pressed(:char('r'), help: "new sheet") { state = App(app.random_sheet_number()) }
+  if ui.is_pressed(:char('r'), help: "new sheet") {
+    state = App(app.random_sheet_number(), state.game.grade)
+  }
 }
 
 fn confirm(edit state: App, retreat: Retreat) {
@@ -119,7 +120,7 @@ fn confirm(edit state: App, retreat: Retreat) {
 fn report(edit state: App) {
   map_and_notes(state)
   has_won = state.game.standing() is :won
-  ui.dialog("report", "Your report", width: :fixed(58), gap: 1, () => {
+  ui.dialog("report", "Your {state.game.grade.name}'s report", width: :fixed(58), gap: 1, () => {
     if has_won {
       ui.text("You've exposed every fake. The map is true at last.", style: tone_style(:good))
     } else {
@@ -198,7 +199,7 @@ fn side_panel(state: App, selected: Point?) {
 }
 
 fn read_handbook(edit state: App) {
-  handbook.show(edit state.handbook_page)
+  handbook.show(edit state.handbook_page, state.game.grade)
   if ui.is_pressed(:enter, help: "to the map")
       or ui.is_pressed(:escape)
       or ui.is_pressed(:char('b'))

@@ -1,6 +1,7 @@
 import extra/tui { Frame }
 import ./customs { Custom }
 import ./game { Accusation, Game, Standing }
+import ./grades { Grade }
 import ./grid { Point }
 import ./keyboard { render, type_keys }
 import ./names { Ending }
@@ -15,9 +16,10 @@ const shift_right = "\x1b[1;2C"
 
 // A game on flat fields, with a real beacon at (5, 5) and fake mills at (10, 10), (20, 10) and so
 // on.
-fn sketched() -> App {
+fn sketched(grade: Grade = :journeyman) -> App {
   (sheet, fakes) = sketches.five_dry_mills()
-  App { sheet_number: 0, game: Game(Puzzle.of(sheet, fakes) else panic("the sketch is a puzzle")) }
+  dealt = Puzzle.of(sheet, fakes) else panic("the sketch is a puzzle")
+  App { sheet_number: 0, game: Game(dealt, grade) }
 }
 
 fn screen_after(keys: Str) -> Text {
@@ -240,6 +242,29 @@ test "three mistakes or giving up ends the game, and shows what was missed" {
   }
 
   expect state.game.exposed.is_empty()
+}
+
+test "an apprentice plays on after four wrong accusations and can win, but a fifth loses" {
+  var state = sketched(:apprentice)
+  expect type_keys(edit state, "\t" + "\tf9\r".repeat(4)).text().contains("Wrong 4/5")
+  expect state.game.standing() is :playing
+  (keys, outcome) =
+    each(("\tf6\r" + "pf6\r".repeat(4), "exposed every fake"), ("\tf9\r", "forger has won"))
+  text = type_keys(edit state, keys).text()
+  expect text.contains(outcome) and text.contains("Your apprentice's report")
+}
+
+test "a master may repeat her one wrong accusation, but another loses, and r keeps her grade" {
+  var state = sketched(:master)
+  expect type_keys(edit state, "").text().contains("Wrong 0/2")
+  expect type_keys(edit state, "\tf8\rf8\r").text().contains("Wrong 1/2")
+  expect state.game.standing() is :playing
+  text = type_keys(edit state, "f9\r").text()
+  expect text.contains("the forger has won") and text.contains("Your master's report")
+
+  title = type_keys(edit state, each("r", "\rr")).text().lines()[0]
+  expect title.contains("Sheet {state.sheet_number} · master") and title.contains("Wrong 0/2")
+  expect state.sheet() == App(state.sheet_number, :master).sheet()
 }
 
 test "a stray key doesn't abandon a survey" {
