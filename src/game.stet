@@ -14,7 +14,7 @@ pub type Standing = playing | won | lost
 pub type Verdict = upheld | wrong | already_tried | already_exposed | not_bound | too_late
 
 pub type Game {
-  // This has the answers, so it's private. The interface gets `sheet` and `revealed`.
+  // This has the answers, so it's private. The interface gets `sheet`, `revealed` and `starred`.
   puzzle: Puzzle,
   pub readonly grade: Grade,
   pub readonly exposed: List<Fake> = [],
@@ -61,6 +61,22 @@ pub fn Game.revealed(self) -> List<Fake> {
   claim every fake in result { @is_exposed(fake.at) or @standing() is not :playing }
 
   if @standing() is :playing { @exposed } else { @puzzle.fakes }
+}
+
+// The customs that an apprentice is told to check. They're in the handbook's order, which says
+// nothing about where the fakes are.
+pub fn Game.starred(self) -> List<Custom> {
+  claim every custom: Custom {
+    result.has(custom)
+      == (@grade is :apprentice and any at: Point {
+        breaks(@puzzle.chart, at, custom) and not @revealed().has(Fake { at, custom })
+      })
+  }
+
+  if @grade is not :apprentice { return [] }
+  shown = @revealed()
+  hidden = @puzzle.fakes.filter(fake => not shown.has(fake))
+  Custom.all.filter(custom => hidden.any(fake => fake.custom == custom))
 }
 
 // Says how a fake breaks its custom, once it's been revealed.

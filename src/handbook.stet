@@ -24,6 +24,10 @@ table entry(custom: Custom) -> (Str, Str) {
 // A custom's number is also the key that picks it.
 pub fn heading(custom: Custom) -> Text { "{Int(custom) + 1} {entry(custom).0}" }
 
+pub fn starred_heading(custom: Custom, starred: [Custom]) -> Text {
+  heading(custom) + if starred.has(custom) { "*" } else { "" }
+}
+
 pub fn wording(custom: Custom) -> Text { entry(custom).1 }
 
 pub fn meaning(ending: Ending) -> Text { "-{ending.name}: {ending.landmark}" }
@@ -54,14 +58,14 @@ const keys = [
 ]
 
 // Shows the handbook, open at `page`.
-pub fn show(edit page: Size, grade: Grade) {
+pub fn show(edit page: Size, grade: Grade, starred: [Custom]) {
   ui.panel("The Surveyor's Handbook", height: :fill, padding: (1, 0), () => {
     ui.tabs("pages", page_titles, edit page, takes_focus: false)
     if ui.is_pressed(:tab, help: "next page") { page = (page + 1) % page_titles.size }
     ui.separator()
     scrolling("page {page}", () => match page {
       0 => commission_page(grade)
-      1 => customs_page()
+      1 => customs_page(grade, starred)
       else => legend_page()
     })
   })
@@ -94,10 +98,10 @@ fn commission_page(grade: Grade) {
   }
 }
 
-fn customs_page() {
+fn customs_page(grade: Grade, starred: [Custom]) {
   for custom in Custom.all {
     ui.row(() => {
-      ui.label(heading(custom), style: bold, width: :fixed(24))
+      ui.label(starred_heading(custom, starred), style: bold, width: :fixed(24))
       ui.column(width: :fill, () => {
         ui.text(wording(custom))
         if custom is :naming { endings() }
@@ -109,6 +113,7 @@ fn customs_page() {
     "A diagonal step counts as one square, so eight squares touch each one.",
     style: ui.theme().muted,
   )
+  if grade is :apprentice { ui.text("A * marks a custom that a hidden fake breaks.") }
 }
 
 fn endings() {

@@ -7,8 +7,8 @@ import ./grid { Point }
 import ./handbook
 import ./names
 
-// These come from the chart alone, so they can't give a fake away.
-pub fn show(sheet: Chart, cursor: Point, selected: Point?) {
+// These come from the chart and the stars alone, so they can't tell a fake from a real feature.
+pub fn show(sheet: Chart, cursor: Point, selected: Point?, starred: [Custom]) {
   ui.label(describe_square(sheet, cursor), style: ui.theme().muted)
   at = selected else {
     ui.label("")
@@ -18,7 +18,7 @@ pub fn show(sheet: Chart, cursor: Point, selected: Point?) {
   feature = sheet.feature(at)
   for custom in Custom.all.filter(custom => is_worth_checking(custom, feature)) {
     ui.label("")
-    show_custom(custom)
+    show_custom(custom, starred)
     if custom is :naming and names.ending_of(feature.name) is some(ending) {
       ui.label(handbook.meaning(ending), style: Style { color: :cyan })
     }
@@ -26,20 +26,20 @@ pub fn show(sheet: Chart, cursor: Point, selected: Point?) {
 }
 
 // The notes on a fake that's been revealed.
-pub fn show_fake(custom: Custom, evidence: Str) {
+pub fn show_fake(custom: Custom, evidence: Str, starred: [Custom]) {
   ui.label("A fake!", style: Style { color: :red, bold: true })
   ui.label("")
-  show_custom(custom)
+  show_custom(custom, starred)
   ui.label("")
   ui.text(evidence, style: Style { color: :yellow })
 }
 
 // The list that the player picks a custom from.
-pub fn show_charges(charges: [Custom], chosen: Custom) {
+pub fn show_charges(charges: [Custom], chosen: Custom, starred: [Custom]) {
   ui.text("Which does it break?")
   ui.label("")
   for custom in Custom.all {
-    ui.label(handbook.heading(custom), style: Style {
+    ui.label(handbook.starred_heading(custom, starred), style: Style {
       reverse: custom == chosen,
       dim: not charges.has(custom),
     })
@@ -49,8 +49,8 @@ pub fn show_charges(charges: [Custom], chosen: Custom) {
   ui.text(handbook.wording(chosen))
 }
 
-fn show_custom(custom: Custom) {
-  ui.label(handbook.heading(custom), style: Style { bold: true })
+fn show_custom(custom: Custom, starred: [Custom]) {
+  ui.label(handbook.starred_heading(custom, starred), style: Style { bold: true })
   ui.text(handbook.wording(custom))
 }
 

@@ -189,17 +189,19 @@ fn map_and_notes(state: App) {
 }
 
 fn side_panel(state: App, selected: Point?) {
+  starred = state.game.starred()
   if state.mode is :accusing(accusation) {
-    notes.show_charges(state.charges(accusation.at), accusation.custom)
+    notes.show_charges(state.charges(accusation.at), accusation.custom, starred)
   } else if state.game.revealed().first_where(fake => fake.at == selected) is some(fake) {
-    notes.show_fake(fake.custom, state.game.evidence(fake) else panic("it has been revealed"))
+    evidence = state.game.evidence(fake) else panic("it has been revealed")
+    notes.show_fake(fake.custom, evidence, starred)
   } else {
-    notes.show(state.sheet(), state.viewport.cursor, selected)
+    notes.show(state.sheet(), state.viewport.cursor, selected, starred)
   }
 }
 
 fn read_handbook(edit state: App) {
-  handbook.show(edit state.handbook_page, state.game.grade)
+  handbook.show(edit state.handbook_page, state.game.grade, state.game.starred())
   if ui.is_pressed(:enter, help: "to the map")
       or ui.is_pressed(:escape)
       or ui.is_pressed(:char('b'))

@@ -1,0 +1,117 @@
+// Tests of an apprentice's stars, as the screen shows them.
+import extra/tui { Frame }
+import ./app { App }
+import ./chart { Chart, Square }
+import ./customs { Custom }
+import ./game { Game }
+import ./grades { Grade }
+import ./grid { Point }
+import ./handbook
+import ./keyboard { type_keys }
+import ./puzzle { Fake, Puzzle }
+import ./sketches { path, put }
+
+// A false and a true stream, bridge, offshoot, mill and beacon, whose fakes break customs 1, 3, 5,
+// 6 and 8. The inn and the older village are real.
+fn pairs(grade: Grade) -> App {
+  var sheet = Chart()
+  for (x, y) in [(9, 5), (9, 8), (20, 5), (21, 5), (22, 5), (23, 5), (20, 8), (40, 9)] {
+    sheet.at(Point { x, y }) = Square { ground: :river, height: 0 }
+  }
+
+  for (x, y) in [(7, 5), (30, 6), (53, 5)] { sheet.at(Point { x, y }).height = 4 }
+  sheet.at(Point { x: 31, y: 6 }).ground = :wood
+  for y in [5, 8] {
+    sheet.lay_stream(path(5, y, "eeee"))
+    sheet.lay_road(path(19, y, "eeeee"))
+  }
+
+  sheet.lay_road(path(23, 8, "s"))
+  _ = put(edit sheet, 5, 8, :stream, "True Brook")
+  _ = put(edit sheet, 20, 8, :bridge, "True Bridge")
+  _ = put(edit sheet, 24, 9, :inn, "The True Arms")
+  _ = put(edit sheet, 30, 6, :village, "Ashwood")
+  _ = put(edit sheet, 30, 8, :village, "Nether Ashwood")
+  _ = put(edit sheet, 40, 8, :mill, "True Mill")
+  _ = put(edit sheet, 50, 9, :beacon, "True Beacon")
+  fakes: List<Fake> = [
+    Fake { at: put(edit sheet, 5, 5, :stream, "False Brook"), custom: :downhill },
+    Fake { at: put(edit sheet, 20, 5, :bridge, "False Bridge"), custom: :narrows },
+    Fake { at: put(edit sheet, 30, 4, :village, "Upper Ashwood"), custom: :upper_nether },
+    Fake { at: put(edit sheet, 40, 5, :mill, "False Mill"), custom: :millrace },
+    Fake { at: put(edit sheet, 50, 5, :beacon, "False Beacon"), custom: :summit },
+  ]
+  playing(sheet, fakes, grade)
+}
+
+fn playing(take sheet: Chart, take fakes: List<Fake>, grade: Grade) -> App {
+  dealt = Puzzle.of(sheet, fakes) else panic("the sketch is a puzzle")
+  App { sheet_number: 0, game: Game(dealt, grade) }
+}
+
+// Puts the cursor on a feature, and returns the screen after some keys.
+fn type_at(edit state: App, name: Str, keys: Str) -> Frame {
+  state.viewport.cursor = state.sheet().find(name) else panic("there's no {name}")
+  type_keys(edit state, keys)
+}
+
+// The numbers of the customs that have a star on the screen.
+fn stars_on(frame: Frame) -> List<Int> {
+  text = frame.text()
+  Custom.all
+    .filter(custom => text.contains("{handbook.heading(custom)}*"))
+    .map(custom => Int(custom) + 1)
+}
+
+// Looks in the handbook, and in every feature's notes and list of charges.
+fn expect_stars(take state: App, numbers: List<Int>) {
+  state.handbook_page = 1
+  expect stars_on(type_keys(edit state, "b")) == numbers
+  _ = type_keys(edit state, "b")
+  for (at, feature) in copy state.sheet().features() {
+    beside = type_at(edit state, feature.name, "")
+    listed = numbers.filter(n => beside.text().contains(handbook.heading(Custom.all[n - 1])))
+    expect stars_on(beside) == listed and beside.text().count("*") == listed.size
+    if state.game.standing() is :playing and not state.game.is_exposed(at) {
+      expect stars_on(type_keys(edit state, "f")) == numbers
+      _ = type_keys(edit state, "\x1b")
+    }
+  }
+}
+
+test "a custom has a star until its fake is revealed, and a wrong accusation changes none" {
+  var state = pairs(:apprentice)
+  expect_stars(state, [1, 3, 5, 6, 8])
+  expect stars_on(type_at(edit state, each("True Mill", "False Mill"), "")) == [6]
+  expect type_at(edit state, "False Mill", "f6\r").text().contains("Exposed 1/5")
+  expect_stars(state, [1, 3, 5, 8])
+  expect type_at(edit state, "The True Arms", "f7\r").text().contains("Wrong 1/5")
+  expect_stars(state, [1, 3, 5, 8])
+  expect not type_keys(edit state, "gy").text().contains("*")
+  _ = type_keys(edit state, "\r")
+  expect_stars(state, [])
+}
+
+test "a custom that several fakes break keeps its star, even in an exposed one's notes" {
+  (sheet, fakes) = sketches.five_dry_mills()
+  var state = playing(sheet, fakes, :apprentice)
+  expect stars_on(type_at(edit state, "Mill 1", "f6\r")) == [6]
+  expect_stars(state, [6])
+}
+
+test "a dealt sheet's stars are on the five customs that are broken on it" {
+  state = App(u64(each(1..=3)), :apprentice)
+  broken = state.sheet().features().flat_map(((at, _)) => customs.broken(state.sheet(), at))
+  expect_stars(state, broken.map(custom => Int(custom) + 1).sorted())
+}
+
+test "a journeyman and a master have no stars" {
+  expect_stars(pairs(each(:journeyman, :master)), [])
+}
+
+test "the handbook tells an apprentice what a star means" {
+  grade = each(Grade.all)
+  var state = pairs(grade)
+  page = type_keys(edit state, "b\t").text()
+  expect page.contains("A * marks a custom that a hidden fake breaks.") == (grade is :apprentice)
+}
