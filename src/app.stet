@@ -5,6 +5,7 @@ import ./drawing { Mark }
 import ./game { Accusation, Game, Verdict }
 import ./grades { Grade }
 import ./grid { Point }
+import ./rulebook
 import ./viewport { Viewport }
 
 pub type Mode = exploring | reading | accusing(Accusation) | confirming(Retreat) | reporting
@@ -49,16 +50,46 @@ pub fn App.visit(edit self, is_forward: Bool = true) {
     (@viewport.cursor, @notice) = (stop, none)
   } else {
     @notice = Notice {
-      text: "You've ticked everything, so you've ticked a fake. Press c to clear the ticks.",
+      text: if @game.grade is :apprentice {
+        "You've ticked everything starred, so you've ticked a fake. c clears the ticks."
+      } else {
+        "You've ticked everything, so you've ticked a fake. Press c to clear the ticks."
+      },
     }
   }
 }
 
-// The tour skips what's been dealt with. At the end, it goes round the fakes.
+// The tour skips what's been dealt with, and an apprentice's skips what no starred custom binds. At
+// the end, it goes round the fakes.
 fn App.tour_stops(self) -> List<Point> {
+  // It goes only by what she can see, so it can't tell a fake from its real twin.
+  claim if @game.standing() is :playing {
+    every at: Point {
+      result.has(at)
+        == (@sheet().at(at).feature is not none
+          and not @ticked.has(at)
+          and not @game.is_exposed(at)
+          and if @game.grade is :apprentice {
+            any custom in @game.starred() { rulebook.star_points_to(@sheet(), at, custom) }
+          })
+    }
+  }
+
+  // It never skips a fake, unless she has ticked or exposed it.
+  claim every at: Point, custom: Custom {
+    if customs.breaks(@sheet(), at, custom) {
+      result.has(at) or @ticked.has(at) or @game.is_exposed(at)
+    }
+  }
+
   if @game.standing() is not :playing { return @game.revealed().map(fake => fake.at) }
+  starred = @game.starred()
   @sheet()
     .features()
+    .filter(((_, feature)) => {
+      @game.grade is not :apprentice
+        or starred.any(custom => customs.is_worth_checking(custom, feature))
+    })
     .map(((at, _)) => at)
     .filter(at => not @ticked.has(at) and not @game.is_exposed(at))
 }

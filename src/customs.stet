@@ -1,7 +1,7 @@
 // The customs of the country, and whether a feature keeps them.
 //
 // A feature is judged by the chart alone, so the evidence against it is always on the map.
-import ./chart { Chart, Kind }
+import ./chart { Chart, Feature, Kind }
 import ./grid { Point }
 import ./names { Ending }
 import ./rulebook
@@ -38,6 +38,12 @@ pub fn applies(sheet: Chart, at: Point, custom: Custom) -> Bool {
   claim result == rulebook.is_bound(sheet, at, custom)
 
   sheet.at(at).feature is some(feature) and binds(custom, feature.kind)
+}
+
+// Any village can be accused by the custom of Upper and Nether, but only an offshoot can break it.
+pub fn is_worth_checking(custom: Custom, feature: Feature) -> Bool {
+  binds(custom, feature.kind)
+    and (custom is not :upper_nether or names.offshoot_of(feature.name) is not none)
 }
 
 // Says how the feature at this point breaks the custom. Returns none if it keeps it, if the custom

@@ -113,7 +113,9 @@ fn customs_page(grade: Grade, starred: [Custom]) {
     "A diagonal step counts as one square, so eight squares touch each one.",
     style: ui.theme().muted,
   )
-  if grade is :apprentice { ui.text("A * marks a custom that a hidden fake breaks.") }
+  if grade is :apprentice {
+    ui.text("A * marks a custom that a hidden fake breaks. Tab skips what no * binds.")
+  }
 }
 
 fn endings() {

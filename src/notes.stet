@@ -1,7 +1,7 @@
 // The field notes beside the map, about the square under the cursor.
 import extra/term_ui as ui
 import extra/tui { Style }
-import ./chart { Chart, Feature }
+import ./chart { Chart }
 import ./customs { Custom }
 import ./grid { Point }
 import ./handbook
@@ -16,7 +16,7 @@ pub fn show(sheet: Chart, cursor: Point, selected: Point?, starred: [Custom]) {
   }
 
   feature = sheet.feature(at)
-  for custom in Custom.all.filter(custom => is_worth_checking(custom, feature)) {
+  for custom in Custom.all.filter(custom => customs.is_worth_checking(custom, feature)) {
     ui.label("")
     show_custom(custom, starred)
     if custom is :naming and names.ending_of(feature.name) is some(ending) {
@@ -66,9 +66,4 @@ fn describe_square(sheet: Chart, point: Point) -> Text {
   } else {
     "{square.ground.name}, height {square.height}"
   }
-}
-
-fn is_worth_checking(custom: Custom, feature: Feature) -> Bool {
-  customs.binds(custom, feature.kind)
-    and (custom is not :upper_nether or names.offshoot_of(feature.name) is not none)
 }

@@ -21,6 +21,13 @@ pub spec fn is_bound(sheet: Chart, at: Point, custom: Custom) -> Bool {
   }
 }
 
+// Whether a star on this custom sends an apprentice here.
+pub spec fn star_points_to(sheet: Chart, at: Point, custom: Custom) -> Bool {
+  feature = sheet.at(at).feature else return false
+  is_offshoot = feature.name.starts_with("Upper ") or feature.name.starts_with("Nether ")
+  is_bound(sheet, at, custom) and if custom is :upper_nether { is_offshoot }
+}
+
 // A square with no feature keeps every custom, and a feature keeps those that don't bind it.
 pub spec fn keeps(sheet: Chart, at: Point, custom: Custom) -> Bool {
   feature = sheet.at(at).feature else return true

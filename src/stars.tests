@@ -1,4 +1,4 @@
-// Tests of an apprentice's stars, as the screen shows them.
+// Tests of an apprentice's stars, as the screen shows them and as Tab follows them.
 import extra/tui { Frame }
 import ./app { App }
 import ./chart { Chart, Square }
@@ -10,6 +10,7 @@ import ./handbook
 import ./keyboard { type_keys }
 import ./puzzle { Fake, Puzzle }
 import ./sketches { path, put }
+import ./surveyor
 
 // A false and a true stream, bridge, offshoot, mill and beacon, whose fakes break customs 1, 3, 5,
 // 6 and 8. The inn and the older village are real.
@@ -114,4 +115,48 @@ test "the handbook tells an apprentice what a star means" {
   var state = pairs(grade)
   page = type_keys(edit state, "b\t").text()
   expect page.contains("A * marks a custom that a hidden fake breaks.") == (grade is :apprentice)
+}
+
+// The names of all that a key goes round, which is less than twenty features.
+fn visited(take state: App, key: Str = "\t") -> Set<Text> {
+  Set.of(List.filled_by(20, _ => surveyor.name_in_notes(type_keys(edit state, key))))
+}
+
+const fake_names: List<Text> = [
+  "False Brook", "False Bridge", "Upper Ashwood", "False Mill", "False Beacon",
+]
+
+const twin_names: List<Text> = [
+  "True Brook", "True Bridge", "Nether Ashwood", "True Mill", "True Beacon",
+]
+
+test "an apprentice's Tab visits all that a starred custom binds, real or false, and then the fakes" {
+  key = each("\t", "\x1b[Z", "n", "p")
+  suspects = fake_names + twin_names
+  var state = pairs(:apprentice)
+  expect visited(state, key) == Set.of(suspects)
+  _ = type_at(edit state, "False Mill", "f6\r")
+  expect visited(state, key) == Set.of(suspects.filter(name => not name.ends_with("Mill")))
+  _ = type_keys(edit state, "gy\r")
+  expect visited(state, key) == Set.of(fake_names)
+}
+
+test "a journeyman's or a master's Tab visits everything" {
+  expect visited(pairs(each(:journeyman, :master)))
+    == Set.of(fake_names + twin_names + ["Ashwood", "The True Arms"])
+}
+
+test "an apprentice can tick a feature that Tab skips" {
+  var state = pairs(:apprentice)
+  name = each("Ashwood", "The True Arms")
+  _ = type_at(edit state, name, " ")
+  expect state.ticked.map(at => state.sheet().feature(at).name) == [name]
+}
+
+test "she's told when she has ticked all that's starred, and how to start again" {
+  var state = pairs(:apprentice)
+  expect not type_keys(edit state, "\t" + " ".repeat(9)).text().contains("You've ticked")
+  expect type_keys(edit state, " ")
+    .text()
+    .contains("You've ticked everything starred, so you've ticked a fake. c clears the ticks.")
 }
