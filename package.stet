@@ -15,5 +15,8 @@ limits src/main.stet
   only src/forger, src/country may use src/siting.add
   only src/forger may use src/streams.climbs_plainly, src/streams.stops_plainly
 
+  // The keys deal by App.deal_or_ask, which won't lose a survey without asking.
+  only src/main, src/app may use src/app.App.new
+
   // App.selected alone decides whose a square is, so that the screen and the keys agree.
   only src/app may use src/chart.Chart.feature_through

@@ -8,10 +8,19 @@ import ./grid { Point }
 import ./rulebook
 import ./viewport { Viewport }
 
-pub type Mode = exploring | reading | accusing(Accusation) | confirming(Retreat) | reporting
+pub type Mode =
+  | exploring
+  | reading
+  | accusing(Accusation)
+  | choosing(GradeChoice)
+  | confirming(Retreat)
+  | reporting
+
+// The grade that's picked in the list, and where the list was opened.
+pub data GradeChoice { grade: Grade, is_from_report: Bool }
 
 // The ways to throw away work, which need a second key.
-pub type Retreat = clear_ticks | give_up | quit
+pub type Retreat = clear_ticks | give_up | quit | deal(Grade)
 
 // A line under the map, until the player moves on.
 pub data Notice { text: Text, tone: Tone = :plain }
@@ -225,7 +234,32 @@ pub fn App.give_up(edit self) {
   (@mode, @notice) = (:reporting, none)
 }
 
-// Whether quitting would throw away some of the player's work.
+pub fn App.list_grades(edit self) {
+  @mode = :choosing(GradeChoice { grade: @game.grade, is_from_report: @mode is :reporting })
+}
+
+// Deals a random sheet at this grade, unless there's work to lose and she has yet to be asked.
+pub fn App.deal_or_ask(edit self, grade: Grade) {
+  spec before = old self
+  spec has_work = before.game.standing() is :playing
+    and before.ticked.size + before.game.exposed.size + before.game.mistakes.size > 0
+  claim if has_work and before.mode != Mode.confirming(:deal(grade)) {
+    identical(self, App { ..before, mode: :confirming(:deal(grade)) })
+  } else {
+    @game.grade == grade
+      and @game.standing() is :playing
+      and @ticked.size + @game.exposed.size + @game.mistakes.size == 0
+  }
+
+  asking = Mode.confirming(:deal(grade))
+  if @is_under_way() and @mode != asking {
+    @mode = asking
+  } else {
+    self = App(random_sheet_number(), grade)
+  }
+}
+
+// Whether quitting or a new sheet would throw away some of the player's work.
 pub fn App.is_under_way(self) -> Bool {
   has_begun = not (@ticked.is_empty() and @game.exposed.is_empty() and @game.mistakes.is_empty())
   has_begun and @game.standing() is :playing

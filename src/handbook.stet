@@ -54,6 +54,7 @@ const keys = [
   ("Space, c", "tick a feature so that Tab skips it, or clear every tick"),
   ("f", "flag the feature under the cursor as a fake"),
   ("g", "give up, and see the fakes"),
+  ("d", "choose a grade, and deal a new sheet"),
   ("b, ?", "open or close this handbook"),
 ]
 

@@ -1,9 +1,10 @@
 // What the screen shows, and what each key does.
 import extra/term_ui as ui
 import extra/tui { Key, Run, Style }
-import ./app { App, Retreat, Tone }
+import ./app { App, GradeChoice, Retreat, Tone }
 import ./customs { Custom }
 import ./drawing
+import ./grades { Grade }
 import ./grid { Direction, Point }
 import ./handbook
 import ./notes
@@ -20,6 +21,7 @@ pub fn show(edit state: App) {
     :exploring => explore(edit state)
     :reading => read_handbook(edit state)
     :accusing(_) => pick_custom(edit state)
+    :choosing(choice) => pick_grade(edit state, choice)
     :confirming(retreat) => confirm(edit state, retreat)
     :reporting => report(edit state)
   }
@@ -77,6 +79,7 @@ fn explore(edit state: App) {
     new_sheet_key(edit state)
   }
 
+  grade_key(edit state)
   if ui.is_pressed(:char('b'), help: "handbook") or ui.is_pressed(:char('?')) {
     state.mode = :reading
   }
@@ -90,9 +93,54 @@ fn survey_keys(edit state: App) {
 }
 
 fn new_sheet_key(edit state: App) {
-  if ui.is_pressed(:char('r'), help: "new sheet") {
-    state = App(app.random_sheet_number(), state.game.grade)
+  if ui.is_pressed(:char('r'), help: "new sheet") { state.deal_or_ask(state.game.grade) }
+}
+
+fn grade_key(edit state: App) {
+  if ui.is_pressed(:char('d'), help: "grade") { state.list_grades() }
+}
+
+fn pick_grade(edit state: App, choice: GradeChoice) {
+  map_and_notes(state)
+  ui.dialog("grades", "Choose a grade", width: :fixed(78), gap: 1, () => {
+    ui.column(() => for grade in Grade.all { show_grade(grade, is_picked: grade == choice.grade) })
+    if pressed_grade(choice.grade) is some(grade) {
+      state.mode = :choosing(GradeChoice { ..choice, grade })
+    }
+
+    if ui.is_pressed(:enter, help: "new sheet") { state.deal_or_ask(choice.grade) }
+    if ui.is_pressed(:escape, help: "go back") {
+      state.mode = if choice.is_from_report { :reporting } else { :exploring }
+    }
+
+    quit_key(edit state)
+    ui.key_help()
+  })
+}
+
+fn show_grade(grade: Grade, is_picked: Bool) {
+  heading = "{if is_picked { ">" } else { " " }} {Int(grade) + 1} {grade.name.pad_end(10)}"
+  ui.label("{heading}  {grade.meaning}. {grade.mistake_limit} mistakes lose.", style: Style {
+    reverse: is_picked,
+  })
+}
+
+// The grade that a key has just picked. The arrows go round the list.
+fn pressed_grade(picked: Grade) -> Grade? {
+  count = Grade.all.size
+  if ui.is_pressed(:down, help: "choose") or ui.is_pressed(:char('j')) {
+    return Grade.all[(Int(picked) + 1) % count]
   }
+
+  if ui.is_pressed(:up) or ui.is_pressed(:char('k')) {
+    return Grade.all[(Int(picked) + count - 1) % count]
+  }
+
+  for grade in Grade.all {
+    if ui.is_pressed(:char(Char(u8('1' + Int(grade))))) { return grade }
+  }
+
+  none
 }
 
 fn confirm(edit state: App, retreat: Retreat) {
@@ -101,6 +149,7 @@ fn confirm(edit state: App, retreat: Retreat) {
     :clear_ticks => "Clear every tick?"
     :give_up => "Give up, and see the fakes?"
     :quit => "Quit, and lose this survey?"
+    :deal(_) => "Deal, and lose this survey?"
   }
 
   ui.dialog("confirm", question, width: :fixed(36), () => {
@@ -109,6 +158,7 @@ fn confirm(edit state: App, retreat: Retreat) {
         :clear_ticks => state.clear_ticks()
         :give_up => state.give_up()
         :quit => ui.quit()
+        :deal(grade) => state.deal_or_ask(grade)
       }
     }
 
@@ -120,7 +170,7 @@ fn confirm(edit state: App, retreat: Retreat) {
 fn report(edit state: App) {
   map_and_notes(state)
   has_won = state.game.standing() is :won
-  ui.dialog("report", "Your {state.game.grade.name}'s report", width: :fixed(58), gap: 1, () => {
+  ui.dialog("report", "Your {state.game.grade.name}'s report", width: :fixed(60), gap: 1, () => {
     if has_won {
       ui.text("You've exposed every fake. The map is true at last.", style: tone_style(:good))
     } else {
@@ -141,6 +191,7 @@ fn report(edit state: App) {
     }
 
     new_sheet_key(edit state)
+    grade_key(edit state)
     quit_key(edit state)
     ui.key_help()
   })

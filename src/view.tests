@@ -309,7 +309,7 @@ fn score(state: App) -> (Standing, List<Fake>, List<Accusation>) {
 
 test "during play, only accusing and giving up change the score" {
   var state = sketched(), session = ui.Session.new((80, 24))
-  session.send_keys("\t\tf\r\tf9\r" + each("", " ", "b", "f", "f9", "c", "g", "q"))
+  session.send_keys("\t\tf\r\tf9\r" + each("", " ", "b", "f", "f9", "c", "g", "q", "d"))
   _ = render(edit session, edit state)
   (before, mode) = (score(state), state.mode)
   expect before.1.size == 1 and before.2.size == 1
@@ -334,6 +334,7 @@ test "once the game is over, no key changes the result, short of dealing a new s
   event = each(session.active_events())
   if event is :key(:char('r'), _) { return }
   session.send_event(event)
+  if event is :key(:char('d'), _) { session.send_keys("f6gy\x1b") }  // Enter would deal from there.
   session.send_keys("f6\rgy")
   _ = render(edit session, edit state)
   expect score(state) == before
@@ -341,7 +342,7 @@ test "once the game is over, no key changes the result, short of dealing a new s
 
 test "a screen of any size can be drawn" (columns: u8, rows: u8, view: Viewport, mode: u8) {
   var state = App { ..sketched(), viewport: view }
-  keys = ["", "b", "b\t", "b\t\t", "\tf", "g", "gy", "gy\r"][mode % 8]
+  keys = ["", "b", "b\t", "b\t\t", "\tf", "g", "gy", "gy\r", "d", "\t d\r"][mode % 10]
   _ = type_keys(edit state, keys, (Int(columns), Int(rows)))
 }
 
