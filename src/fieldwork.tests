@@ -5,10 +5,11 @@ import extra/tui { Frame }
 import ./app { App }
 import ./customs { Custom }
 import ./forger
+import ./grades { Grade }
 import ./keyboard { type_keys }
 import ./surveyor { Handbook, Place, Sight }
 
-const sheets: List<u64> = [1, 2, 3, 4, 5, 6]
+const sheets: List<u64> = [1, 2, 3, 4, 5, 6, 8]
 
 // Only `press` touches the game.
 type Walker { state: App, x: Int = 0, y: Int = 0 }
@@ -55,7 +56,8 @@ fn Walker.copy_sheet(edit self) -> Sight {
 
 test "at 80 by 24 she pans to all the evidence, and wins with a tick or a cross on every feature" {
   set_time_limit(120s)
-  var walker = Walker { state: App(each(sheets)) }
+  grade = each(Grade.all)
+  var walker = Walker { state: App(each(sheets), grade) }
   book = Handbook(walker.press("b\t"))
   _ = walker.press("b+")
   walker.tick_everything()
@@ -66,7 +68,9 @@ test "at 80 by 24 she pans to all the evidence, and wins with a tick or a cross 
     places.push(Place { x, y, name: surveyor.name_in_notes(walker.go_to(x, y)) })
   }
 
-  expect places.size == walker.state.sheet().features().size and sight.count('✓') == places.size
+  // An apprentice has ticked only what her stars sent her to.
+  ticks = if grade is :apprentice { walker.state.ticked.size } else { places.size }
+  expect places.size == walker.state.sheet().features().size and sight.count('✓') == ticks
   verdicts = places.map(place => sight.judge(book, place, places))
   var exposed = 0
   for i, place in places {
@@ -86,10 +90,11 @@ test "at 80 by 24 she pans to all the evidence, and wins with a tick or a cross 
   report = walker.press("").text()
   expect exposed == 5
     and report.contains("You've exposed every fake")
-    and report.contains("Wrong 0/3")
+    and report.contains("Wrong 0/{grade.mistake_limit}")
 }
 
 test "her sheets have a fake for each of the nine customs" {
-  broken = sheets.flat_map(number => forger.deal(number).fakes.map(fake => fake.custom))
+  grade = each(Grade.all)
+  broken = sheets.flat_map(number => forger.deal(number, grade).fakes.map(fake => fake.custom))
   expect Custom.all.all(custom => broken.has(custom))
 }

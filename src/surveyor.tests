@@ -29,6 +29,9 @@ const known_page = """
   A diagonal step counts as one square, so eight squares touch each one.
   """
 
+// An apprentice's page ends with this.
+const known_footnote = "A * marks a custom that a hidden fake breaks. Tab skips what no * binds."
+
 // The marks that she goes by, as the legend has to explain them.
 pub const known_marks = [
   "● spring", "▓ bridge", "⌂ village", "⊗ mill", "¶ inn", "▲ beacon", "─ stream", "═ road",
@@ -43,10 +46,11 @@ pub type Handbook {
   summit_reach: Int,
 }
 
-// Reads the handbook, which is open at its customs.
+// Reads the handbook, which is open at its customs. She checks them all, whichever have stars.
 pub fn Handbook.new(frame: Frame) -> Handbook {
   lines = frame.text().lines()
-  shown = prose(lines[4..lines.size - 2].join(" ")).words().list()
+  page = prose(lines[4..lines.size - 2].join(" ")).trim_suffix(known_footnote).replace("*", "")
+  shown = page.words().list()
   known = prose(known_page).words().list()
   if shown.size != known.size { panic("the handbook has been reworded: {shown.join(" ")}") }
   var numbers = List<Int>()

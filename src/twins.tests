@@ -9,6 +9,7 @@ import ./app { App }
 import ./chart { Chart, Kind, Square }
 import ./customs { Custom }
 import ./game { Game }
+import ./grades { Grade }
 import ./grid { Point }
 import ./keyboard { render, type_keys }
 import ./puzzle { Fake, Puzzle }
@@ -37,41 +38,44 @@ const forgeries: List<(Kind, Custom)> = [
 
 const river = Square { ground: :river, height: 0 }
 
-fn near(dx: Int, dy: Int) -> Point { Point { x: subject.x + dx, y: subject.y + dy } }
+fn near(at: Point, dx: Int, dy: Int) -> Point { Point { x: at.x + dx, y: at.y + dy } }
 
-// Draws the subject with all that its customs ask for, but for the one in `breaking`.
-fn draw_subject(edit sheet: Chart, kind: Kind, breaking: Custom?) {
-  var name = "Subject"
+// Draws a feature with all that its customs ask for, but for the one in `breaking`.
+fn draw_subject(edit sheet: Chart, at: Point, root: Str, kind: Kind, breaking: Custom?) {
+  var name = "{root} Subject"
   match kind {
     :stream => {
-      sheet.lay_stream(path(subject.x, subject.y, "eeee"))
-      if breaking == Custom.downhill { sheet.at(near(2, 0)).height = 3 }
-      if breaking != Custom.outfall { sheet.at(near(4, 0)) = river }
+      sheet.lay_stream(path(at.x, at.y, "eeee"))
+      if breaking == Custom.downhill { sheet.at(near(at, 2, 0)).height = 3 }
+      if breaking != Custom.outfall { sheet.at(near(at, 4, 0)) = river }
     }
     :bridge => {
-      for dx in 0..if breaking == Custom.narrows { 3 } else { 2 } { sheet.at(near(dx, 0)) = river }
-      sheet.lay_road(path(subject.x - 1, subject.y, "eeee"))
+      for dx in 0..if breaking == Custom.narrows { 3 } else { 2 } {
+        sheet.at(near(at, dx, 0)) = river
+      }
+
+      sheet.lay_road(path(at.x - 1, at.y, "eeee"))
     }
     :village => {
-      name = "Nether Ashwood"
-      older = put(edit sheet, subject.x - 6, subject.y, :village, "Ashwood")
-      sheet.at(near(-6, 3)).ground = :wood
+      name = "Nether {root}wood"
+      older = put(edit sheet, at.x - 6, at.y, :village, "{root}wood")
+      sheet.at(near(at, -6, 3)).ground = :wood
       if breaking != Custom.upper_nether { sheet.at(older).height = 2 }
-      if breaking != Custom.naming { sheet.at(near(0, 3)).ground = :wood }
+      if breaking != Custom.naming { sheet.at(near(at, 0, 3)).ground = :wood }
 
       // A name keeps off a marsh, so this road keeps it off that square in both twins.
-      sheet.lay_road(path(subject.x + 1, subject.y + 1, "e"))
+      sheet.lay_road(path(at.x + 1, at.y + 1, "e"))
     }
-    :mill => if breaking != Custom.millrace { sheet.at(near(0, 1)) = river }
+    :mill => if breaking != Custom.millrace { sheet.at(near(at, 0, 1)) = river }
     :inn => {
-      sheet.lay_road(path(subject.x - 1, subject.y + 1, "ee"))
-      if breaking != Custom.fork { sheet.lay_road(path(subject.x, subject.y + 1, "s")) }
+      sheet.lay_road(path(at.x - 1, at.y + 1, "ee"))
+      if breaking != Custom.fork { sheet.lay_road(path(at.x, at.y + 1, "s")) }
     }
-    :beacon => if breaking == Custom.summit { sheet.at(near(3, 0)).height = 2 }
+    :beacon => if breaking == Custom.summit { sheet.at(near(at, 3, 0)).height = 2 }
   }
 
-  if breaking == Custom.firm_ground { sheet.at(near(1, 1)).ground = :marsh }
-  _ = put(edit sheet, subject.x, subject.y, kind, name)
+  if breaking == Custom.firm_ground { sheet.at(near(at, 1, 1)).ground = :marsh }
+  _ = put(edit sheet, at.x, at.y, kind, name)
 }
 
 // Both twins have these four fakes, which can be exposed without telling them apart.
@@ -79,34 +83,39 @@ fn common_fakes() -> List<Fake> {
   List.filled_by(4, n => Fake { at: Point { x: 10 + 14 * n, y: 12 }, custom: :millrace })
 }
 
-fn twin(kind: Kind, breaking: Custom?) -> App {
+fn twin(forgery: (Kind, Custom), grade: Grade, is_forged: Bool) -> App {
+  (kind, custom) = forgery
   var sheet = Chart(), fakes = common_fakes()
   for n, fake in fakes { _ = put(edit sheet, fake.at.x, fake.at.y, :mill, "Mill {n}") }
-  draw_subject(edit sheet, kind, breaking)
-  _ = put(edit sheet, spare.x, spare.y, :mill, "Spare Mill")
-  if breaking is some(custom) {
-    sheet.at(Point { x: spare.x, y: spare.y + 1 }) = river
-    fakes.push(Fake { at: subject, custom })
+
+  // An apprentice is told which customs are broken, so her spare breaks the same one.
+  (spare_kind, spare_custom) = if grade is :apprentice {
+    forgery
   } else {
-    fakes.push(Fake { at: spare, custom: :millrace })
+    (Kind.mill, Custom.millrace)
   }
 
-  App { sheet_number: 0, game: Game(Puzzle.of(sheet, fakes) else panic("the sketch is a puzzle")) }
+  draw_subject(edit sheet, subject, "Ash", kind, if is_forged { custom } else { none })
+  draw_subject(edit sheet, spare, "Elm", spare_kind, if is_forged { none } else { spare_custom })
+  fakes.push(
+    if is_forged { Fake { at: subject, custom } } else { Fake { at: spare, custom: spare_custom } }
+  )
+  dealt = Puzzle.of(sheet, fakes) else panic("the sketch is a puzzle")
+  App { sheet_number: 0, game: Game(dealt, grade) }
 }
 
 type Twins { forged: App, honest: App, evidence: List<Point> }
 
 // They begin with the cursor on the subject.
-fn Twins.new(forgery: (Kind, Custom), exposed: Int, zoom: Zoom) -> Twins {
-  (kind, custom) = forgery
-  var games = [twin(kind, custom), twin(kind, none)]
+fn Twins.new(forgery: (Kind, Custom), grade: Grade, exposed: Int, zoom: Zoom) -> Twins {
+  var games = [twin(forgery, grade, is_forged: true), twin(forgery, grade, is_forged: false)]
   for edit state in games {
     for fake in common_fakes()[..exposed] { _ = state.game.accuse(fake.at, fake.custom) }
     (state.viewport.cursor, state.viewport.zoom) = (subject, zoom)
   }
 
   evidence = grid.all_points().filter(at => games[0].sheet().at(at) != games[1].sheet().at(at))
-  expect evidence.size <= 3 and not evidence.has(subject)
+  expect evidence.size <= (if grade is :apprentice { 4 } else { 3 }) and not evidence.has(subject)
   Twins { forged: games[0], honest: games[1], evidence }
 }
 
@@ -138,12 +147,7 @@ fn Twins.expect_alike(edit self, key: Str, size: (Int, Int)) {
   expect @blot(forged, @forged) == @blot(honest, @honest)
 }
 
-test "a fake looks like its real twin in the notes, the charges, the notices and the tour" {
-  set_time_limit(120s)
-  forgery = each(forgeries)
-  (exposed, size) = each((0, (80, 24)), (1, (120, 30)), (4, (80, 24)))
-  var twins = Twins(forgery, exposed, each(Zoom.all))
-
+fn expect_alike_throughout(take twins: Twins, broken: Custom, size: (Int, Int)) {
   // She looks at it, flags it, picks each custom in turn and thinks again. Then she opens each
   // dialog, and goes once round the tour each way.
   twins.expect_alike("", size)
@@ -154,13 +158,26 @@ test "a fake looks like its real twin in the notes, the charges, the notices and
   // She accuses it of each custom that it keeps, twice over.
   expect twins.forged.viewport.cursor == twins.honest.viewport.cursor
   (twins.forged.viewport.cursor, twins.honest.viewport.cursor) = (subject, subject)
-  for custom in twins.forged.charges(subject).filter(custom => custom != forgery.1) {
+  for custom in twins.forged.charges(subject).filter(custom => custom != broken) {
     for _ in 0..2 { twins.expect_alike("f{Int(custom) + 1}\r", size) }
   }
 
   // She ticks everything, and begins to quit.
   for key in "       q".chars { twins.expect_alike("{key}", size) }
   expect twins.forged.game.standing() is :playing
+}
+
+test "a fake looks like its real twin in the notes, the charges, the notices and the tour" {
+  set_time_limit(120s)
+  forgery = each(forgeries)
+  (exposed, size) = each((0, (80, 24)), (1, (120, 30)), (4, (80, 24)))
+  expect_alike_throughout(Twins(forgery, :journeyman, exposed, each(Zoom.all)), forgery.1, size)
+}
+
+test "an apprentice's stars and Tab don't tell a fake from its real twin" {
+  set_time_limit(120s)
+  forgery = each(forgeries)
+  expect_alike_throughout(Twins(forgery, :apprentice, each(0, 4), :middle), forgery.1, (80, 24))
 }
 
 // Whether the player has done something that rightly tells the twins apart.
@@ -176,12 +193,13 @@ type Choices = List<u8> where it.size <= 30
 
 test "no keys can tell a fake from its real twin" (
   which: u8,
+  grade: Grade,
   exposed: u8,
   zoom: Zoom,
   choices: Choices,
 ) {
   set_time_limit(120s)
-  var twins = Twins(forgeries[which % forgeries.size], exposed % 5, zoom)
+  var twins = Twins(forgeries[which % forgeries.size], grade, exposed % 5, zoom)
   var first = ui.Session.new((80, 24)), second = ui.Session.new((80, 24))
   _ = render(edit first, edit twins.forged)
   _ = render(edit second, edit twins.honest)
