@@ -49,8 +49,18 @@ pub fn Chart.points_where(self, is_wanted: fn(Square) -> Bool) -> List<Point> {
 
 // Every feature, in reading order.
 pub fn Chart.features(self) -> List<(Point, Feature)> {
+  claim every entry in result { @at(entry.0).feature == entry.1 }
+  claim every at: Point {
+    if @at(at).feature is not none { result.any(entry => entry.0 == at) }
+  }
+
   var found = List<(Point, Feature)>()
   for index, square in @squares {
+    invariant every entry in found { @at(entry.0).feature == entry.1 }
+    invariant every at: Point {
+      if at.index() < index and @at(at).feature is not none { found.any(entry => entry.0 == at) }
+    }
+
     if square.feature is some(feature) { found.push((Point.from_index(index), feature)) }
   }
 

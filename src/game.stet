@@ -68,9 +68,8 @@ pub fn Game.revealed(self) -> List<Fake> {
 pub fn Game.starred(self) -> List<Custom> {
   claim every custom: Custom {
     result.has(custom)
-      == (@grade is :apprentice and any at: Point {
-        breaks(@puzzle.chart, at, custom) and not @revealed().has(Fake { at, custom })
-      })
+      == (@grade is :apprentice
+        and any fake in @puzzle.fakes { fake.custom == custom and not @revealed().has(fake) })
   }
 
   if @grade is not :apprentice { return [] }
