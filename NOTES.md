@@ -57,9 +57,11 @@ These hold at every grade.
 - Ticks are only the player's reminders. Tab skips ticked and exposed features, and once the game is
   over it goes round the fakes.
 - Stars are on the handbook's page of customs, in the notes and in the list that I accuse from. A
-  custom's star is the same whichever feature is selected.
+  custom's star is the same whichever feature is selected. Only an apprentice's handbook explains
+  them.
 - During play, an apprentice's Tab also skips any feature that no starred custom binds. For this,
   custom 5 binds only offshoots. She can still move to a skipped feature, and tick or accuse it.
+  When she has ticked all that Tab visits, she's told that she has ticked a fake.
 - Giving up and clearing the ticks ask first. So do quitting and dealing from the list of grades,
   once there's work to lose, which is a tick or an accusation in a game that isn't over.
 - The list of grades opens from the map or the report, and starts on mine. Its arrows go round, and

@@ -3,11 +3,20 @@
 A map-reading game for the terminal. It grows a country in which streams run downhill, roads bridge
 rivers at narrow points, mills need water and villages are named for what's nearby. Then it slips in
 five fakes. They're drawn like everything else, but each breaks exactly one of the nine customs in
-your surveyor's handbook. Expose them all before you've made three wrong accusations.
+your surveyor's handbook. Expose them all before you've made too many wrong accusations.
 
     stet build
-    tmp/main              # a new country
-    tmp/main --sheet 77   # the same number always gives the same sheet
+    tmp/main                             # a new country, for a journeyman
+    tmp/main --sheet 77 --grade master   # the same number and grade always give the same sheet
+
+| Grade | Its five fakes | The wrong accusation that loses | Stars |
+|-|-|-|-|
+| apprentice | None is a near miss | The fifth | Yes |
+| journeyman | Any may be a near miss | The third | No |
+| master | All are near misses | The second | No |
+
+A near miss only just breaks its custom, as NOTES.md sets out. A star marks each custom that an
+unrevealed fake breaks, and an apprentice's Tab visits only the features that those customs bind.
 
 It needs a UTF-8 terminal, and is laid out for 80 by 24 or larger. With fewer than 256 colors it
 uses none, and can still be played.
@@ -20,6 +29,7 @@ uses none, and can still be played.
 | Space, `c` | Tick off a feature that you believe in, or clear every tick |
 | `f` | Flag the feature. Pick a custom by its number or the arrows, and Enter accuses |
 | `b` `?` | Open the handbook. Up and Down scroll a page that doesn't fit |
+| `d` | List the grades. Pick one by its number or the arrows, and Enter deals a sheet |
 | `g`, `r`, `q` | Give up, deal a new sheet once the game is over, or quit |
 
 ## What you can tell without the map
@@ -33,18 +43,27 @@ each ending, is settled before any is picked to be false. There are two limits:
 - All nine customs are judged as src/rulebook.stet restates them, on any chart, down to which custom
   binds which feature. Judging never panics or hangs. A bridge is measured from the square where the
   chart keeps it, and it's only tested that this is its north or west end.
+- Near misses are told from other fakes as src/rulebook.stet restates them, on any chart.
 - During play, an accusation against a feature that isn't yet exposed is upheld exactly when the
   feature breaks that custom. Nothing real is ever exposed, a true accusation is never a mistake,
   and nothing counts twice. Until the game is over, some accusation would still be upheld.
 - The custom that you pick is the one that's judged. One that doesn't bind the feature is free.
-- The game is lost at the third mistake or by giving up, and is otherwise won when every fake is
-  exposed. After that, no accusation or giving up changes it. Giving up leaves the puzzle, the
-  exposed fakes and the mistakes as they were.
+- The game is lost at your grade's limit of mistakes or by giving up, and is otherwise won when
+  every fake is exposed. After that, no accusation or giving up changes it. Giving up leaves the
+  puzzle, the exposed fakes and the mistakes as they were.
 - The five fakes of a dealt sheet break five different customs, and at least one is a village.
 - During play, the game's list of revealed fakes has just those that are exposed, and it explains
   no others.
 - Of the features that are found on a square, one is selected, and it's never a revealed fake if a
   real one is among them. Finding them, and what the notes then say, are only tested.
+- A custom is starred exactly when you're an apprentice and an unrevealed fake breaks it. Drawing
+  the stars is only tested.
+- During play, Tab's stops are just the features that aren't ticked or exposed, and for an
+  apprentice, that a starred custom binds. No fake is left out unless you've ticked or exposed it.
+  Going from one stop to the next is only tested.
+- If you ask for a new sheet with a tick or an accusation in a game that isn't over, nothing changes
+  but that you're asked. Otherwise, or once you've been asked, you get a fresh game at the grade
+  that you picked. It's only tested that no key but `y` gets past the question.
 
 The proofs stop short of the keys and the screen. Apart from judging, they cover the calls that
 return, so they don't show that a deal ever finishes.
@@ -52,10 +71,12 @@ return, so they don't show that a deal ever finishes.
 ## What's checked as each sheet is dealt
 - Each of the five fakes breaks exactly one custom, and every other feature keeps them all.
 - A false stream climbs at least two heights in all, or ends clear of any water or marsh.
+- Every fake on a master's sheet is a near miss, and none on an apprentice's is.
 
-It's proved that every sheet that's dealt has passed both checks. One that fails is thrown away for
-another, as is land that has no room for all of its features. It's only tested that most countries
-are kept, and about three in four are.
+It's proved that every sheet that's dealt has passed these checks. One that fails is thrown away for
+another, as is land that has no room for all of its features. It's only tested that most of a
+journeyman's countries are kept, and about three in four are. slow/deal_times.stet, which is run by
+hand, checks that sheets 1 to 5,000 each take under a second at every grade.
 
 ## What the build enforces
 The answers are private to the game, and package.stet keeps the interface from calling the judge.
@@ -64,17 +85,22 @@ build.
 
 ## What's only tested
 - The evidence is on the screen. A test player, who shares no code with the game's rules, reads the
-  screen's characters and wins with no mistakes. She plays 25 sheets on a very large terminal, and 6
-  at 80 by 24, by panning, with a tick or a cross on every feature.
+  screen's characters and wins with no mistakes. She plays 25 journeyman's sheets on a very large
+  terminal. At 80 by 24 she plays 7 at each grade, by panning, with a tick or a cross on every
+  feature that Tab visits.
 - The handbook agrees with the judge. She takes its numbers from the screen, and reaches the game's
   verdict on each side of every limit. Any other change to its page of customs fails the tests.
 - Fakes look like everything else. For each way to be a fake, a hand-drawn fake and its real twin
   get the same keys, and every character and color has to match, but for the squares of evidence.
-  On dealt sheets, the map is drawn from a chart that doesn't record which features are fakes, and
-  each feature is named like its kind.
-- Counting says next to nothing, over sheets 1 to 1,000 (checks/counting.stet). Offshoots aside, a
-  village whose ending no other has is false about as often as the rest, and those that share an
-  ending are usually all real. Each common total of a kind has a fake about as often as any other.
+  An apprentice's twins are on sheets that break the same customs. On dealt sheets, the map is drawn
+  from a chart that doesn't record which features are fakes, and each feature is named like its kind.
+- Counting says next to nothing, over sheets 1 to 1,000 at each grade (checks/counting.stet).
+  Offshoots aside, a village whose ending no other has is false about as often as the rest, and
+  those that share an ending are usually all real. Each common total of a kind has a fake about as
+  often as any other.
+- On those sheets, every custom is often broken at each grade, and one number's sheets seldom break
+  the same five. Real villages and offshoots still come close to their limits (checks/grades.stet).
+  A journeyman's are the sheets that were dealt before there were grades (checks/journeyman.stet).
 - Below a confluence, the notes, the colors, flagging and ticking go to the longest stream that
   isn't a revealed fake.
 - All of each page of the handbook can be reached a line at a time, on terminals of 8 to 28 rows.
