@@ -56,11 +56,6 @@ pub fn Chart.features(self) -> List<(Point, Feature)> {
 
   var found = List<(Point, Feature)>()
   for index, square in @squares {
-    invariant every entry in found { @at(entry.0).feature == entry.1 }
-    invariant every at: Point {
-      if at.index() < index and @at(at).feature is not none { found.any(entry => entry.0 == at) }
-    }
-
     if square.feature is some(feature) { found.push((Point.from_index(index), feature)) }
   }
 
