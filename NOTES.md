@@ -68,7 +68,8 @@ These hold at every grade.
   Enter deals a random sheet, even at the grade that I have. Escape, or answering no, takes me back
   to where I opened it, with nothing changed.
 - The title bar and the report name my grade, and the score and the handbook give its limit. At 80
-  by 24 nothing is cut and no page scrolls. None of it needs color.
+  by 24, with a sheet number of up to six digits, nothing is cut and no page scrolls. None of it
+  needs color.
 - A page of the handbook that doesn't fit scrolls a line at a time with Up and Down, or k and j, as
   well as with Page Up and Page Down. The line of keys says so only on such a page.
 - Nothing is saved.
