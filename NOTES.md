@@ -1,5 +1,13 @@
 # Notes
 
+## Open questions
+- Should `u` take back an accusation, or giving up? They change the survey, which makes them steps
+  in the ticket's words. But taking one back would hide a revealed fake again, allow any number of
+  wrong accusations or reopen a finished game, against rules 3 and 6. So for now they stand, and `u`
+  passes over them to the step before.
+- Are cleared ticks work to lose, now that `u` can bring them back? For now they aren't, so with no
+  tick or accusation on the sheet, quitting and dealing don't ask.
+
 ## Rules that must always hold
 These hold at every grade.
 1. Every real feature keeps every custom in the handbook.
@@ -18,6 +26,8 @@ These hold at every grade.
 10. A custom has a star exactly when I'm an apprentice and an unrevealed fake breaks it. Stars and
     Tab never tell a fake from its real twin.
 11. I never lose a survey by changing grade without being asked.
+12. When `u` takes back a step, my ticks and my cursor are just as they were before that step.
+13. `u` never brings back anything from an earlier sheet.
 
 ## Other rules
 - A near miss only just breaks its custom, measured on the finished sheet. By custom:
@@ -56,6 +66,13 @@ These hold at every grade.
   It's left off the map where it has no room, but is always in the notes beside it.
 - Ticks are only the player's reminders. Tab skips ticked and exposed features, and once the game is
   over it goes round the fakes.
+- On the map, `u` takes back my last step, and then the one before, with no limit, no question and
+  no redo. The zoom stays as it is. It still works once the game is over, since ticks are no part of
+  the result.
+- The steps that `u` takes back are ticking a feature, taking a tick away and clearing at least one
+  tick. An exposed fake's tick counts, though its cross hides it.
+- After `u`, the line under the map says what was taken back, and names the feature if there was
+  one. With no step left, it says "There's nothing to take back.", and nothing else changes.
 - Stars are on the handbook's page of customs, in the notes and in the list that I accuse from. A
   custom's star is the same whichever feature is selected. Only an apprentice's handbook explains
   them.
