@@ -27,6 +27,12 @@ pub data Notice { text: Text, tone: Tone = :plain }
 
 pub type Tone = plain | good | bad
 
+// What can be taken back. Accusing and giving up can't be, or a wrong guess would cost nothing.
+pub type Action = tick(Point) | untick(Point) | clear_ticks
+
+// Something that the player did, with her ticks and her cursor as they were just before.
+pub data Step { action: Action, ticked: Set<Point>, cursor: Point }
+
 pub data App {
   sheet_number: u64,
   game: Game,
@@ -35,6 +41,8 @@ pub data App {
   notice: Notice? = none,
   // The features that the player has checked and believes in. This is only her own reminder.
   ticked: Set<Point> = Set(),
+  // What she can still take back on this sheet, oldest first.
+  steps: List<Step> = [],
   handbook_page: Size = 0,
 }
 
@@ -128,16 +136,42 @@ pub fn App.selected(self) -> Point? {
 pub fn App.tick(edit self) {
   at = @selected() else return
   if @ticked.has(at) {
+    @begin_step(:untick(at))
     @ticked.retain(other => other != at)
     @notice = none
   } else {
+    @begin_step(:tick(at))
     @ticked.add(at)
     @viewport.cursor = at
     @visit(is_forward: true)
   }
 }
 
-pub fn App.clear_ticks(edit self) { (@ticked, @mode, @notice) = (Set(), :exploring, none) }
+pub fn App.clear_ticks(edit self) {
+  if not @ticked.is_empty() { @begin_step(:clear_ticks) }
+  (@ticked, @mode, @notice) = (Set(), :exploring, none)
+}
+
+fn App.begin_step(edit self, action: Action) {
+  @steps.push(Step { action, ticked: @ticked, cursor: @viewport.cursor })
+}
+
+// Takes back the last step, and says what it was.
+pub fn App.take_back(edit self) {
+  step = @steps.pop() else {
+    @notice = Notice { text: "There's nothing to take back." }
+    return
+  }
+
+  (@ticked, @viewport.cursor) = (step.ticked, step.cursor)
+  @notice = Notice {
+    text: match step.action {
+      :tick(at) => "Took back ticking {@sheet().feature(at).name}."
+      :untick(at) => "Took back unticking {@sheet().feature(at).name}."
+      :clear_ticks => "Took back clearing the ticks."
+    },
+  }
+}
 
 // What's been penciled on the map.
 pub fn App.marks(self) -> Map<Point, Mark> {

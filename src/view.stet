@@ -79,6 +79,7 @@ fn explore(edit state: App) {
     new_sheet_key(edit state)
   }
 
+  if ui.is_pressed(:char('u')) { state.take_back() }
   grade_key(edit state)
   if ui.is_pressed(:char('b'), help: "handbook") or ui.is_pressed(:char('?')) {
     state.mode = :reading

@@ -1,0 +1,130 @@
+// Tests of taking back a step.
+import extra/term_ui as ui
+import ./app { App }
+import ./grid { Point }
+import ./keyboard { render, type_keys }
+
+const shift_tab = "\x1b[Z"
+const left = "\x1b[D"
+const nothing = "There's nothing to take back."
+
+// Sheet 77's tour begins Tarl Bridge, Barley Beacon, Garth Brook, Nether Amberfell and Amberfell.
+fn sheet_77() -> App { App(77) }
+
+// Returns the line under the map, after some keys.
+fn press(edit state: App, keys: Str) -> Text { type_keys(edit state, keys).text().lines()[22] }
+
+fn place(state: App, name: Str) -> Point {
+  state.sheet().find(name) else panic("there's no {name}")
+}
+
+fn expect_survey(state: App, on: Str, ticked: [Str]) {
+  expect state.viewport.cursor == place(state, on)
+  expect state.ticked == Set.of(ticked.map(name => place(state, name)))
+}
+
+test "with no step, u only says so" {
+  var state = App { ..sheet_77(), mode: :reading }
+  _ = press(edit state, "\r")
+  before = copy state
+  expect press(edit state, "u") == nothing
+  expect App { ..state, notice: none } == before
+}
+
+test "u takes back a tick and names its feature, which is on the tour again" {
+  var state = sheet_77()
+  _ = press(edit state, "u\t ")
+  expect_survey(state, on: "Barley Beacon", ticked: ["Tarl Bridge"])
+  expect press(edit state, "u") == "Took back ticking Tarl Bridge."
+  expect_survey(state, on: "Tarl Bridge", ticked: [])
+  expect not type_keys(edit state, "\t").text().contains("✓")
+  _ = press(edit state, shift_tab)
+  expect_survey(state, on: "Tarl Bridge", ticked: [])
+}
+
+test "each u goes a step further back, past Tab and the handbook, and keeps the zoom" {
+  var state = sheet_77()
+  _ = press(edit state, "\t   \t+bb")
+  names = ["Tarl Bridge", "Barley Beacon", "Garth Brook"]
+  for i, name in reverse names {
+    expect press(edit state, "u") == "Took back ticking {name}."
+    expect_survey(state, on: name, ticked: names[..i])
+  }
+
+  expect press(edit state, "u") == nothing and state.viewport.zoom is :close
+  expect_survey(state, on: "Tarl Bridge", ticked: [])
+}
+
+test "one u brings back all the cleared ticks, and clearing none isn't a step" {
+  var state = sheet_77()
+  expect press(edit state, "\t   cycy\tu") == "Took back clearing the ticks."
+  expect_survey(state, on: "Nether Amberfell", ticked: [
+    "Tarl Bridge", "Barley Beacon", "Garth Brook",
+  ])
+  _ = press(edit state, "u")
+  expect_survey(state, on: "Garth Brook", ticked: ["Tarl Bridge", "Barley Beacon"])
+}
+
+test "a question that's answered with no isn't a step" {
+  var state = sheet_77()
+  _ = press(edit state, "\t   {each("c", "g", "q", "d\r")}{each("n", "\x1b")}")
+  expect press(edit state, "u") == "Took back ticking Garth Brook."
+  expect_survey(state, on: "Garth Brook", ticked: ["Tarl Bridge", "Barley Beacon"])
+}
+
+// The keys that move the cursor to a square, one square at a time.
+fn keys_to(state: App, to: Point) -> Text {
+  (dx, dy) = (to.x - state.viewport.cursor.x, to.y - state.viewport.cursor.y)
+  (if dx < 0 { "h" } else { "l" }).repeat(dx.abs())
+    + (if dy < 0 { "k" } else { "j" }).repeat(dy.abs())
+}
+
+test "u brings back a tick that was taken away" {
+  var state = sheet_77()
+  _ = press(edit state, "\t ")
+  _ = press(edit state, keys_to(state, place(state, "Tarl Bridge")) + " \t")
+  expect press(edit state, "u") == "Took back unticking Tarl Bridge."
+  expect_survey(state, on: "Tarl Bridge", ticked: ["Tarl Bridge"])
+  _ = press(edit state, "u")
+  expect_survey(state, on: "Tarl Bridge", ticked: [])
+  expect press(edit state, "u") == nothing
+}
+
+test "u goes back to the very square of a stream, and Space on an empty field isn't a step" {
+  var state = sheet_77()
+  spring = place(state, "Garth Brook")
+  _ = press(edit state, "\t\t\t{left.repeat(3)} ")
+  field = state.sheet()
+      .points_where(square => square.ground is :field)
+      .first_where(at => state.sheet().is_bare(at))
+    else panic("there's no empty field")
+  _ = press(edit state, keys_to(state, field) + " ")
+  expect state.ticked == Set.of([spring])
+  expect press(edit state, "u") == "Took back ticking Garth Brook."
+  expect state.ticked.is_empty() and state.viewport.cursor == Point { x: spring.x - 3, y: spring.y }
+}
+
+test "a whole tour can be taken back, and then there's no work to lose" {
+  var state = sheet_77()
+  expect press(edit state, "\t" + " ".repeat(42)).contains("you've ticked a fake")
+  expect press(edit state, "u") == "Took back ticking Cloverbeck."
+  expect state.viewport.cursor == place(state, "Cloverbeck") and state.ticked.size == 41
+  _ = press(edit state, "u".repeat(41))
+  expect_survey(state, on: "Tarl Bridge", ticked: [])
+
+  var session = ui.Session.new((80, 24))
+  session.send_keys("q")
+  _ = render(edit session, edit state)
+  expect session.has_quit()
+}
+
+test "a new sheet starts with no steps, and an apprentice's u leaves her stars alone" {
+  var state = sheet_77()
+  expect press(edit state, "\t d1\ryu") == nothing
+  expect state.game.grade is :apprentice and state.ticked.is_empty()
+  before = type_keys(edit state, "\t").text()
+  (at, stars) = (state.viewport.cursor, state.game.starred())
+  expect press(edit state, " u") == "Took back ticking {state.sheet().feature(at).name}."
+  expect state.viewport.cursor == at and state.ticked.is_empty() and state.game.starred() == stars
+  expect type_keys(edit state, "").text().lines()[..22] == before.lines()[..22]
+}
