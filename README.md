@@ -27,6 +27,7 @@ uses none, and can still be played.
 | `+` `-` | Zoom. Up close, you can read each square's height and each stream's flow |
 | Tab, Shift-Tab, or `n` `p` | Go to the next feature, or the one before |
 | Space, `c` | Tick off a feature that you believe in, or clear every tick |
+| `u` | Take back your last tick, untick or clearing, and go back to where you were. Each further `u` takes back the one before. Accusations and giving up stand |
 | `f` | Flag the feature. Pick a custom by its number or the arrows, and Enter accuses |
 | `b` `?` | Open the handbook. Up and Down scroll a page that doesn't fit |
 | `d` | List the grades. Pick one by its number or the arrows, and Enter deals a sheet |

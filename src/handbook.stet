@@ -41,8 +41,8 @@ fn commission(grade: Grade) -> List<Text> {
     "A rival has planted five false features on this map, to catch anyone who copies it. At least "
       + "one is a village. They're drawn like everything else, but each breaks exactly one custom "
       + "of the country, and every real feature keeps them all.",
-    "Visit the streams, bridges, villages, mills, inns and beacons, and zoom in to read the height "
-      + "of each square. When you're sure of a fake, flag it and pick the custom that it breaks. "
+    "Visit the streams, bridges, villages, mills, inns and beacons, and zoom in to read each "
+      + "square's height. When you're sure of a fake, flag it and pick the custom that it breaks. "
       + "Your {grade.last_mistake} wrong accusation ends the survey.",
   ]
 }
@@ -52,6 +52,7 @@ const keys = [
   ("+ -", "zoom in and out"),
   ("Tab, Shift-Tab", "go to the next feature, or the one before (also n and p)"),
   ("Space, c", "tick a feature so that Tab skips it, or clear every tick"),
+  ("u", "take back your last step, but never an accusation"),
   ("f", "flag the feature under the cursor as a fake"),
   ("g", "give up, and see the fakes"),
   ("d", "choose a grade, and deal a new sheet"),

@@ -121,6 +121,23 @@ test "the commission gives the real numbers of fakes and of wrong accusations" {
     and grade.mistake_limit == limit
 }
 
+test "at 80 by 24, the first page lists every key at each grade, and doesn't scroll" {
+  var state = App(77, each(Grade.all))
+  screen = type_keys(edit state, "b").text()
+  expect screen.lines()[13..22].map(line => prose(line)) == [
+    "arrows, hjkl move, or with Shift, move five squares",
+    "+ - zoom in and out",
+    "Tab, Shift-Tab go to the next feature, or the one before (also n and p)",
+    "Space, c tick a feature so that Tab skips it, or clear every tick",
+    "u take back your last step, but never an accusation",
+    "f flag the feature under the cursor as a fake",
+    "g give up, and see the fakes",
+    "d choose a grade, and deal a new sheet",
+    "b, ? open or close this handbook",
+  ]
+  expect not screen.contains("scroll")
+}
+
 const up = "\x1b[A"
 const down = "\x1b[B"
 const page_up = "\x1b[5~"
