@@ -81,6 +81,15 @@ test "exposing it from shared water moves the cursor to its spring, and its own 
   }
 }
 
+test "u takes back the tick on the stream that held the water then, though it's since been exposed" {
+  var state = tansy_and_barley()
+  _ = type_at(edit state, 26, " ")
+  screen = type_at(edit state, 28, "f1\ru")
+  expect screen.contains("Took back ticking Tansy Brook.") and state.ticked.is_empty()
+  expect state.viewport.cursor == Point { x: 26, y: spring.y }
+  expect has_ordinary_notes(screen, "Barley Brook")
+}
+
 test "when the game ends, shared water goes to the longest real stream, and Tab finds the fake" {
   var state = valley("Hart Brook", [("Stan Brook", 20, 16), ("Yew Brook", 26, 14)])
   _ = type_keys(edit state, "gy\r")

@@ -162,8 +162,8 @@ fn expect_alike_throughout(take twins: Twins, broken: Custom, size: (Int, Int)) 
     for _ in 0..2 { twins.expect_alike("f{Int(custom) + 1}\r", size) }
   }
 
-  // She ticks everything, and begins to quit.
-  for key in "       q".chars { twins.expect_alike("{key}", size) }
+  // She ticks it and takes that back. Then she ticks everything, and begins to quit.
+  for key in " u       q".chars { twins.expect_alike("{key}", size) }
   expect twins.forged.game.standing() is :playing
 }
 

@@ -1,8 +1,12 @@
 // Tests of taking back a step.
 import extra/term_ui as ui
 import ./app { App }
+import ./game { Game }
+import ./grades { Grade }
 import ./grid { Point }
 import ./keyboard { render, type_keys }
+import ./puzzle { Puzzle }
+import ./sketches
 
 const shift_tab = "\x1b[Z"
 const left = "\x1b[D"
@@ -127,4 +131,78 @@ test "a new sheet starts with no steps, and an apprentice's u leaves her stars a
   expect press(edit state, " u") == "Took back ticking {state.sheet().feature(at).name}."
   expect state.viewport.cursor == at and state.ticked.is_empty() and state.game.starred() == stars
   expect type_keys(edit state, "").text().lines()[..22] == before.lines()[..22]
+}
+
+// The cursor is on a real beacon, and the tour goes on to fake mills from 5 down to 1. A random
+// sheet is never number 0.
+fn sketched(grade: Grade) -> App {
+  (sheet, fakes) = sketches.five_dry_mills()
+  dealt = Puzzle.of(sheet, fakes) else panic("the sketch is a puzzle")
+  var state = App { sheet_number: 0, game: Game(dealt, grade) }
+  state.viewport.cursor = place(state, "True Beacon")
+  state
+}
+
+test "accusations and the result stand, and u goes past them to the step before" {
+  var state = sketched(each(Grade.all))
+  _ = press(edit state, " ")
+  won = "f6\r\t".repeat(4) + "f6\r\r"
+  lost = "f9\r\t".repeat(state.game.grade.mistake_limit - 1) + "f9\r\r"
+  _ = press(edit state, each("f6\r", "f9\r", "gy\r", won, lost))
+  before = copy state.game
+  expect press(edit state, "u") == "Took back ticking True Beacon."
+  expect_survey(state, on: "True Beacon", ticked: [])
+  expect press(edit state, "u") == nothing and state.game == before
+}
+
+test "u buys no more wrong accusations" {
+  var state = sketched(each(Grade.all))
+  _ = press(edit state, "\tf9\ru".repeat(state.game.grade.mistake_limit))
+  expect state.game.standing() is :lost
+}
+
+test "u does nothing away from the map" {
+  var state = sketched(:journeyman)
+  _ = press(edit state, " " + each("b", "f", "d", "c", "g", "q", "d\r", "gy"))
+  before = copy state
+  _ = press(edit state, "u")
+  expect state == before
+}
+
+test "no way to a new sheet keeps a step from the last" {
+  var state = sketched(each(Grade.all))
+  _ = press(edit state, " " + each("gyr", "gy\rr", "gyd\r", "d\ry", "cyd\r"))
+  expect state.sheet_number != 0
+  before = copy state
+  expect press(edit state, "u") == nothing and App { ..state, notice: none } == before
+}
+
+// Space and u are here several times, so that steps pile up and are taken back.
+const moves = [
+  " ", " ", " ", " ", "u", "u", "u", "\t", "\t", "p", "h", "l", "+", "-", "bb", "cy", "cn", "f\x1b",
+  "f6\r", "f9\r", "\r", "gn", "gy\r", "d\ry",
+]
+
+type Choices = List<u8> where it.size <= 60
+
+test "whatever I press, u goes back through just the moves that changed my ticks" (
+  grade: Grade,
+  choices: Choices,
+) {
+  set_time_limit(120s)
+  var state = sketched(grade), earlier = List<(Set<Point>, Point)>()
+  for choice in choices {
+    (keys, before) = (moves[choice % moves.size], copy state)
+    said = press(edit state, keys)
+    if state.sheet() != before.sheet() {
+      earlier.clear()
+    } else if keys == "u" and before.mode is :exploring {
+      expect said.starts_with(if earlier.is_empty() { nothing } else { "Took back " })
+      expect (state.ticked, state.viewport.cursor)
+        == (earlier.pop() else (before.ticked, before.viewport.cursor))
+      expect state.game == before.game and state.viewport.zoom == before.viewport.zoom
+    } else if state.ticked != before.ticked {
+      earlier.push((before.ticked, before.viewport.cursor))
+    }
+  }
 }
