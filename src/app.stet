@@ -134,6 +134,14 @@ pub fn App.selected(self) -> Point? {
 
 // Ticks the feature under the cursor and goes on to the next, or takes its tick away.
 pub fn App.tick(edit self) {
+  spec before = old self
+  claim if before.selected() is some(at) {
+    @ticked.has(at) != before.ticked.has(at)
+      and @is_one_step_after(before, if before.ticked.has(at) { :untick(at) } else { :tick(at) })
+  } else {
+    identical(self, before)
+  }
+
   at = @selected() else return
   if @ticked.has(at) {
     @begin_step(:untick(at))
@@ -148,6 +156,14 @@ pub fn App.tick(edit self) {
 }
 
 pub fn App.clear_ticks(edit self) {
+  spec before = old self
+  claim @ticked.is_empty()
+  claim if before.ticked.is_empty() {
+    identical(@steps, before.steps)
+  } else {
+    @is_one_step_after(before, :clear_ticks)
+  }
+
   if not @ticked.is_empty() { @begin_step(:clear_ticks) }
   (@ticked, @mode, @notice) = (Set(), :exploring, none)
 }
@@ -156,8 +172,28 @@ fn App.begin_step(edit self, action: Action) {
   @steps.push(Step { action, ticked: @ticked, cursor: @viewport.cursor })
 }
 
+// The earlier steps are all kept, and the new one has the ticks and the cursor from `before`.
+spec fn App.is_one_step_after(self, before: App, action: Action) -> Bool {
+  identical(
+    @steps,
+    before.steps + [Step { action, ticked: before.ticked, cursor: before.viewport.cursor }],
+  )
+}
+
 // Takes back the last step, and says what it was.
 pub fn App.take_back(edit self) {
+  spec before = old self
+  claim if before.steps.last() is some(step) {
+    identical(@ticked, step.ticked)
+      and @viewport.cursor == step.cursor
+      and identical(@steps, before.steps[..before.steps.size - 1])
+  } else {
+    identical(self, App { ..before, notice: @notice })
+  }
+
+  // It never hides a fake, forgives a mistake or reopens a game, and it leaves the zoom alone.
+  claim identical(@game, before.game) and @viewport.zoom == before.viewport.zoom
+
   step = @steps.pop() else {
     @notice = Notice { text: "There's nothing to take back." }
     return
@@ -283,6 +319,7 @@ pub fn App.deal_or_ask(edit self, grade: Grade) {
     @game.grade == grade
       and @game.standing() is :playing
       and @ticked.size + @game.exposed.size + @game.mistakes.size == 0
+      and @steps.is_empty()
   }
 
   asking = Mode.confirming(:deal(grade))
