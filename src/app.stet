@@ -30,8 +30,9 @@ pub type Tone = plain | good | bad
 // What can be taken back. Accusing and giving up can't be, or a wrong guess would cost nothing.
 pub type Action = tick(Point) | untick(Point) | clear_ticks
 
-// Something that the player did, with her ticks and her cursor as they were just before.
-pub data Step { action: Action, ticked: Set<Point>, cursor: Point }
+// Something that the player did, with her ticks and her cursor as they were just before. Every key
+// copies the App, so the ticks are frozen, which lets the copies share them.
+pub data Step { action: Action, ticked: Frozen<Set<Point>>, cursor: Point }
 
 pub data App {
   sheet_number: u64,
@@ -169,14 +170,15 @@ pub fn App.clear_ticks(edit self) {
 }
 
 fn App.begin_step(edit self, action: Action) {
-  @steps.push(Step { action, ticked: @ticked, cursor: @viewport.cursor })
+  @steps.push(Step { action, ticked: Frozen.of(@ticked), cursor: @viewport.cursor })
 }
 
 // The earlier steps are all kept, and the new one has the ticks and the cursor from `before`.
 spec fn App.is_one_step_after(self, before: App, action: Action) -> Bool {
   identical(
     @steps,
-    before.steps + [Step { action, ticked: before.ticked, cursor: before.viewport.cursor }],
+    before.steps
+      + [Step { action, ticked: Frozen.of(before.ticked), cursor: before.viewport.cursor }],
   )
 }
 
@@ -184,7 +186,7 @@ spec fn App.is_one_step_after(self, before: App, action: Action) -> Bool {
 pub fn App.take_back(edit self) {
   spec before = old self
   claim if before.steps.last() is some(step) {
-    identical(@ticked, step.ticked)
+    identical(@ticked, step.ticked.value)
       and @viewport.cursor == step.cursor
       and identical(@steps, before.steps[..before.steps.size - 1])
   } else {
@@ -199,7 +201,7 @@ pub fn App.take_back(edit self) {
     return
   }
 
-  (@ticked, @viewport.cursor) = (step.ticked, step.cursor)
+  (@ticked, @viewport.cursor) = (step.ticked.value, step.cursor)
   @notice = Notice {
     text: match step.action {
       :tick(at) => "Took back ticking {@sheet().feature(at).name}."

@@ -206,3 +206,18 @@ test "whatever I press, u goes back through just the moves that changed my ticks
     }
   }
 }
+
+test "there's no limit on how many steps can be taken back" {
+  var state = sketched(:journeyman)
+  beacon = state.viewport.cursor
+  for _ in 0..10_000 {
+    state.tick()
+    state.clear_ticks()
+  }
+
+  for _ in 0..19_999 { state.take_back() }
+  expect state.ticked == Set.of([beacon])
+  expect press(edit state, "u") == "Took back ticking True Beacon."
+  expect_survey(state, on: "True Beacon", ticked: [])
+  expect press(edit state, "u") == nothing
+}

@@ -29,6 +29,8 @@ fn main() {
   wait_for(terminal, edit screen, "five false features")
   terminal.add("\r".bytes)
   wait_for(terminal, edit screen, "tab next  +")
+  terminal.add("\t u".bytes)
+  wait_for(terminal, edit screen, "Took back ticking")
   terminal.add("\tf".bytes)
   wait_for(terminal, edit screen, "Which does it break?")
   terminal.add("q".bytes)
