@@ -64,7 +64,13 @@ each ending, is settled before any is picked to be false. There are two limits:
   Going from one stop to the next is only tested.
 - If you ask for a new sheet with a tick or an accusation in a game that isn't over, nothing changes
   but that you're asked. Otherwise, or once you've been asked, you get a fresh game at the grade
-  that you picked. It's only tested that no key but `y` gets past the question.
+  that you picked, with no steps to take back. It's only tested that no key but `y` gets past the
+  question.
+- Ticking, taking a tick away and clearing at least one tick each add one step, which keeps your
+  ticks and your cursor as they were just before. Taking back a step restores just those ticks and
+  that cursor, and keeps the earlier steps. With no step left, it changes only the line under the
+  map. It never changes the zoom, an accusation or the result. It's only tested that nothing else
+  adds or loses a step, and what that line says.
 
 The proofs stop short of the keys and the screen. Apart from judging, they cover the calls that
 return, so they don't show that a deal ever finishes.
@@ -107,6 +113,8 @@ build.
 - All of each page of the handbook can be reached a line at a time, on terminals of 8 to 28 rows.
 - Only accusing and giving up change the score, and once the game is over no key does, short of
   dealing a new sheet.
+- On generated keys at every grade, `u` goes back through just the moves that changed the ticks, and
+  never past the start of the sheet.
 - Each number key picks its own custom.
 - On 30 sheets, every bridge joins two banks that have no way between them by land. On 12, no name
   covers a feature, a road, a stream or its mouth.
