@@ -48,7 +48,9 @@ each ending, is settled before any is picked to be false. There are two limits:
 - During play, an accusation against a feature that isn't yet exposed is upheld exactly when the
   feature breaks that custom. Nothing real is ever exposed, a true accusation is never a mistake,
   and nothing counts twice. Until the game is over, some accusation would still be upheld.
-- The custom that you pick is the one that's judged. One that doesn't bind the feature is free.
+- The custom that you pick is the one that's judged. It costs nothing if it's about another kind of
+  feature. Upper and Nether counts as being about every village, so naming it against one that
+  isn't an offshoot is a mistake.
 - The game is lost at your grade's limit of mistakes or by giving up, and is otherwise won when
   every fake is exposed. After that, no accusation or giving up changes it. Giving up leaves the
   puzzle, the exposed fakes and the mistakes as they were.
@@ -60,20 +62,22 @@ each ending, is settled before any is picked to be false. There are two limits:
 - A custom is starred exactly when you're an apprentice and an unrevealed fake breaks it. Drawing
   the stars is only tested.
 - During play, Tab's stops are just the features that aren't ticked or exposed, and for an
-  apprentice, that a starred custom binds. No fake is left out unless you've ticked or exposed it.
-  Going from one stop to the next is only tested.
-- If you ask for a new sheet with a tick or an accusation in a game that isn't over, nothing changes
-  but that you're asked. Otherwise, or once you've been asked, you get a fresh game at the grade
-  that you picked, with no steps to take back. It's only tested that no key but `y` gets past the
-  question.
-- Ticking, taking a tick away and clearing at least one tick each add one step, which keeps your
-  ticks and your cursor as they were just before. Taking back a step restores just those ticks and
-  that cursor, and keeps the earlier steps. With no step left, it changes only the line under the
-  map. It never changes the zoom, an accusation or the result. It's only tested that nothing else
-  adds or loses a step, and what that line says.
+  apprentice, that could break a starred custom. No fake is left out unless you've ticked or exposed
+  it. Going from one stop to the next is only tested.
+- A new sheet never replaces an unfinished game that has a tick, an exposed fake or a mistake until
+  you've been asked. Ticks that you've cleared don't count, though `u` could bring them back. It's
+  only tested that no key but `y` gets past the question, and that quitting asks too.
+- A new sheet is at the grade that you picked, with no ticks, no score and no steps to take back.
+- Ticking, taking a tick away and clearing at least one tick are each one step. It's only tested
+  that nothing else adds or loses a step.
+- Taking back a step puts your ticks and your cursor back as they were just before it. The earlier
+  steps, the zoom, your accusations and the result stay as they are. With no step left, only the
+  line under the map changes.
 
-The proofs stop short of the keys and the screen. Apart from judging, they cover the calls that
-return, so they don't show that a deal ever finishes.
+The proofs stop short of the keys and the screen. So it's only tested that each key does its job,
+that `f` flags the feature under the cursor, and that the line under the map says the right thing.
+Apart from judging, the proofs don't rule out a crash or a hang, so they don't show that a deal ever
+finishes.
 
 ## What's checked as each sheet is dealt
 - Each of the five fakes breaks exactly one custom, and every other feature keeps them all.
