@@ -111,7 +111,7 @@ build.
   often as any other.
 - On those sheets, every custom is often broken at each grade, and one number's sheets seldom break
   the same five. Real villages and offshoots still come close to their limits (checks/grades.stet).
-  A journeyman's are the sheets that were dealt before there were grades (checks/journeyman.stet).
+  Each number still gives the sheet that players know it by (checks/known_sheets.stet).
 - Below a confluence, the notes, the colors, flagging and ticking go to the longest stream that
   isn't a revealed fake.
 - All of each page of the handbook can be reached a line at a time, on terminals of 8 to 28 rows.
