@@ -146,6 +146,14 @@ pub fn place_under_cursor(frame: Frame) -> Place {
   Place { x: column / 2, y: row - 1, name: name_in_notes(frame) }
 }
 
+// All that's printed within `reach` squares of the cursor, at the middle zoom.
+pub fn around_cursor(frame: Frame, reach: Int) -> Text {
+  (column, row) = cursor_corner(frame)
+  Sight(frame).lines[row - reach..row + reach + 1]
+    .flat_map(line => line[column - 2 * reach..column + 2 * reach + 2].map(char => "{char}"))
+    .join("")
+}
+
 // One of a square's eight characters.
 fn Sight.char(self, x: Int, y: Int, column: Int, row: Int) -> Char {
   if not (0 <= x < 64 and 0 <= y < 40) { return ' ' }
