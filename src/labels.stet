@@ -1,13 +1,31 @@
 // Finds room on the map for the villages' names.
 import ./chart { Chart }
+import ./customs { Custom }
 import ./grid { Direction, Point }
+import ./rulebook
 import ./viewport { Zoom }
 
 // The text begins at the top left corner of `start`.
 pub data Label { text: Text, start: Point }
 
+// Whether any letter is printed on this square.
+spec fn Label.covers(self, zoom: Zoom, point: Point) -> Bool {
+  point.y == @start.y and 0 <= (point.x - @start.x) * zoom.scale < @text.size
+}
+
 // A name never covers a line, a feature or another name. If it has no room, it's left out.
 pub fn place(sheet: Chart, zoom: Zoom) -> List<Label> {
+  // Of the bare squares that decide a custom, the names always leave one uncovered.
+  claim every at: Point, custom: Custom, near: Point {
+    if zoom is :middle and rulebook.decides(sheet, at, custom, near) and sheet.is_bare(near) {
+      any shown: Point {
+        rulebook.decides(sheet, at, custom, shown)
+          and sheet.is_bare(shown)
+          and every label in result { not label.covers(zoom, shown) }
+      }
+    }
+  }
+
   var placed = List<Label>(), taken = Set<Point>()
   if zoom is :far { return placed }
   for (at, feature) in sheet.features() {

@@ -113,6 +113,25 @@ pub spec fn is_village(sheet: Chart, at: Point, name: Str) -> Bool {
   sheet.at(at).feature is some(feature) and feature.kind is :village and feature.name == name
 }
 
+// Whether the water, wood or marsh on the square `near` decides a custom for the feature at `at`.
+pub spec fn decides(sheet: Chart, at: Point, custom: Custom, near: Point) -> Bool {
+  feature = sheet.at(at).feature else return false
+  ground = sheet.at(near).ground
+  is_bound(sheet, at, custom) and match custom {
+    :naming => at.distance(near) <= 3 and match ground {
+      :wood => feature.name.ends_with("wood")
+      :river => feature.name.ends_with("bank")
+      :lake => feature.name.ends_with("mere")
+      :sea => feature.name.ends_with("haven")
+      :marsh => feature.name.ends_with("fen")
+      :field => false
+    }
+    :millrace => at.distance(near) <= 1 and ground is :river
+    :firm_ground => at.distance(near) <= 1 and ground is :marsh
+    else => false
+  }
+}
+
 // A stream that's false in this way is false by enough to be noticed.
 pub spec fn is_plain_to_see(sheet: Chart, spring: Point, custom: Custom) -> Bool {
   match custom {

@@ -4,7 +4,7 @@
 set -e
 built=$PWD
 cd "$(dirname "$0")/.."
-for check in known_sheets grades counting; do
+for check in known_sheets grades counting opening_zoom; do
   stet build "checks/$check.stet" -o "$built/$check"
   "$built/$check"
 done
