@@ -28,6 +28,7 @@ These hold at every grade.
 11. I never lose a survey by changing grade without being asked.
 12. When `u` takes back a step, my ticks and my cursor are just as they were before that step.
 13. `u` never brings back anything from an earlier sheet.
+14. A name never hides all of the water, wood or marsh that decides a custom.
 
 ## Other rules
 - A near miss only just breaks its custom, measured on the finished sheet. By custom:
@@ -63,7 +64,9 @@ These hold at every grade.
 - A false stream that runs uphill climbs at least two heights in all. One that stops short ends
   clear of any water or marsh: none touches its last square, not even another stream.
 - A village's name never covers a feature, a road, a stream or the water that a stream runs into.
-  It's left off the map where it has no room, but is always in the notes beside it.
+  It's left off the map where it has no room, but is always in the notes beside it. At least nine
+  villages in ten have theirs at the opening zoom. Where a name goes never depends on which features
+  are false.
 - Ticks are only the player's reminders. Tab skips ticked and exposed features, and once the game is
   over it goes round the fakes.
 - On the map, `u` takes back my last step, and then the one before, with no limit, no question and

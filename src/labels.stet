@@ -1,5 +1,6 @@
 // Finds room on the map for the villages' names.
 import ./chart { Chart }
+import ./clues { Clue }
 import ./customs { Custom }
 import ./grid { Direction, Point }
 import ./rulebook
@@ -13,8 +14,15 @@ spec fn Label.covers(self, zoom: Zoom, point: Point) -> Bool {
   point.y == @start.y and 0 <= (point.x - @start.x) * zoom.scale < @text.size
 }
 
-// A name never covers a line, a feature or another name. If it has no room, it's left out.
+// A name never covers a line, a feature, another name or the last of a clue. If it has no room,
+// it's left out.
 pub fn place(sheet: Chart, zoom: Zoom) -> List<Label> {
+  claim every label in result {
+    every point: Point {
+      if label.covers(zoom, point) { sheet.is_bare(point) }
+    }
+  }
+
   // Of the bare squares that decide a custom, the names always leave one uncovered.
   claim every at: Point, custom: Custom, near: Point {
     if zoom is :middle and rulebook.decides(sheet, at, custom, near) and sheet.is_bare(near) {
@@ -28,21 +36,63 @@ pub fn place(sheet: Chart, zoom: Zoom) -> List<Label> {
 
   var placed = List<Label>(), taken = Set<Point>()
   if zoom is :far { return placed }
+
+  // Up close, the ground has a row of its own, below the names.
+  at_risk = if zoom is :close { [] } else { bare_clues(sheet) }
   for (at, feature) in sheet.features() {
+    invariant every clue in at_risk {
+      any point in clue { not taken.has(point) }
+    }
+
+    invariant every label in placed {
+      every point: Point {
+        if label.covers(zoom, point) { taken.has(point) and sheet.is_bare(point) }
+      }
+    }
+
     if feature.kind is not :village { continue }
 
     // The extra column keeps a gap after the name.
     spots = spots_around(at, (feature.name.size + 1).ceil_div(zoom.scale)).filter(spot => {
       spot.all(point => can_cover(sheet, point) and not taken.has(point))
         and belongs_to(sheet, at, spot)
+        and at_risk.all(clue => clue.any(point => not spot.has(point) and not taken.has(point)))
     })
 
     best = spots.min_by(spot => awkwardness(sheet, at, spot)) else continue
-    placed.push(Label { text: feature.name, start: best[0] })
+    name = Label { text: feature.name, start: best[0] }
+    prove every point: Point {
+      if name.covers(zoom, point) { best.get(point.x - best[0].x) == point }
+    } by {
+      cases zoom
+    }
+
+    placed.push(name)
     taken.extend(best)
   }
 
   placed
+}
+
+// The squares of each clue that have nothing but their ground, if it has any.
+fn bare_clues(sheet: Chart) -> List<Clue> {
+  claim every clue in result {
+    any point in clue { sheet.is_bare(point) }
+  }
+
+  claim every at: Point, custom: Custom, near: Point {
+    if rulebook.decides(sheet, at, custom, near) and sheet.is_bare(near) {
+      any clue in result {
+        every point in clue {
+          rulebook.decides(sheet, at, custom, point) and sheet.is_bare(point)
+        }
+      }
+    }
+  }
+
+  clues.on(sheet)
+    .map(clue => clue.filter(point => sheet.is_bare(point)))
+    .filter(clue => not clue.is_empty())
 }
 
 // The water that a stream runs into has to show, or the stream would seem to stop short.
@@ -52,11 +102,16 @@ fn can_cover(sheet: Chart, point: Point) -> Bool {
 
 // Each run of `length` squares along a row that comes within two squares of `at`.
 fn spots_around(at: Point, length: Int) -> List<List<Point>> {
+  claim every spot in result {
+    spot.size == length
+      and every i in 0..length { spot[i].x == spot[0].x + i and spot[i].y == spot[0].y }
+  }
+
   var spots = List<List<Point>>()
   for y in at.y - 2..=at.y + 2 {
     for first in at.x - length..=at.x + 1 {
-      spot = List.filled_by(length, offset => first + offset).filter_map(x => grid.point(x, y))
-      if spot.size == length { spots.push(spot) }
+      if not (0 <= y < grid.rows and 0 <= first <= grid.columns - length) { continue }
+      spots.push(List.filled_by(length, offset => Point { x: first + offset, y }))
     }
   }
 
