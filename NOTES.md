@@ -67,6 +67,10 @@ These hold at every grade.
   It's left off the map where it has no room, but is always in the notes beside it. At least nine
   villages in ten have theirs at the opening zoom. Where a name goes never depends on which features
   are false.
+- At the opening zoom, as up close, at least one square of each of these shows its mark wherever
+  there is one: marsh that touches a building, river that touches a mill, and what a village's
+  ending promises within 3 squares. Heights may need zooming in. If roads, streams or bridges cross
+  every such square, one of them has the mark in or just after its line, as in `═♣═` or `╭ψ`.
 - Ticks are only the player's reminders. Tab skips ticked and exposed features, and once the game is
   over it goes round the fakes.
 - On the map, `u` takes back my last step, and then the one before, with no limit, no question and

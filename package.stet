@@ -14,7 +14,7 @@ limits src/main.stet
   only src/forger may use src/country.grow
   only src/forger, src/country may use src/siting.add
   only src/forger may use src/streams.climbs_plainly, src/streams.stops_plainly
-  only src/labels may use src/clues.on
+  only src/labels, src/drawing may use src/clues.on
 
   // The keys deal by App.deal_or_ask, which won't lose a survey without asking.
   only src/main, src/app may use src/app.App.new

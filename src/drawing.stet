@@ -4,6 +4,7 @@
 // only adds the marks that it's given.
 import extra/tui { Frame, Style }
 import ./chart { Chart }
+import ./clues
 import ./customs
 import ./glyphs { Glyph }
 import ./grid { Point }
@@ -26,8 +27,15 @@ const cursor_style = Style {
   reverse: true,
 }
 
-// `lit` has the squares that stay bright while the rest fade, or is none if they all do.
-type Scene { sheet: read Chart, layout: Layout, cursor: Point, lit: Set<Point>? }
+type Scene {
+  sheet: read Chart,
+  layout: Layout,
+  cursor: Point,
+  // The squares that stay bright while the rest fade, or none if they all do.
+  lit: Set<Point>?,
+  // The squares that have to show their ground as well as what's on it, in just two columns.
+  crowded: List<Point>,
+}
 
 pub fn draw(
   edit frame: Frame,
@@ -37,12 +45,21 @@ pub fn draw(
   marks: Map<Point, Mark> = Map(),
 ) {
   layout = view.layout(frame.columns, frame.rows)
-  scene = Scene { sheet, layout, cursor: view.cursor, lit: lit_squares(sheet, view, selected) }
+  scene = Scene {
+    sheet,
+    layout,
+    cursor: view.cursor,
+    lit: lit_squares(sheet, view, selected),
+    crowded: crowded_squares(sheet, view),
+  }
+
   for point in grid.all_points() {
     (column, row) = layout.corner(point)
     if not (-4 < column < frame.columns and -2 < row < frame.rows) { continue }
     match view.zoom {
       :far => scene.draw_blocks(edit frame, point)
+      :middle if scene.crowded.has(point) =>
+        scene.draw_glyphs(edit frame, point, [glyphs.middle_with_ground(sheet, point)])
       :middle => scene.draw_glyphs(edit frame, point, [glyphs.middle(sheet, point)])
       :close => scene.draw_glyphs(edit frame, point, glyphs.close(sheet, point))
     }
@@ -57,6 +74,14 @@ pub fn draw(
 fn lit_squares(sheet: Chart, view: Viewport, selected: Point?) -> Set<Point>? {
   if view.zoom is not :close { return none }
   Set.of(customs.surroundings(sheet, try selected))
+}
+
+// One square of each clue that's all under roads, streams or bridges.
+fn crowded_squares(sheet: Chart, view: Viewport) -> List<Point> {
+  if view.zoom is not :middle { return [] }
+  clues.on(sheet)
+    .filter(clue => not clue.any(point => sheet.is_bare(point)))
+    .map(clue => clue.first_where(point => sheet.at(point).feature is none) else clue[0])
 }
 
 fn Scene.style(self, glyph: Glyph, point: Point) -> Style {
@@ -85,15 +110,17 @@ fn Scene.draw_label(self, edit frame: Frame, label: Label) {
   }
 }
 
-// A mark goes beside its feature's symbol, or over it if there's no room.
-fn Scene.draw_mark(self, edit frame: Frame, at: Point, mark: Mark) {
-  (left, top) = @layout.corner(at)
-  (column, row) = if @layout.zoom is :far {
-    (left, top)
-  } else {
-    (left + @layout.zoom.scale / 2, top)
-  }
+// A mark goes after its feature's symbol, or else before it, or over it if there's no room.
+fn Scene.mark_offset(self, at: Point) -> Int {
+  if @layout.zoom is :far { return 0 }
+  if not @crowded.has(at) { return @layout.zoom.scale / 2 }
+  before = at.step(:west) else return 0
+  if @crowded.has(before) or @sheet.at(before).feature is not none { 0 } else { -1 }
+}
 
+fn Scene.draw_mark(self, edit frame: Frame, at: Point, mark: Mark) {
+  (left, row) = @layout.corner(at)
+  column = left + @mark_offset(at)
   if (column, row) == @layout.corner(@cursor) { return }
   frame.put(
     column,

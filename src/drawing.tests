@@ -68,6 +68,29 @@ test "a road fords a stream, bridges a river and forks" {
   expect corner(sheet, :middle, (12, 2)) == ["  ╷ ║ ≈ ≈", "══╪═╩═▓▓▓▓═"]
 }
 
+test "a line makes way for just one square of a clue, and only if no other shows" {
+  (rows, expected) = each(
+    (["", "1ww1", ""], "══♣════"),
+    (["", "www1", ""], "♣══════"),
+    (["", "1ww1", "w"], "═══════"),
+  )
+  var sheet = land(rows)
+  sheet.lay_road(path(0, 1, "eee"))
+  _ = put(edit sheet, 0, 0, :village, "Ashwood")
+  expect corner(sheet, :middle, (12, 3))[1] == expected
+}
+
+test "a fork on a clue is still a fork, and a ticked spring is still a spring" {
+  var sheet = land(["", "1m1w"]), frame = Frame.new((8, 2))
+  sheet.lay_road(path(0, 1, "e"))
+  sheet.lay_road(path(1, 0, "ss"))
+  sheet.lay_stream(path(3, 1, "s"))
+  _ = put(edit sheet, 0, 0, :village, "Ashwood")
+  ticks = Map.of_pairs([(put(edit sheet, 3, 1, :stream), Mark.ticked)])
+  draw(edit frame, sheet, Viewport { cursor: Point { x: 0, y: 0 } }, marks: ticks)
+  expect frame.text().lines()[1] == "══╣ψ ✓●♣"
+}
+
 test "a name is left out if its only room is beside another village" {
   var sheet = Chart()
   sheet.lay_road(path(0, 0, "eeeeee"))

@@ -92,6 +92,15 @@ pub fn middle(sheet: Chart, point: Point) -> List<Glyph> {
   [center(sheet, point) else ground, arm(sheet, point, :east) else blank]
 }
 
+// The same, but the ground's mark shows too. A line that runs straight across needs only one of the
+// two columns. Anything else keeps the first, which shows all the ways that it leads.
+pub fn middle_with_ground(sheet: Chart, point: Point) -> List<Glyph> {
+  ground = texture(sheet.at(point).ground)
+  plain = middle(sheet, point)
+  is_straight_across = sheet.at(point).feature is none and plain[0] == plain[1]
+  if is_straight_across { [ground, plain[1]] } else { [plain[0], ground] }
+}
+
 // Only lines and features are in the first row. The second has the height and the ground, so that
 // nothing ever covers those.
 pub fn close(sheet: Chart, point: Point) -> List<List<Glyph>> {
