@@ -268,3 +268,28 @@ test "a sheet that has no room for its first fakes gets others, from the same ro
   shown = dealt.chart.features().map(((_, feature)) => plan_of(feature))
   expect shown.map(plan => "{plan}").sorted() == roster.map(plan => "{plan}").sorted()
 }
+
+// Whether a real stream or bridge is drawn within reach.
+fn has_real(dealt: Puzzle, kind: Kind, at: Point, reach: u8) -> Bool {
+  dealt.chart.features().any(((other, feature)) => {
+    feature.kind == kind
+      and dealt.fake_at(other) is none
+      and at.around(reach).any(near => dealt.chart.extent(other).has(near))
+  })
+}
+
+test "a mill, a -beck or a -bridge that keeps its custom has something real to keep it by" {
+  set_time_limit(120s)
+  dealt = deal(each(243, 350, 447, 700099))
+  sheet = dealt.chart
+  for (at, feature) in sheet.features() {
+    if dealt.fake_at(at)?.custom is some(:millrace | :naming) { continue }
+    if feature.kind is :mill {
+      expect has_real(dealt, :stream, at, 1)
+        or at.around(1).any(near => sheet.at(near).ground is :river)
+    }
+
+    if feature.name.ends_with("beck") { expect has_real(dealt, :stream, at, 3) }
+    if feature.name.ends_with("bridge") { expect has_real(dealt, :bridge, at, 3) }
+  }
+}
