@@ -55,6 +55,7 @@ pub spec fn is_well_forged(dealt: Puzzle, grade: Grade) -> Bool {
     and every fake in dealt.fakes {
       rulebook.suits_grade(dealt.chart, fake.at, fake.custom, grade)
     }
+    and rulebook.owes_nothing_to(dealt.chart, dealt.fakes.map(fake => fake.at))
 }
 
 // A fake that has yet to be sited.

@@ -1,5 +1,5 @@
-// The handbook's nine customs, and the rules for false streams and near misses in NOTES.md,
-// restated for proofs. None of this is built into the game.
+// The handbook's nine customs, and the rules for a fair sheet in NOTES.md, restated for proofs.
+// None of this is built into the game.
 //
 // It's written from their words, with its own numbers and names, so that a slip in the
 // game's code can't change both.
@@ -111,6 +111,48 @@ spec fn has_village(sheet: Chart, name: Str) -> Bool {
 
 pub spec fn is_village(sheet: Chart, at: Point, name: Str) -> Bool {
   sheet.at(at).feature is some(feature) and feature.kind is :village and feature.name == name
+}
+
+// No feature, real or false, keeps a custom only because of a fake.
+pub spec fn owes_nothing_to(sheet: Chart, fakes: [Point]) -> Bool {
+  every at: Point, custom: Custom {
+    if keeps(sheet, at, custom) { needs_no_fake(sheet, fakes, at, custom) }
+  }
+}
+
+// Whether a custom that's kept would still be, if there were no such places as the fakes. The land,
+// the open water and the roads are never false, and each stream's course is its own to the end.
+pub spec fn needs_no_fake(sheet: Chart, fakes: [Point], at: Point, custom: Custom) -> Bool {
+  feature = sheet.at(at).feature else return true
+  if not is_bound(sheet, at, custom) { return true }
+  match custom {
+    :naming => (if feature.name.ends_with("beck") { is_near_real_stream(sheet, fakes, at, 3) })
+      and if feature.name.ends_with("bridge") { is_near_real_bridge(sheet, fakes, at, 3) }
+    :upper_nether => every prefix in ["Upper ", "Nether "] {
+      if feature.name.strip_prefix(prefix) is some(older) {
+        any other: Point { is_village(sheet, other, older) and not fakes.has(other) }
+      }
+    }
+    :millrace => is_near_real_stream(sheet, fakes, at, 1)
+      or any near: Point { at.distance(near) <= 1 and sheet.at(near).ground is :river }
+    :downhill | :outfall | :narrows | :fork | :summit | :firm_ground => true
+  }
+}
+
+pub spec fn is_near_real_stream(sheet: Chart, fakes: [Point], at: Point, reach: Int) -> Bool {
+  any spring: Point {
+    sheet.has_kind(spring, :stream)
+      and not fakes.has(spring)
+      and any near in sheet.course(spring) { at.distance(near) <= reach and sheet.has_stream(near) }
+  }
+}
+
+pub spec fn is_near_real_bridge(sheet: Chart, fakes: [Point], at: Point, reach: Int) -> Bool {
+  any first: Point {
+    sheet.has_kind(first, :bridge)
+      and not fakes.has(first)
+      and any near in sheet.deck(first) { at.distance(near) <= reach }
+  }
 }
 
 // Whether the water, wood or marsh on the square `near` decides a custom for the feature at `at`.
