@@ -1,6 +1,10 @@
 # Notes
 
 ## Open questions
+- Does an inn depend on a fake if one of the roads at its fork leads only to a false village? For
+  now it doesn't, since roads are never false, and the ticket's list of sheets with that fault
+  leaves such sheets out. It happens only to an inn that's false for touching a marsh, on about one
+  sheet in 100, such as The Wen Arms on sheet 223. Ruling it out would change those sheets.
 - Should `u` take back an accusation, or giving up? They change the survey, which makes them steps
   in the ticket's words. But taking one back would hide a revealed fake again, allow any number of
   wrong accusations or reopen a finished game, against rules 3 and 6. So for now they stand, and `u`
@@ -29,6 +33,7 @@ These hold at every grade.
 12. When `u` takes back a step, my ticks and my cursor are just as they were before that step.
 13. `u` never brings back anything from an earlier sheet.
 14. A name never hides all of the water, wood or marsh that decides a custom.
+15. No feature, real or false, keeps a custom only because of a fake.
 
 ## Other rules
 - A near miss only just breaks its custom, measured on the finished sheet. By custom:
@@ -50,7 +55,6 @@ These hold at every grade.
 - Accusing a fake by a custom that it keeps is a mistake, and doesn't show that it's a fake.
 - The five fakes break five different customs, and at least one is a village.
 - A sheet averages 43 features. Offshoots aside, it has one or two villages with each ending.
-- No real feature depends on a fake to keep a custom.
 - At least three squares lie between each building or spring and the edge, so no evidence is
   off the sheet. No two features have the same name.
 - An accusation costs nothing if it repeats an earlier one, or if its custom doesn't bind that kind

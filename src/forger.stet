@@ -6,6 +6,7 @@ import random { Rng }
 import ./chart { Chart, Kind }
 import ./country
 import ./customs { Custom }
+import ./fairness
 import ./grades { Grade }
 import ./puzzle { Fake, Puzzle, fake_count }
 import ./rulebook
@@ -55,7 +56,7 @@ pub spec fn is_well_forged(dealt: Puzzle, grade: Grade) -> Bool {
     and every fake in dealt.fakes {
       rulebook.suits_grade(dealt.chart, fake.at, fake.custom, grade)
     }
-    and rulebook.owes_nothing_to(dealt.chart, dealt.fakes.map(fake => fake.at))
+    and rulebook.owes_nothing_to(dealt.chart, dealt.fakes)
 }
 
 // A fake that has yet to be sited.
@@ -129,7 +130,11 @@ fn forge(take sheet: Chart, edit rng: Rng, scheme: Scheme, grade: Grade) -> Puzz
 
   if not fakes.all(fake => is_plain(sheet, fake)) { return none }
   if not fakes.all(fake => siting.suits_grade(sheet, fake.at, fake.custom, grade)) { return none }
-  Puzzle.of(sheet, fakes)
+  forged = try Puzzle.of(sheet, fakes)
+
+  // Only a finished sheet is judged for fairness. To steer clear of a fault any earlier would use
+  // other random numbers, and so change sheets that never had it.
+  if fairness.owes_nothing_to_fakes(forged) { forged } else { none }
 }
 
 fn is_plain(sheet: Chart, fake: Fake) -> Bool {

@@ -7,6 +7,7 @@ import ./chart { Chart }
 import ./customs { Custom }
 import ./grades { Grade }
 import ./grid { Point }
+import ./puzzle { Fake }
 
 // Whether there's a feature here of a kind that the custom speaks of.
 pub spec fn is_bound(sheet: Chart, at: Point, custom: Custom) -> Bool {
@@ -113,10 +114,13 @@ pub spec fn is_village(sheet: Chart, at: Point, name: Str) -> Bool {
   sheet.at(at).feature is some(feature) and feature.kind is :village and feature.name == name
 }
 
-// No feature, real or false, keeps a custom only because of a fake.
-pub spec fn owes_nothing_to(sheet: Chart, fakes: [Point]) -> Bool {
+// No feature, real or false, keeps a custom only because of a fake. In a Puzzle, every custom is
+// kept but those that are listed with the fakes.
+pub spec fn owes_nothing_to(sheet: Chart, fakes: [Fake]) -> Bool {
   every at: Point, custom: Custom {
-    if keeps(sheet, at, custom) { needs_no_fake(sheet, fakes, at, custom) }
+    if not fakes.has(Fake { at, custom }) {
+      needs_no_fake(sheet, fakes.map(fake => fake.at), at, custom)
+    }
   }
 }
 
@@ -141,9 +145,9 @@ pub spec fn needs_no_fake(sheet: Chart, fakes: [Point], at: Point, custom: Custo
 
 pub spec fn is_near_real_stream(sheet: Chart, fakes: [Point], at: Point, reach: Int) -> Bool {
   any spring: Point {
-    sheet.has_kind(spring, :stream)
-      and not fakes.has(spring)
-      and any near in sheet.course(spring) { at.distance(near) <= reach and sheet.has_stream(near) }
+    sheet.has_kind(spring, :stream) and not fakes.has(spring) and any near in sheet.course(spring) {
+      at.distance(near) <= reach and sheet.at(near).ground is :field | :wood | :marsh
+    }
   }
 }
 

@@ -1,0 +1,57 @@
+// The ways that a sheet can mislead the player, even though its answers are right.
+import ./chart { Chart, Kind }
+import ./customs { Custom, nearby }
+import ./grid { Point }
+import ./names
+import ./puzzle { Fake, Puzzle }
+import ./rulebook
+
+// Whether every custom that's kept is kept without the help of a fake.
+pub fn owes_nothing_to_fakes(dealt: Puzzle) -> Bool {
+  claim result == rulebook.owes_nothing_to(dealt.chart, dealt.fakes)
+
+  fakes = dealt.fakes.map(fake => fake.at)
+  grid.all_points().all(at => Custom.all.all(custom => {
+    dealt.fakes.has(Fake { at, custom }) or has_real_support(dealt.chart, fakes, at, custom)
+  }))
+}
+
+// This is asked only of a custom that the feature keeps.
+fn has_real_support(sheet: Chart, fakes: [Point], at: Point, custom: Custom) -> Bool {
+  claim result == rulebook.needs_no_fake(sheet, fakes, at, custom)
+
+  if not customs.applies(sheet, at, custom) { return true }
+  name = sheet.feature(at).name
+  match custom {
+    :naming => match names.ending_of(name) {
+      some(:beck) => is_near_real(sheet, fakes, :stream, at, nearby)
+      some(:bridge) => is_near_real(sheet, fakes, :bridge, at, nearby)
+      else => true
+    }
+    :upper_nether => {
+      (_, older) = names.offshoot_of(name) else return true
+      sheet.features().any(((other, feature)) => {
+        feature.kind is :village and feature.name == older and not fakes.has(other)
+      })
+    }
+    :millrace => is_near_real(sheet, fakes, :stream, at, 1)
+      or at.around(1).any(near => sheet.at(near).ground is :river)
+    :downhill | :outfall | :narrows | :fork | :summit | :firm_ground => true
+  }
+}
+
+fn is_near_real(sheet: Chart, fakes: [Point], kind: Kind, at: Point, reach: u8) -> Bool {
+  claim if kind is :stream {
+    result == rulebook.is_near_real_stream(sheet, fakes, at, reach)
+  }
+
+  claim if kind is :bridge {
+    result == rulebook.is_near_real_bridge(sheet, fakes, at, reach)
+  }
+
+  sheet.features().any(((other, feature)) => {
+    feature.kind == kind
+      and not fakes.has(other)
+      and sheet.extent(other).any(near => at.distance(near) <= reach)
+  })
+}
