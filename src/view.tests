@@ -12,6 +12,7 @@ import ./viewport { Zoom }
 
 const shift_tab = "\x1b[Z"
 const up = "\x1b[A"
+const down = "\x1b[B"
 const shift_right = "\x1b[1;2C"
 
 // A game on flat fields, with a real beacon at (5, 5) and fake mills at (10, 10), (20, 10) and so
@@ -149,6 +150,28 @@ test "accusing a beacon of a stream's custom costs nothing" {
   var state = sketched()
   text = type_keys(edit state, "\tf1\r").text()
   expect state.game.mistakes.is_empty() and text.contains("nothing to do with True Beacon")
+}
+
+test "the arrows skip Upper and Nether on a plain village, real or false, and it costs nothing" {
+  var state = App(77)
+  expect surveyor.name_in_notes(type_keys(edit state, "\t".repeat(5))) == "Amberfell"
+  for name in ["Amberfell", "Yewmere"] {
+    state.viewport.cursor = state.sheet().find(name) else panic("there's no {name}")
+    expect ui.highlighted_text(type_keys(edit state, "f{down}")).contains("9 Builders shun marsh")
+    text = type_keys(edit state, "5\r").text()
+    expect text.contains("That custom has nothing to do with {name}.")
+    expect text.contains("Exposed 0/5  Wrong 0/3") and not text.contains("A fake!")
+  }
+}
+
+test "on an offshoot, Upper and Nether is upheld or is a mistake" {
+  (name, outcome) = each(
+    ("Nether Amberfell", "Exposed 0/5  Wrong 1/3"),
+    ("Upper Amberfell", "Exposed 1/5  Wrong 0/3"),
+  )
+  var state = App(77)
+  state.viewport.cursor = state.sheet().find(name) else panic("there's no {name}")
+  expect type_keys(edit state, "f5\r").text().contains(outcome)
 }
 
 test "Enter accuses by the last number that was pressed, whatever was picked before it" {
