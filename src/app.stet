@@ -88,7 +88,7 @@ fn App.tour_stops(self) -> List<Point> {
           and not @ticked.has(at)
           and not @game.is_exposed(at)
           and if @game.grade is :apprentice {
-            any custom in @game.starred() { rulebook.star_points_to(@sheet(), at, custom) }
+            any custom in @game.starred() { rulebook.is_bound(@sheet(), at, custom) }
           })
     }
   }

@@ -9,24 +9,19 @@ import ./grades { Grade }
 import ./grid { Point }
 import ./puzzle { Fake }
 
-// Whether there's a feature here of a kind that the custom speaks of.
+// Whether there's a feature here that the custom speaks of.
 pub spec fn is_bound(sheet: Chart, at: Point, custom: Custom) -> Bool {
   sheet.at(at).feature is some(feature) and match custom {
     :downhill | :outfall => feature.kind is :stream
     :narrows => feature.kind is :bridge
-    :naming | :upper_nether => feature.kind is :village
+    :naming => feature.kind is :village
+    :upper_nether => feature.kind is :village
+      and (feature.name.starts_with("Upper ") or feature.name.starts_with("Nether "))
     :millrace => feature.kind is :mill
     :fork => feature.kind is :inn
     :summit => feature.kind is :beacon
     :firm_ground => feature.kind is :village | :mill | :inn | :beacon
   }
-}
-
-// Whether a star on this custom sends an apprentice here.
-pub spec fn star_points_to(sheet: Chart, at: Point, custom: Custom) -> Bool {
-  feature = sheet.at(at).feature else return false
-  is_offshoot = feature.name.starts_with("Upper ") or feature.name.starts_with("Nether ")
-  is_bound(sheet, at, custom) and if custom is :upper_nether { is_offshoot }
 }
 
 // A square with no feature keeps every custom, and a feature keeps those that don't bind it.

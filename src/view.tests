@@ -174,6 +174,27 @@ test "on an offshoot, Upper and Nether is upheld or is a mistake" {
   expect type_keys(edit state, "f5\r").text().contains(outcome)
 }
 
+test "the arrows stop on just the customs that the notes list, and only those can change the score" {
+  set_time_limit(120s)
+  var state = App(77, each(Grade.all))
+  for (at, _) in copy state.sheet().features() {
+    state.viewport.cursor = at
+    beside = type_keys(edit state, "").text()
+    listed = Custom.all.filter(custom => beside.contains(handbook.heading(custom)))
+    for custom in Custom.all {
+      var accuser = copy state
+      _ = type_keys(edit accuser, "f{Int(custom) + 1}\r", (40, 8))
+      expect (score(accuser) != score(state)) == listed.has(custom)
+    }
+
+    var browser = copy state
+    for i, custom in listed + [listed[0]] {
+      _ = type_keys(edit browser, if i == 0 { "f" } else { down }, (40, 8))
+      expect browser.mode == :accusing(Accusation { at, custom })
+    }
+  }
+}
+
 test "Enter accuses by the last number that was pressed, whatever was picked before it" {
   // These lead to the real beacon and to a fake mill.
   var state = sketched()
