@@ -34,6 +34,7 @@ These hold at every grade.
 13. `u` never brings back anything from an earlier sheet.
 14. A name never hides all of the water, wood or marsh that decides a custom.
 15. No feature, real or false, keeps a custom only because of a fake.
+16. An accusation by a custom that the feature's notes don't list never costs a mistake.
 
 ## Other rules
 - A near miss only just breaks its custom, measured on the finished sheet. By custom:
@@ -57,8 +58,8 @@ These hold at every grade.
 - A sheet averages 43 features. Offshoots aside, it has one or two villages with each ending.
 - At least three squares lie between each building or spring and the edge, so no evidence is
   off the sheet. No two features have the same name.
-- An accusation costs nothing if it repeats an earlier one, or if its custom doesn't bind that kind
-  of feature. Its number can still be picked, but the arrows skip it.
+- An accusation costs nothing if it repeats an earlier one, or if its custom doesn't bind that
+  feature. Its number can still be picked, but the arrows skip it. Custom 5 binds only offshoots.
 - A bridge, fake or real, joins two banks that have no way between them by land.
 - Any square of a bridge, or of a stream on land, selects it. Below a confluence, that's the longest
   stream that isn't a revealed fake. A tie goes to the spring that's further north, and then west.
@@ -87,9 +88,9 @@ These hold at every grade.
 - Stars are on the handbook's page of customs, in the notes and in the list that I accuse from. A
   custom's star is the same whichever feature is selected. Only an apprentice's handbook explains
   them.
-- During play, an apprentice's Tab also skips any feature that no starred custom binds. For this,
-  custom 5 binds only offshoots. She can still move to a skipped feature, and tick or accuse it.
-  When she has ticked all that Tab visits, she's told that she has ticked a fake.
+- During play, an apprentice's Tab also skips any feature that no starred custom binds. She can
+  still move to a skipped feature, and tick or accuse it. When she has ticked all that Tab visits,
+  she's told that she has ticked a fake.
 - Giving up and clearing the ticks ask first. So do quitting and dealing from the list of grades,
   once there's work to lose, which is a tick or an accusation in a game that isn't over.
 - The list of grades opens from the map or the report, and starts on mine. Its arrows go round, and

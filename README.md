@@ -48,9 +48,9 @@ each ending, is settled before any is picked to be false. There are two limits:
 - During play, an accusation against a feature that isn't yet exposed is upheld exactly when the
   feature breaks that custom. Nothing real is ever exposed, a true accusation is never a mistake,
   and nothing counts twice. Until the game is over, some accusation would still be upheld.
-- The custom that you pick is the one that's judged. It costs nothing if it's about another kind of
-  feature. Upper and Nether counts as being about every village, so naming it against one that
-  isn't an offshoot is a mistake.
+- The custom that you pick is the one that's judged. It costs nothing if it doesn't bind the
+  feature, and Upper and Nether binds only offshoots. It's only tested that the notes list just the
+  customs that bind it, and that the arrows stop on just those.
 - The game is lost at your grade's limit of mistakes or by giving up, and is otherwise won when
   every fake is exposed. After that, no accusation or giving up changes it. Giving up leaves the
   puzzle, the exposed fakes and the mistakes as they were.

@@ -104,11 +104,10 @@ fn App.tour_stops(self) -> List<Point> {
   starred = @game.starred()
   @sheet()
     .features()
-    .filter(((_, feature)) => {
-      @game.grade is not :apprentice
-        or starred.any(custom => customs.is_worth_checking(custom, feature))
-    })
     .map(((at, _)) => at)
+    .filter(at => {
+      @game.grade is not :apprentice or starred.any(custom => customs.applies(@sheet(), at, custom))
+    })
     .filter(at => not @ticked.has(at) and not @game.is_exposed(at))
 }
 

@@ -1,7 +1,7 @@
 // The customs of the country, and whether a feature keeps them.
 //
 // A feature is judged by the chart alone, so the evidence against it is always on the map.
-import ./chart { Chart, Feature, Kind }
+import ./chart { Chart, Kind }
 import ./grid { Point }
 import ./names { Ending }
 import ./rulebook
@@ -23,7 +23,7 @@ pub type Custom =
   | summit
   | firm_ground
 
-pub table binds(custom: Custom, kind: Kind) -> Bool {
+pub table can_bind(custom: Custom, kind: Kind) -> Bool {
   :downhill or :outfall    | :stream                              => true
   :narrows                 | :bridge                              => true
   :naming or :upper_nether | :village                             => true
@@ -34,15 +34,12 @@ pub table binds(custom: Custom, kind: Kind) -> Bool {
   _                        | _                                    => false
 }
 
+// Whether the custom binds the feature at this point. The notes, Tab and the judge all go by this.
 pub fn applies(sheet: Chart, at: Point, custom: Custom) -> Bool {
   claim result == rulebook.is_bound(sheet, at, custom)
 
-  sheet.at(at).feature is some(feature) and binds(custom, feature.kind)
-}
-
-// Any village can be accused by the custom of Upper and Nether, but only an offshoot can break it.
-pub fn is_worth_checking(custom: Custom, feature: Feature) -> Bool {
-  binds(custom, feature.kind)
+  feature = sheet.at(at).feature else return false
+  can_bind(custom, feature.kind)
     and (custom is not :upper_nether or names.offshoot_of(feature.name) is not none)
 }
 
@@ -52,7 +49,7 @@ pub fn evidence(sheet: Chart, at: Point, custom: Custom) -> Text? {
   claim (result is none) == rulebook.keeps(sheet, at, custom)
 
   feature = try sheet.at(at).feature
-  if not binds(custom, feature.kind) { return none }
+  if not applies(sheet, at, custom) { return none }
   match custom {
     :downhill => climb(sheet, sheet.course(at))
     :outfall => dry_end(sheet, sheet.course(at))

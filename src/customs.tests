@@ -145,7 +145,7 @@ test "a feature can break two customs at once" {
 }
 
 test "the rule about marshes binds just the buildings" (kind: Kind) {
-  expect binds(:firm_ground, kind) == kind.is_building
+  expect can_bind(:firm_ground, kind) == kind.is_building
 }
 
 test "a building can't touch a marsh, even at a corner" {

@@ -220,5 +220,5 @@ test "no keys can tell a fake from its real twin" (
 
 test "the twins cover every custom, with every kind of feature that it binds" {
   (kind, custom) = (each(Kind.all), each(Custom.all))
-  expect forgeries.has((kind, custom)) == customs.binds(custom, kind)
+  expect forgeries.has((kind, custom)) == customs.can_bind(custom, kind)
 }

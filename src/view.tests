@@ -107,10 +107,9 @@ test "the notes and the list of charges word each custom as the handbook does" {
   for (at, feature) in copy state.sheet().features() {
     state.viewport.cursor = at
     beside = notes_text(type_keys(edit state, ""))
-    is_offshoot = feature.name.starts_with("Upper ") or feature.name.starts_with("Nether ")
     for custom in state.charges(at) {
       (heading, wording) = (handbook.heading(custom), handbook.wording(custom))
-      expect beside.contains("{heading} {wording}") == (is_offshoot or custom is not :upper_nether)
+      expect beside.contains("{heading} {wording}")
       picked = type_keys(edit state, "f{heading.cut(' ').0}")
       expect notes_text(picked).contains(wording) and ui.highlighted_text(picked).contains(heading)
       _ = type_keys(edit state, "\x1b")
