@@ -293,3 +293,16 @@ test "a mill, a -beck or a -bridge that keeps its custom has something real to k
     if feature.name.ends_with("bridge") { expect has_real(dealt, :bridge, at, 3) }
   }
 }
+
+test "no village is within 2 squares of an inn, and the five fakes still suit the grade" {
+  set_time_limit(120s)
+  (number, grade) = each((11, Grade.journeyman), (9, Grade.master), (700007, Grade.apprentice))
+  dealt = deal(u64(number), grade)
+  for (at, feature) in dealt.chart.features() {
+    if feature.kind is not :village { continue }
+    expect not at.around(2).any(near => dealt.chart.has_kind(near, :inn))
+  }
+
+  expect dealt.fakes.count(fake => siting.suits_grade(dealt.chart, fake.at, fake.custom, grade))
+    == 5
+}
