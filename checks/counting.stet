@@ -1,32 +1,33 @@
-// Deals sheets 1 to 1,000 at each grade, and checks that counting their features says next to
-// nothing about which are false.
+// Deals sheets 1 to 1,000 at each grade, and checks that counting their features, or the squares
+// between them, says next to nothing about which are false.
 import parallel
 import /src/chart { Feature }
 import /src/game { Game }
 import /src/grades { Grade }
+import /src/grid { Point }
 
 const sheet_count = 1000
 const endings = ["wood", "beck", "bank", "mere", "haven", "fen", "bridge", "fell"]
 const kinds = ["stream", "bridge", "village", "offshoot", "mill", "inn", "beacon"]
 
 // A feature as a player would count it. An offshoot is a kind of its own, with no ending.
-type Entry { kind: Text, ending: Text?, is_false: Bool }
+type Entry { at: Point, kind: Text, ending: Text?, is_false: Bool }
 type Census = List<Entry>
 
-fn entry_of(feature: Feature, is_false: Bool) -> Entry {
+fn entry_of(at: Point, feature: Feature, is_false: Bool) -> Entry {
   if feature.name.starts_with("Upper ") or feature.name.starts_with("Nether ") {
-    return Entry { kind: "offshoot", ending: none, is_false }
+    return Entry { at, kind: "offshoot", ending: none, is_false }
   }
 
   ending = endings.first_where(known => feature.name.ends_with(known))
-  Entry { kind: feature.kind.name, ending, is_false }
+  Entry { at, kind: feature.kind.name, ending, is_false }
 }
 
 fn census_of(sheet_number: u64, grade: Grade) -> Census {
   var dealt = Game.deal(sheet_number, grade)
   dealt.give_up()
   fakes = dealt.revealed().map(fake => fake.at)
-  dealt.sheet().features().map(((at, feature)) => entry_of(feature, fakes.has(at)))
+  dealt.sheet().features().map(((at, feature)) => entry_of(at, feature, fakes.has(at)))
 }
 
 fn percent<T>(items: [T], is_counted: fn(T) -> Bool) -> F64 {
@@ -85,6 +86,31 @@ fn counts_of_kind(sheets: [Census], kind: Str) -> List<Finding> {
   })
 }
 
+// Whatever is nearby, and however near, a feature is more often than not real.
+fn neighbors_of_kind(sheets: [Census], kind: Str) -> Finding {
+  var by_neighbor = Map<(Text, Int), Census>()
+  for sheet in sheets {
+    for entry in sheet.filter(entry => entry.kind == kind) {
+      for other in sheet {
+        distance = entry.at.distance(other.at)
+        if 1 <= distance <= 8 {
+          by_neighbor.get_or_insert((other.kind, distance), []).push(entry)
+        }
+      }
+    }
+  }
+
+  shares = by_neighbor.filter_map((neighbor, alike) => {
+    if alike.size < 20 { none } else { (percent(alike, entry => entry.is_false), neighbor) }
+  })
+
+  (share, (other_kind, distance)) = shares.max_by(found => found.0) else panic("some are common")
+  Finding {
+    text: "{kind} is false most often {distance} squares from {other_kind}: {share.to_fixed(1)}%",
+    is_fair: share <= 50.0,
+  }
+}
+
 // Emptier sheets would be an easy way to pass the rest.
 fn fullness(sheets: [Census]) -> Finding {
   average = F64(sheets.sum(sheet => sheet.size)) / F64(sheets.size)
@@ -99,6 +125,7 @@ fn is_fair_at(grade: Grade) -> Bool {
   sheets = parallel.filled_by(sheet_count, index => census_of(u64(index + 1), grade))
   findings = endings.flat_map(ending => counts_of_ending(sheets, ending))
     + kinds.flat_map(kind => counts_of_kind(sheets, kind))
+    + kinds.map(kind => neighbors_of_kind(sheets, kind))
     + [lone_endings(sheets), fullness(sheets)]
   for finding in findings.sorted_by(finding => not finding.is_fair) {
     Console.print("{if finding.is_fair { "ok" } else { "FAILED" }}: {grade}: {finding.text}")

@@ -57,6 +57,7 @@ pub spec fn is_well_forged(dealt: Puzzle, grade: Grade) -> Bool {
       rulebook.suits_grade(dealt.chart, fake.at, fake.custom, grade)
     }
     and rulebook.owes_nothing_to(dealt.chart, dealt.fakes)
+    and rulebook.inns_stand_apart(dealt.chart)
 }
 
 // A fake that has yet to be sited.

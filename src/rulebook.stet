@@ -154,6 +154,13 @@ pub spec fn is_near_real_bridge(sheet: Chart, fakes: [Point], at: Point, reach: 
   }
 }
 
+// No village, real or false, stands within 2 squares of an inn.
+pub spec fn inns_stand_apart(sheet: Chart) -> Bool {
+  every inn: Point, village: Point {
+    if sheet.has_kind(inn, :inn) and sheet.has_kind(village, :village) { inn.distance(village) > 2 }
+  }
+}
+
 // Whether the water, wood or marsh on the square `near` decides a custom for the feature at `at`.
 pub spec fn decides(sheet: Chart, at: Point, custom: Custom, near: Point) -> Bool {
   feature = sheet.at(at).feature else return false
