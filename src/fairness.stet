@@ -5,6 +5,7 @@ import ./grid { Point }
 import ./names
 import ./puzzle { Fake, Puzzle }
 import ./rulebook
+import ./siting { inn_clearance }
 
 // Whether every custom that's kept is kept without the help of a fake.
 pub fn owes_nothing_to_fakes(dealt: Puzzle) -> Bool {
@@ -53,5 +54,16 @@ fn is_near_real(sheet: Chart, fakes: [Point], kind: Kind, at: Point, reach: u8) 
     feature.kind == kind
       and not fakes.has(other)
       and sheet.extent(other).any(near => at.distance(near) <= reach)
+  })
+}
+
+// An inn is sited away from the villages, and only a false village is sited after the inns. So one
+// that stood this near would give itself away.
+pub fn has_village_by_an_inn(sheet: Chart) -> Bool {
+  claim result == not rulebook.inns_stand_apart(sheet)
+
+  grid.all_points().any(at => {
+    sheet.has_kind(at, :inn)
+      and at.around(inn_clearance).any(near => sheet.has_kind(near, :village))
   })
 }

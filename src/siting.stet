@@ -15,6 +15,9 @@ const margin = customs.nearby
 // Four squares of river, and a bank at each end.
 const longest_crossing = 6
 
+// No village is within this many squares of an inn.
+pub const inn_clearance = 2
+
 pub type Plan = stream(Manner) | bridge | village(Ending) | offshoot | mill | inn | beacon
 
 table kind_of(plan: Plan) -> Kind {
@@ -111,7 +114,7 @@ fn suits(sheet: Chart, built: [(Point, Kind)], plan: Plan, at: Point) -> Bool {
       and not is_near(built, at, :mill, 6)
       and at.around(2).any(near => sheet.is_wet(near))
     :inn => is_clearing(sheet, at)
-      and not is_near(built, at, :village, 2)
+      and not is_near(built, at, :village, inn_clearance)
       and not is_near(built, at, :inn, 6)
       and at.around(1).any(near => is_waypoint(sheet, near))
     :beacon => is_clearing(sheet, at)
