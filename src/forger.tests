@@ -306,3 +306,26 @@ test "no village is within 2 squares of an inn, and the five fakes still suit th
   expect dealt.fakes.count(fake => siting.suits_grade(dealt.chart, fake.at, fake.custom, grade))
     == 5
 }
+
+// Whether a boat that can go diagonally could get from here to the edge of the sheet.
+fn can_sail_away(sheet: Chart, start: Point) -> Bool {
+  var reached = Set.of([start]), waiting = Deque<Point>()
+  waiting.push_back(start)
+  while waiting.pop_front() is some(here) {
+    if here.x is 0 | 63 or here.y is 0 | 39 { return true }
+    for next in here.around(1) {
+      if not sheet.at(next).ground.is_water or reached.has(next) { continue }
+      reached.add(next)
+      waiting.push_back(next)
+    }
+  }
+
+  false
+}
+
+test "all of the sea is joined to the edge by open water" {
+  set_time_limit(120s)
+  (number, grade) = each((495, Grade.journeyman), (39, Grade.apprentice), (701331, Grade.master))
+  sheet = deal(u64(number), grade).chart
+  expect sheet.points_where(square => square.ground is :sea).all(at => can_sail_away(sheet, at))
+}
