@@ -58,6 +58,7 @@ pub spec fn is_well_forged(dealt: Puzzle, grade: Grade) -> Bool {
     }
     and rulebook.owes_nothing_to(dealt.chart, dealt.fakes)
     and rulebook.inns_stand_apart(dealt.chart)
+    and rulebook.is_sea_open(dealt.chart)
 }
 
 // A fake that has yet to be sited.

@@ -161,6 +161,23 @@ pub spec fn inns_stand_apart(sheet: Chart) -> Bool {
   }
 }
 
+// Every square of sea is joined to the sheet's edge by open water, counting diagonal steps.
+pub spec fn is_sea_open(sheet: Chart) -> Bool {
+  every at: Point {
+    if sheet.at(at).ground is :sea {
+      any steps: Int { is_joined_to_edge(sheet, at, steps) }
+    }
+  }
+}
+
+pub spec fn is_joined_to_edge(sheet: Chart, at: Point, steps: Int) -> Bool {
+  if sheet.at(at).ground is not :sea | :lake | :river { return false }
+  if steps <= 0 { return at.x == 0 or at.x == 63 or at.y == 0 or at.y == 39 }
+  any next: Point {
+    next.distance(at) <= 1 and is_joined_to_edge(sheet, next, steps - 1)
+  }
+}
+
 // Whether the water, wood or marsh on the square `near` decides a custom for the feature at `at`.
 pub spec fn decides(sheet: Chart, at: Point, custom: Custom, near: Point) -> Bool {
   feature = sheet.at(at).feature else return false
