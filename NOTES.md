@@ -57,6 +57,7 @@ These hold at every grade.
 - The five fakes break five different customs, and at least one is a village.
 - A sheet averages 43 features. Offshoots aside, it has one or two villages with each ending.
 - No village, real or false, stands within 2 squares of an inn.
+- Every square of sea is joined to the sheet's edge by sea, lake or river, counting diagonal steps.
 - At least three squares lie between each building or spring and the edge, so no evidence is
   off the sheet. No two features have the same name.
 - An accusation costs nothing if it repeats an earlier one, or if its custom doesn't bind that

@@ -67,3 +67,32 @@ pub fn has_village_by_an_inn(sheet: Chart) -> Bool {
       and at.around(inn_clearance).any(near => sheet.has_kind(near, :village))
   })
 }
+
+// A pool with land all round it would be taken for a lake.
+pub fn has_landlocked_sea(sheet: Chart) -> Bool {
+  claim result or rulebook.is_sea_open(sheet)
+
+  // Each ring is the water that's one step further from the edge than the last.
+  var ring = grid.all_points().filter(at => not at.is_inside(1) and sheet.at(at).ground.is_water)
+  var reached = Set<Point>()
+  for steps in 0..grid.area {
+    invariant every at in ring { rulebook.is_joined_to_edge(sheet, at, steps) }
+    invariant every at in reached {
+      any count: Int { rulebook.is_joined_to_edge(sheet, at, count) }
+    }
+
+    if ring.is_empty() { break }
+    reached.extend(ring)
+    ring = water_around(sheet, ring).filter(at => not reached.has(at))
+  }
+
+  grid.all_points().any(at => sheet.at(at).ground is :sea and not reached.has(at))
+}
+
+fn water_around(sheet: Chart, squares: [Point]) -> List<Point> {
+  claim every near in result {
+    sheet.at(near).ground.is_water and any at in squares { at.distance(near) <= 1 }
+  }
+
+  Set.of(squares.flat_map(at => at.around(1))).keys().filter(near => sheet.at(near).ground.is_water)
+}

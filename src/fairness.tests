@@ -23,3 +23,23 @@ test "a -bridge needs a real bridge, and an offshoot a real village" {
   expect has_real_support(sheet, [fake], offshoot, :naming) == (fake != bridge)
   expect has_real_support(sheet, [fake], offshoot, :upper_nether) == (fake != older)
 }
+
+test "any open water joins the sea to the edge, even diagonally, and a lake may be landlocked" {
+  expect not has_landlocked_sea(land(["s", "1{each("s", "l", "r")}", "11s1l"]))
+  expect not has_landlocked_sea(land(["1r", "1s"]))
+  expect has_landlocked_sea(land(["s", "1{each("1", "m", "w")}", "11ss"]))
+}
+
+test "a bridge doesn't cut the sea off, and a stream doesn't join it" {
+  var bridged = land(["1r", "1r", "1s"]), drained = land(["1s", "", "1s"])
+  bridged.lay_road(path(0, 1, "ee"))
+  drained.lay_stream(path(1, 2, "nn"))
+  expect not has_landlocked_sea(bridged) and has_landlocked_sea(drained)
+}
+
+test "a lone square of sea is landlocked unless it's on one of the four edges" {
+  at = Point { x: each(0, 1, 62, 63), y: each(0, 1, 38, 39) }
+  var sheet = Chart()
+  sheet.at(at).ground = :sea
+  expect has_landlocked_sea(sheet) == (at.x is 1 | 62 and at.y is 1 | 38)
+}

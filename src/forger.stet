@@ -137,6 +137,7 @@ fn forge(take sheet: Chart, edit rng: Rng, scheme: Scheme, grade: Grade) -> Puzz
   // Only a finished sheet is judged for fairness. To steer clear of a fault any earlier would use
   // other random numbers, and so change sheets that never had it.
   if fairness.has_village_by_an_inn(forged.chart) { return none }
+  if fairness.has_landlocked_sea(forged.chart) { return none }
   if fairness.owes_nothing_to_fakes(forged) { forged } else { none }
 }
 
