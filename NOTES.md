@@ -5,12 +5,9 @@
   now it doesn't, since roads are never false, and the ticket's list of sheets with that fault
   leaves such sheets out. It happens only to an inn that's false for touching a marsh, on about one
   sheet in 100, such as The Wen Arms on sheet 223. Ruling it out would change those sheets.
-- Should `u` take back an accusation, or giving up? They change the survey, which makes them steps
-  in the ticket's words. But taking one back would hide a revealed fake again, allow any number of
-  wrong accusations or reopen a finished game, against rules 3 and 6. So for now they stand, and `u`
-  passes over them to the step before.
-- Are cleared ticks work to lose, now that `u` can bring them back? For now they aren't, so with no
-  tick or accusation on the sheet, quitting and dealing don't ask.
+- Do nine villages in ten have to keep their names on every sheet, or over all sheets? For now it's
+  over all sheets, where it's about 94%. About one sheet in five is below nine in ten, nearly always
+  because roads, streams and other villages leave no room.
 
 ## Rules that must always hold
 These hold at every grade.
@@ -35,6 +32,7 @@ These hold at every grade.
 14. A name never hides all of the water, wood or marsh that decides a custom.
 15. No feature, real or false, keeps a custom only because of a fake.
 16. An accusation by a custom that the feature's notes don't list never costs a mistake.
+17. `u` never takes back an accusation or giving up.
 
 ## Other rules
 - A near miss only just breaks its custom, measured on the finished sheet. By custom:
@@ -94,7 +92,8 @@ These hold at every grade.
   still move to a skipped feature, and tick or accuse it. When she has ticked all that Tab visits,
   she's told that she has ticked a fake.
 - Giving up and clearing the ticks ask first. So do quitting and dealing from the list of grades,
-  once there's work to lose, which is a tick or an accusation in a game that isn't over.
+  once there's work to lose, which is a tick or an accusation in a game that isn't over. Cleared
+  ticks aren't work to lose, since I've already said yes to losing them.
 - The list of grades opens from the map or the report, and starts on mine. Its arrows go round, and
   Enter deals a random sheet, even at the grade that I have. Escape, or answering no, takes me back
   to where I opened it, with nothing changed.

@@ -32,6 +32,7 @@ uses none, and can still be played.
 | `b` `?` | Open the handbook. Up and Down scroll a page that doesn't fit |
 | `d` | List the grades. Pick one by its number or the arrows, and Enter deals a sheet |
 | `g`, `r`, `q` | Give up, deal a new sheet once the game is over, or quit |
+| Ctrl-C | Quit without asking, even in the middle of a survey |
 
 ## What you can tell without the map
 Counting won't find the fakes. How many features a sheet has of each kind, and how many villages of
@@ -39,6 +40,13 @@ each ending, is settled before any is picked to be false. There are two limits:
 - Some kinds are false more often than others. It's about one offshoot (an Upper or Nether village)
   in five, one inn in seven, and from one in eight to one in twelve of each other kind.
 - No real offshoot is named after a fake, so a village that has an offshoot is hardly ever false.
+
+There are also three hints, none of which is ever certain:
+- Where a village has both an Upper and a Nether, one of the two is false nearly two times in three.
+  For any other two offshoots it's two in five.
+- A stream of 15 squares or more is false about one time in four, and one of 10 or fewer about one
+  time in fourteen.
+- A village with three or four roads is false about one time in 90, and any other one time in eight.
 
 ## What's proved
 - All nine customs are judged as src/rulebook.stet restates them, on any chart, down to which custom

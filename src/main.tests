@@ -24,6 +24,13 @@ test "Ctrl-C isn't a success" {
   expect main() == 130
 }
 
+test "Ctrl-C quits without asking, even with work to lose" {
+  run_as_written()
+  Stdin.after(1s, "\r\t ")
+  Stdin.after(2s, "\x03")
+  expect main() == 130 and not Stdout.out.contains("lose this survey")
+}
+
 test "the terminal is put back after SIGTERM" {
   run_as_written()  // If the signal were lost, the program would rightly keep running.
   Signals.after(1s, :term)
