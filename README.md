@@ -63,6 +63,10 @@ There are also three hints, none of which is ever certain:
   every fake is exposed. After that, no accusation or giving up changes it. Giving up leaves the
   puzzle, the exposed fakes and the mistakes as they were.
 - The five fakes of a dealt sheet break five different customs, and at least one is a village.
+- A village's name is never placed over a feature, a road or a stream. At the opening zoom, the
+  names leave at least one bare square, wherever there is one, of the marsh that touches a building,
+  the river that touches a mill, and the water, wood or marsh that a village's ending promises.
+  Drawing the names and that square's mark is only tested.
 - During play, the game's list of revealed fakes has just those that are exposed, and it explains
   no others.
 - Of the features that are found on a square, one is selected, and it's never a revealed fake if a
@@ -91,6 +95,10 @@ finishes.
 - Each of the five fakes breaks exactly one custom, and every other feature keeps them all.
 - A false stream climbs at least two heights in all, or ends clear of any water or marsh.
 - Every fake on a master's sheet is a near miss, and none on an apprentice's is.
+- No feature keeps a custom only because of a false stream, bridge or village. A road is never
+  false, even if it leads only to a fake.
+- No village is within 2 squares of an inn.
+- Every square of sea is joined to the sheet's edge by open water, counting diagonal steps.
 
 It's proved that every sheet that's dealt has passed these checks. One that fails is thrown away for
 another, as is land that has no room for all of its features. It's only tested that most of a
@@ -107,6 +115,10 @@ build.
   screen's characters and wins with no mistakes. She plays 25 journeyman's sheets on a very large
   terminal. At 80 by 24 she plays 7 at each grade, by panning, with a tick or a cross on every
   feature that Tab visits.
+- At the opening zoom, the water, wood or marsh that decides a custom shows its mark, even if it's
+  all under roads, streams or bridges, and with every feature ticked. That's tested on hand-drawn
+  charts, and on sheets 1 to 1,000 at each grade, over which at least nine villages in ten have
+  their names on the map (checks/opening_zoom.stet).
 - The handbook agrees with the judge. She takes its numbers from the screen, and reaches the game's
   verdict on each side of every limit. Any other change to its page of customs fails the tests.
 - Fakes look like everything else. For each way to be a fake, a hand-drawn fake and its real twin
@@ -116,7 +128,8 @@ build.
 - Counting says next to nothing, over sheets 1 to 1,000 at each grade (checks/counting.stet).
   Offshoots aside, a village whose ending no other has is false about as often as the rest, and
   those that share an ending are usually all real. Each common total of a kind has a fake about as
-  often as any other.
+  often as any other. A feature is usually real whatever kind is near it, at each common distance up
+  to 8 squares.
 - On those sheets, every custom is often broken at each grade, and one number's sheets seldom break
   the same five. Real villages and offshoots still come close to their limits (checks/grades.stet).
   Each number still gives the sheet that players know it by (checks/known_sheets.stet).

@@ -118,7 +118,8 @@ fn plan_to_forge(roster: [Plan], edit rng: Rng, custom: Custom) -> Plan {
 
 // Returns none if there's no room, or if one fake has spoiled another, as a false stream does if it
 // passes a dry mill or the end of a stream that stops short. It can also turn a wide miss into a
-// near one, so the grade is checked again on the finished sheet.
+// near one, so the grade is checked again on the finished sheet. A sheet that would mislead the
+// player is refused too.
 fn forge(take sheet: Chart, edit rng: Rng, scheme: Scheme, grade: Grade) -> Puzzle? {
   claim if result is some(forged) { is_well_forged(forged, grade) }
 
