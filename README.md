@@ -102,7 +102,7 @@ finishes.
 
 It's proved that every sheet that's dealt has passed these checks. One that fails is thrown away for
 another, as is land that has no room for all of its features. It's only tested that most of a
-journeyman's countries are kept, and about three in four are. slow/deal_times.stet, which is run by
+journeyman's countries are kept, and about two in three are. slow/deal_times.stet, which is run by
 hand, checks that sheets 1 to 5,000 each take under a second at every grade.
 
 ## What the build enforces
