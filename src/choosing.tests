@@ -1,25 +1,11 @@
 // Tests of the list of grades.
 import extra/term_ui as ui
 import ./app { App }
-import ./game { Game }
 import ./grades { Grade }
-import ./keyboard { render, type_keys }
-import ./puzzle { Puzzle }
-import ./sketches
+import ./keyboard { down, escape, render, type_keys, up }
+import ./sketches { sketched_at }
 
-const up = "\x1b[A"
-const down = "\x1b[B"
-
-// A random sheet is never number 0. The cursor is on a fake mill.
-fn sketched(grade: Grade) -> App {
-  (sheet, fakes) = sketches.five_dry_mills()
-  dealt = Puzzle.of(sheet, fakes) else panic("the sketch is a puzzle")
-  var state = App { sheet_number: 0, game: Game(dealt, grade) }
-  state.viewport.cursor = fakes[0].at
-  state
-}
-
-// A tick, a true accusation and a wrong one.
+// On a fake mill, these are a tick, a true accusation and a wrong one.
 const work = [" ", "f6\r", "f9\r"]
 
 fn expect_new_sheet(take state: App, grade: Grade) {
@@ -32,7 +18,7 @@ fn expect_new_sheet(take state: App, grade: Grade) {
 
 test "d lists the grades with what each means, and starts on mine" {
   grade = each(Grade.all)
-  var state = sketched(grade)
+  var state = sketched_at("Mill 1", grade)
   text = type_keys(edit state, each("d", "gyd", "gy\rd")).text()
   expect text.contains("1 apprentice  Plain fakes, and stars to guide you. 5 mistakes lose.")
   expect text.contains("2 journeyman  Some fakes may be near misses. 3 mistakes lose.")
@@ -51,36 +37,36 @@ test "the numbers and the arrows pick a grade, and the arrows go round" {
     ("jj", Grade.apprentice),
     ("1k", Grade.master),
   )
-  var state = sketched(:journeyman)
+  var state = sketched_at("Mill 1", :journeyman)
   expect ui.highlighted_text(type_keys(edit state, "d{keys}")).contains(grade.name)
   _ = type_keys(edit state, "\r")
   expect_new_sheet(state, grade)
 }
 
 test "on an untouched sheet, or once the game is over, it deals without asking" {
-  var state = sketched(:journeyman)
+  var state = sketched_at("Mill 1", :journeyman)
   _ = type_keys(edit state, each("\t+", " gy", " gy\r", "f6\rp".repeat(5)) + "d1\r")
   expect_new_sheet(state, :apprentice)
 }
 
 test "with work to lose it asks first, even at my own grade, and only y deals" {
-  var state = sketched(each(Grade.all))
+  var state = sketched_at("Mill 1", each(Grade.all))
   before = type_keys(edit state, each(work)).runs()
   expect type_keys(edit state, "d3\r").text().contains("Deal, and lose this survey?")
-  expect type_keys(edit state, each("n", "\x1b")).runs() == before
+  expect type_keys(edit state, each("n", escape)).runs() == before
   _ = type_keys(edit state, "d3\ry")
   expect_new_sheet(state, :master)
 }
 
 test "Escape goes back to the map or the report, as it was" {
-  var state = sketched(each(Grade.all))
+  var state = sketched_at("Mill 1", each(Grade.all))
   before = type_keys(edit state, each("", " -", "f9\r", "gy", "gy\r")).runs()
   expect type_keys(edit state, "d{each("", "1", "j")}").runs() != before
-  expect type_keys(edit state, "\x1b").runs() == before
+  expect type_keys(edit state, escape).runs() == before
 }
 
 test "no key but a yes to the question takes a survey away" {
-  var state = sketched(:journeyman), session = ui.Session.new((80, 24))
+  var state = sketched_at("Mill 1", :journeyman), session = ui.Session.new((80, 24))
   session.send_keys(each(work) + each("", "d", "d3", "d3\r", "d3\rnd3", "c", "dq"))
   is_asked = render(edit session, edit state).text().contains("Deal, and lose this survey?")
   event = each(session.active_events())
@@ -100,7 +86,7 @@ test "at 80 by 24 the title bar and the keys are whole, d is among them, and no 
     ("b\t", "tab next page  enter to the map  q quit"),
     ("b\t\t", "tab next page  enter to the map  q quit"),
   )
-  var state = App { ..sketched(grade), sheet_number: 999_999 }
+  var state = App { ..sketched_at("Mill 1", grade), sheet_number: 999_999 }
   text = type_keys(edit state, keys).text()
   expect text.lines()[0].words().list().join(" ")
     == "The Village That Isn't · Sheet 999999 · {grade} Exposed 0/5 Wrong 0/{grade.mistake_limit}"

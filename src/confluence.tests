@@ -3,12 +3,11 @@ import extra/tui { Frame }
 import ./app { App }
 import ./chart { Chart, Kind, Square }
 import ./customs
-import ./game { Game }
 import ./grid { Point }
 import ./keyboard { type_keys }
 import ./palette
 import ./puzzle { Fake, Puzzle }
-import ./sketches { path, put }
+import ./sketches { path, playing, put }
 import ./surveyor
 
 // The false stream runs east from here, over a rise, and its last square on land is at x = 29.
@@ -31,14 +30,14 @@ fn valley(false_name: Str, tributaries: [(Str, Int, Int)]) -> App {
     _ = put(edit sheet, x, y, :stream, name)
   }
 
-  App { sheet_number: 0, game: Game(Puzzle.of(sheet, fakes) else panic("the sketch is a puzzle")) }
+  playing(sheet, fakes)
 }
 
 // They share the six squares from x = 24.
 fn tansy_and_barley() -> App { valley("Tansy Brook", [("Barley Brook", 24, 16)]) }
 
 // Puts the cursor on a square of the false stream, and returns the screen after some keys.
-fn type_at(edit state: App, x: Int, keys: Str) -> Text {
+fn type_on_stream(edit state: App, x: Int, keys: Str) -> Text {
   state.viewport.cursor = Point { x, y: spring.y }
   type_keys(edit state, keys).text()
 }
@@ -52,7 +51,7 @@ fn has_ordinary_notes(screen: Str, name: Str) -> Bool {
 
 test "a false stream holds shared water until it's exposed, even after a wrong accusation" {
   var state = tansy_and_barley()
-  expect has_ordinary_notes(type_at(edit state, each(24..30), ""), "Tansy Brook")
+  expect has_ordinary_notes(type_on_stream(edit state, each(24..30), ""), "Tansy Brook")
   before = state.viewport.cursor
   screen = type_keys(edit state, "f2\r").text()
   expect screen.contains("Wrong. Tansy Brook keeps that custom.")
@@ -62,19 +61,19 @@ test "a false stream holds shared water until it's exposed, even after a wrong a
 test "once it's exposed, shared water is the real stream's, to read about, tick or flag" {
   var state = tansy_and_barley()
   x = each(24..30)
-  expect type_at(edit state, x, "f1\r").contains("Upheld!")
-  expect has_ordinary_notes(type_at(edit state, x, ""), "Barley Brook")
-  _ = type_at(edit state, x, " ")
+  expect type_on_stream(edit state, x, "f1\r").contains("Upheld!")
+  expect has_ordinary_notes(type_on_stream(edit state, x, ""), "Barley Brook")
+  _ = type_on_stream(edit state, x, " ")
   expect state.ticked.map(at => state.sheet().feature(at).name) == ["Barley Brook"]
-  expect type_at(edit state, x, "f1\r").contains("Wrong. Barley Brook keeps that custom.")
+  expect type_on_stream(edit state, x, "f1\r").contains("Wrong. Barley Brook keeps that custom.")
 }
 
 test "exposing it from shared water moves the cursor to its spring, and its own squares say why" {
   var state = tansy_and_barley()
   (from, to) = each((24, spring.x), (29, spring.x), (23, 23))
-  var screens: List<Text> = [type_at(edit state, from, "f2\rf1\r")]
+  var screens: List<Text> = [type_on_stream(edit state, from, "f2\rf1\r")]
   expect state.viewport.cursor == Point { x: to, y: spring.y }
-  for x in spring.x..24 { screens.push(type_at(edit state, x, "")) }
+  for x in spring.x..24 { screens.push(type_on_stream(edit state, x, "")) }
   for screen in screens {
     expect screen.contains("╭ Tansy Brook ─") and screen.contains("A fake!")
     expect screen.contains("It climbs from height 1")
@@ -83,8 +82,8 @@ test "exposing it from shared water moves the cursor to its spring, and its own 
 
 test "u takes back the tick on the stream that held the water then, though it's since been exposed" {
   var state = tansy_and_barley()
-  _ = type_at(edit state, 26, " ")
-  screen = type_at(edit state, 28, "f1\ru")
+  _ = type_on_stream(edit state, 26, " ")
+  screen = type_on_stream(edit state, 28, "f1\ru")
   expect screen.contains("Took back ticking Tansy Brook.") and state.ticked.is_empty()
   expect state.viewport.cursor == Point { x: 26, y: spring.y }
   expect has_ordinary_notes(screen, "Barley Brook")
@@ -94,10 +93,10 @@ test "when the game ends, shared water goes to the longest real stream, and Tab 
   var state = valley("Hart Brook", [("Stan Brook", 20, 16), ("Yew Brook", 26, 14)])
   _ = type_keys(edit state, "gy\r")
   for x in 20..30 {
-    expect has_ordinary_notes(type_at(edit state, x, ""), "Stan Brook")
+    expect has_ordinary_notes(type_on_stream(edit state, x, ""), "Stan Brook")
   }
 
-  _ = type_at(edit state, spring.x - 1, "")
+  _ = type_on_stream(edit state, spring.x - 1, "")
   screen = type_keys(edit state, "\t").text()
   expect state.viewport.cursor == spring
   expect screen.contains("╭ Hart Brook ─") and screen.contains("A fake!")
@@ -106,9 +105,9 @@ test "when the game ends, shared water goes to the longest real stream, and Tab 
 test "of two real streams that are as long, it goes to the one whose spring is further north" {
   // Stan Brook rises two squares further south, and joins two squares further up.
   var state = valley("Hart Brook", [("Stan Brook", 24, 16), ("Yew Brook", 26, 14)])
-  _ = type_at(edit state, spring.x, "f1\r")
-  expect has_ordinary_notes(type_at(edit state, 25, ""), "Stan Brook")
-  expect has_ordinary_notes(type_at(edit state, 26, ""), "Yew Brook")
+  _ = type_on_stream(edit state, spring.x, "f1\r")
+  expect has_ordinary_notes(type_on_stream(edit state, 25, ""), "Stan Brook")
+  expect has_ordinary_notes(type_on_stream(edit state, 26, ""), "Yew Brook")
 }
 
 // A stream's squares on land, from its spring down.

@@ -1,16 +1,11 @@
-import ./sketches { five_dry_mills }
+import ./sketches { sketched }
 
 const beacon = Point { x: 5, y: 5 }
 
 fn mill(n: Int) -> Point { Point { x: 10 * n, y: 10 } }
 
-fn new_game() -> Game {
-  (sheet, fakes) = five_dry_mills()
-  Game(Puzzle.of(sheet, fakes) else panic("the sketch is a puzzle"))
-}
-
 test "exposing every fake wins, even after two mistakes" {
-  var game = new_game()
+  var game = sketched().game
   expect game.accuse(beacon, :summit) is :wrong and game.accuse(beacon, :firm_ground) is :wrong
   for n in 1..=5 {
     expect game.standing() is :playing and game.accuse(mill(n), :millrace) is :upheld
@@ -21,7 +16,7 @@ test "exposing every fake wins, even after two mistakes" {
 }
 
 test "the third mistake loses, and then it's too late" {
-  var game = new_game()
+  var game = sketched().game
   for n in 1..=3 {
     expect game.standing() is :playing and game.accuse(mill(n), :firm_ground) is :wrong
   }
@@ -30,12 +25,12 @@ test "the third mistake loses, and then it's too late" {
 }
 
 test "a fake that was accused of the wrong thing can still be exposed" {
-  var game = new_game()
+  var game = sketched().game
   expect game.accuse(mill(1), :firm_ground) is :wrong and game.accuse(mill(1), :millrace) is :upheld
 }
 
 test "an accusation that's repeated or makes no sense costs nothing" {
-  var game = new_game()
+  var game = sketched().game
   expect game.accuse(beacon, :summit) is :wrong and game.accuse(beacon, :summit) is :already_tried
   expect game.accuse(mill(1), :millrace) is :upheld
   expect game.accuse(mill(1), each(:millrace, :firm_ground)) is :already_exposed
@@ -45,13 +40,13 @@ test "an accusation that's repeated or makes no sense costs nothing" {
 }
 
 test "giving up loses" {
-  var game = new_game()
+  var game = sketched().game
   game.give_up()
   expect game.standing() is :lost
 }
 
 test "giving up keeps the score" {
-  var game = new_game()
+  var game = sketched().game
   expect game.accuse(mill(1), :millrace) is :upheld and game.accuse(beacon, :summit) is :wrong
   game.give_up()
   expect game.exposed == [Fake { at: mill(1), custom: :millrace }]

@@ -5,19 +5,12 @@ import extra/tui { Frame }
 import ./app { App }
 import ./chart { Chart }
 import ./drawing
-import ./game { Game }
 import ./grid { Point }
-import ./keyboard { render, type_keys }
+import ./keyboard { down, page_down, page_up, render, type_keys, up }
 import ./puzzle { Puzzle }
-import ./sketches { land, path, put }
+import ./sketches { land, path, put, sketched }
 import ./surveyor { Handbook, Place, Sight, prose }
 import ./viewport { Viewport }
-
-fn sketched(grade: Grade = :journeyman) -> App {
-  (sheet, fakes) = sketches.five_dry_mills()
-  dealt = Puzzle.of(sheet, fakes) else panic("the sketch is a puzzle")
-  App { sheet_number: 0, game: Game(dealt, grade) }
-}
 
 fn screen_after(keys: Str) -> Frame {
   var state = sketched()
@@ -137,11 +130,6 @@ test "at 80 by 24, the first page lists every key at each grade, and doesn't scr
   ]
   expect not screen.contains("scroll")
 }
-
-const up = "\x1b[A"
-const down = "\x1b[B"
-const page_up = "\x1b[5~"
-const page_down = "\x1b[6~"
 
 // The handbook on a terminal that stays open, and so remembers how far a page has scrolled.
 type Reader { state: App, session: ui.Session }

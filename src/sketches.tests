@@ -1,7 +1,11 @@
-// Small hand-drawn charts, for tests.
+// Small hand-drawn charts, and games that are played on them, for tests.
+import ./app { App }
 import ./chart { Chart, Feature, Kind, Square }
+import ./game { Game }
+import ./grades { Grade }
 import ./grid { Direction, Point }
-import ./puzzle { Fake }
+import ./keyboard { locate }
+import ./puzzle { Fake, Puzzle }
 
 // A digit is a field of that height. The rest of the sheet is fields of height 1.
 pub fn land(rows: [Str]) -> Chart {
@@ -47,4 +51,24 @@ pub fn five_dry_mills() -> (Chart, List<Fake>) {
   }
 
   (sheet, fakes)
+}
+
+// A new game on a sketch. It's sheet 0, which a random sheet never is.
+pub fn playing(take sheet: Chart, take fakes: List<Fake>, grade: Grade = :journeyman) -> App {
+  dealt = Puzzle.of(sheet, fakes) else panic("the sketch is a puzzle")
+  App { sheet_number: 0, game: Game(dealt, grade) }
+}
+
+// A new game on `five_dry_mills`. The cursor is on an empty field in the middle of the sheet, from
+// where Tab goes to True Beacon, and then to the mills from Mill 5 down to Mill 1.
+pub fn sketched(grade: Grade = :journeyman) -> App {
+  (sheet, fakes) = five_dry_mills()
+  playing(sheet, fakes, grade)
+}
+
+// The same, but with the cursor on the feature that has this name.
+pub fn sketched_at(name: Str, grade: Grade = :journeyman) -> App {
+  var state = sketched(grade)
+  state.viewport.cursor = locate(state, name)
+  state
 }

@@ -3,13 +3,12 @@ import extra/tui { Frame }
 import ./app { App }
 import ./chart { Chart, Square }
 import ./customs { Custom }
-import ./game { Game }
 import ./grades { Grade }
 import ./grid { Point }
 import ./handbook
-import ./keyboard { type_keys }
+import ./keyboard { escape, shift_tab, type_at, type_keys }
 import ./puzzle { Fake, Puzzle }
-import ./sketches { path, put }
+import ./sketches { path, playing, put, sketched }
 import ./surveyor
 
 // A false and a true stream, bridge, offshoot, mill and beacon, whose fakes break customs 1, 3, 5,
@@ -45,17 +44,6 @@ fn pairs(grade: Grade) -> App {
   playing(sheet, fakes, grade)
 }
 
-fn playing(take sheet: Chart, take fakes: List<Fake>, grade: Grade) -> App {
-  dealt = Puzzle.of(sheet, fakes) else panic("the sketch is a puzzle")
-  App { sheet_number: 0, game: Game(dealt, grade) }
-}
-
-// Puts the cursor on a feature, and returns the screen after some keys.
-fn type_at(edit state: App, name: Str, keys: Str) -> Frame {
-  state.viewport.cursor = state.sheet().find(name) else panic("there's no {name}")
-  type_keys(edit state, keys)
-}
-
 // The numbers of the customs that have a star on the screen.
 fn stars_on(frame: Frame) -> List<Int> {
   text = frame.text()
@@ -75,7 +63,7 @@ fn expect_stars(take state: App, numbers: List<Int>) {
     expect stars_on(beside) == listed and beside.text().count("*") == listed.size
     if state.game.standing() is :playing and not state.game.is_exposed(at) {
       expect stars_on(type_keys(edit state, "f")) == numbers
-      _ = type_keys(edit state, "\x1b")
+      _ = type_keys(edit state, escape)
     }
   }
 }
@@ -94,8 +82,7 @@ test "a custom has a star until its fake is revealed, and a wrong accusation cha
 }
 
 test "a custom that several fakes break keeps its star, even in an exposed one's notes" {
-  (sheet, fakes) = sketches.five_dry_mills()
-  var state = playing(sheet, fakes, :apprentice)
+  var state = sketched(:apprentice)
   expect stars_on(type_at(edit state, "Mill 1", "f6\r")) == [6]
   expect_stars(state, [6])
 }
@@ -131,7 +118,7 @@ const twin_names: List<Text> = [
 ]
 
 test "an apprentice's Tab visits all that a starred custom binds, real or false, and then the fakes" {
-  key = each("\t", "\x1b[Z", "n", "p")
+  key = each("\t", shift_tab, "n", "p")
   suspects = fake_names + twin_names
   var state = pairs(:apprentice)
   expect visited(state, key) == Set.of(suspects)

@@ -8,12 +8,11 @@ import extra/tui { Frame, Run, Style }
 import ./app { App }
 import ./chart { Chart, Kind, Square }
 import ./customs { Custom }
-import ./game { Game }
 import ./grades { Grade }
 import ./grid { Point }
-import ./keyboard { render, type_keys }
+import ./keyboard { escape, render, type_keys }
 import ./puzzle { Fake, Puzzle }
-import ./sketches { path, put }
+import ./sketches { path, playing, put }
 import ./viewport { Zoom }
 
 // This is a fake in the first twin. To keep the count at five, the spare is one in the second.
@@ -100,8 +99,7 @@ fn twin(forgery: (Kind, Custom), grade: Grade, is_forged: Bool) -> App {
   fakes.push(
     if is_forged { Fake { at: subject, custom } } else { Fake { at: spare, custom: spare_custom } }
   )
-  dealt = Puzzle.of(sheet, fakes) else panic("the sketch is a puzzle")
-  App { sheet_number: 0, game: Game(dealt, grade) }
+  playing(sheet, fakes, grade)
 }
 
 type Twins { forged: App, honest: App, evidence: List<Point> }
@@ -151,7 +149,7 @@ fn expect_alike_throughout(take twins: Twins, broken: Custom, size: (Int, Int)) 
   // She looks at it, flags it, picks each custom in turn and thinks again. Then she opens each
   // dialog, and goes once round the tour each way.
   twins.expect_alike("", size)
-  for key in "f123456789jk\x1bcngnbb\t\t\t\t\t\t\tppppppp".chars {
+  for key in "f123456789jk{escape}cngnbb\t\t\t\t\t\t\tppppppp".chars {
     twins.expect_alike("{key}", size)
   }
 

@@ -1,15 +1,10 @@
 // Tests of taking back a step.
-import extra/term_ui as ui
 import ./app { App }
-import ./game { Game }
 import ./grades { Grade }
 import ./grid { Point }
-import ./keyboard { render, type_keys }
-import ./puzzle { Puzzle }
-import ./sketches
+import ./keyboard { escape, left, locate, quits, shift_tab, type_keys }
+import ./sketches { sketched_at }
 
-const shift_tab = "\x1b[Z"
-const left = "\x1b[D"
 const nothing = "There's nothing to take back."
 
 // Sheet 77's tour begins Tarl Bridge, Barley Beacon, Garth Brook, Nether Amberfell and Amberfell.
@@ -18,13 +13,9 @@ fn sheet_77() -> App { App(77) }
 // Returns the line under the map, after some keys.
 fn press(edit state: App, keys: Str) -> Text { type_keys(edit state, keys).text().lines()[22] }
 
-fn place(state: App, name: Str) -> Point {
-  state.sheet().find(name) else panic("there's no {name}")
-}
-
 fn expect_survey(state: App, on: Str, ticked: [Str]) {
-  expect state.viewport.cursor == place(state, on)
-  expect state.ticked == Set.of(ticked.map(name => place(state, name)))
+  expect state.viewport.cursor == locate(state, on)
+  expect state.ticked == Set.of(ticked.map(name => locate(state, name)))
 }
 
 test "with no step, u only says so" {
@@ -71,7 +62,7 @@ test "one u brings back all the cleared ticks, and clearing none isn't a step" {
 
 test "a question that's answered with no isn't a step" {
   var state = sheet_77()
-  _ = press(edit state, "\t   {each("c", "g", "q", "d\r")}{each("n", "\x1b")}")
+  _ = press(edit state, "\t   {each("c", "g", "q", "d\r")}{each("n", escape)}")
   expect press(edit state, "u") == "Took back ticking Garth Brook."
   expect_survey(state, on: "Garth Brook", ticked: ["Tarl Bridge", "Barley Beacon"])
 }
@@ -86,7 +77,7 @@ fn keys_to(state: App, to: Point) -> Text {
 test "u brings back a tick that was taken away" {
   var state = sheet_77()
   _ = press(edit state, "\t ")
-  _ = press(edit state, keys_to(state, place(state, "Tarl Bridge")) + " \t")
+  _ = press(edit state, keys_to(state, locate(state, "Tarl Bridge")) + " \t")
   expect press(edit state, "u") == "Took back unticking Tarl Bridge."
   expect_survey(state, on: "Tarl Bridge", ticked: ["Tarl Bridge"])
   _ = press(edit state, "u")
@@ -96,7 +87,7 @@ test "u brings back a tick that was taken away" {
 
 test "u goes back to the very square of a stream, and Space on an empty field isn't a step" {
   var state = sheet_77()
-  spring = place(state, "Garth Brook")
+  spring = locate(state, "Garth Brook")
   _ = press(edit state, "\t\t\t{left.repeat(3)} ")
   field = state.sheet()
       .points_where(square => square.ground is :field)
@@ -112,14 +103,10 @@ test "a whole tour can be taken back, and then there's no work to lose" {
   var state = sheet_77()
   expect press(edit state, "\t" + " ".repeat(42)).contains("you've ticked a fake")
   expect press(edit state, "u") == "Took back ticking Cloverbeck."
-  expect state.viewport.cursor == place(state, "Cloverbeck") and state.ticked.size == 41
+  expect state.viewport.cursor == locate(state, "Cloverbeck") and state.ticked.size == 41
   _ = press(edit state, "u".repeat(41))
   expect_survey(state, on: "Tarl Bridge", ticked: [])
-
-  var session = ui.Session.new((80, 24))
-  session.send_keys("q")
-  _ = render(edit session, edit state)
-  expect session.has_quit()
+  expect quits(state, "q")
 }
 
 test "a new sheet starts with no steps, and an apprentice's u leaves her stars alone" {
@@ -133,18 +120,8 @@ test "a new sheet starts with no steps, and an apprentice's u leaves her stars a
   expect type_keys(edit state, "").text().lines()[..22] == before.lines()[..22]
 }
 
-// The cursor is on a real beacon, and the tour goes on to fake mills from 5 down to 1. A random
-// sheet is never number 0.
-fn sketched(grade: Grade) -> App {
-  (sheet, fakes) = sketches.five_dry_mills()
-  dealt = Puzzle.of(sheet, fakes) else panic("the sketch is a puzzle")
-  var state = App { sheet_number: 0, game: Game(dealt, grade) }
-  state.viewport.cursor = place(state, "True Beacon")
-  state
-}
-
 test "accusations and the result stand, and u goes past them to the step before" {
-  var state = sketched(each(Grade.all))
+  var state = sketched_at("True Beacon", each(Grade.all))
   _ = press(edit state, " ")
   won = "f6\r\t".repeat(4) + "f6\r\r"
   lost = "f9\r\t".repeat(state.game.grade.mistake_limit - 1) + "f9\r\r"
@@ -156,13 +133,13 @@ test "accusations and the result stand, and u goes past them to the step before"
 }
 
 test "u buys no more wrong accusations" {
-  var state = sketched(each(Grade.all))
+  var state = sketched_at("True Beacon", each(Grade.all))
   _ = press(edit state, "\tf9\ru".repeat(state.game.grade.mistake_limit))
   expect state.game.standing() is :lost
 }
 
 test "u does nothing away from the map" {
-  var state = sketched(:journeyman)
+  var state = sketched_at("True Beacon", :journeyman)
   _ = press(edit state, " " + each("b", "f", "d", "c", "g", "q", "d\r", "gy"))
   before = copy state
   _ = press(edit state, "u")
@@ -170,7 +147,7 @@ test "u does nothing away from the map" {
 }
 
 test "no way to a new sheet keeps a step from the last" {
-  var state = sketched(each(Grade.all))
+  var state = sketched_at("True Beacon", each(Grade.all))
   _ = press(edit state, " " + each("gyr", "gy\rr", "gyd\r", "d\ry", "cyd\r"))
   expect state.sheet_number != 0
   before = copy state
@@ -179,8 +156,30 @@ test "no way to a new sheet keeps a step from the last" {
 
 // Space and u are here several times, so that steps pile up and are taken back.
 const moves = [
-  " ", " ", " ", " ", "u", "u", "u", "\t", "\t", "p", "h", "l", "+", "-", "bb", "cy", "cn", "f\x1b",
-  "f6\r", "f9\r", "\r", "gn", "gy\r", "d\ry",
+  " ",
+  " ",
+  " ",
+  " ",
+  "u",
+  "u",
+  "u",
+  "\t",
+  "\t",
+  "p",
+  "h",
+  "l",
+  "+",
+  "-",
+  "bb",
+  "cy",
+  "cn",
+  "f{escape}",
+  "f6\r",
+  "f9\r",
+  "\r",
+  "gn",
+  "gy\r",
+  "d\ry",
 ]
 
 type Choices = List<u8> where it.size <= 60
@@ -190,7 +189,7 @@ test "whatever I press, u goes back through just the moves that changed my ticks
   choices: Choices,
 ) {
   set_time_limit(120s)
-  var state = sketched(grade), earlier = List<(Set<Point>, Point)>()
+  var state = sketched_at("True Beacon", grade), earlier = List<(Set<Point>, Point)>()
   for choice in choices {
     (keys, before) = (moves[choice % moves.size], copy state)
     said = press(edit state, keys)
@@ -208,7 +207,7 @@ test "whatever I press, u goes back through just the moves that changed my ticks
 }
 
 test "there's no limit on how many steps can be taken back" {
-  var state = sketched(:journeyman)
+  var state = sketched_at("True Beacon", :journeyman)
   beacon = state.viewport.cursor
   for _ in 0..10_000 {
     state.tick()

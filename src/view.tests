@@ -3,25 +3,12 @@ import ./customs { Custom }
 import ./game { Accusation, Game, Standing }
 import ./grades { Grade }
 import ./grid { Point }
-import ./keyboard { render, type_keys }
+import ./keyboard { down, escape, quits, render, shift_right, shift_tab, type_at, type_keys, up }
 import ./names { Ending }
 import ./puzzle { Fake, Puzzle }
-import ./sketches
+import ./sketches { sketched }
 import ./surveyor { Handbook, Place, Sight }
 import ./viewport { Zoom }
-
-const shift_tab = "\x1b[Z"
-const up = "\x1b[A"
-const down = "\x1b[B"
-const shift_right = "\x1b[1;2C"
-
-// A game on flat fields, with a real beacon at (5, 5) and fake mills at (10, 10), (20, 10) and so
-// on.
-fn sketched(grade: Grade = :journeyman) -> App {
-  (sheet, fakes) = sketches.five_dry_mills()
-  dealt = Puzzle.of(sheet, fakes) else panic("the sketch is a puzzle")
-  App { sheet_number: 0, game: Game(dealt, grade) }
-}
 
 fn screen_after(keys: Str) -> Text {
   var state = App(1)
@@ -57,7 +44,7 @@ test "zooming stops at each end" {
 test "the handbook opens, turns its pages and closes" {
   expect screen_after(each("b", "?", "b\t\t\t")).contains("five false features")
   expect screen_after("b\t\t").contains("⊗  mill")
-  expect not screen_after(each("bb", "b\r", "b\x1b")).contains("Handbook")
+  expect not screen_after(each("bb", "b\r", "b{escape}")).contains("Handbook")
 }
 
 test "every custom and ending fits on one page of a standard terminal" {
@@ -112,13 +99,11 @@ test "the notes and the list of charges word each custom as the handbook does" {
       expect beside.contains("{heading} {wording}")
       picked = type_keys(edit state, "f{heading.cut(' ').0}")
       expect notes_text(picked).contains(wording) and ui.highlighted_text(picked).contains(heading)
-      _ = type_keys(edit state, "\x1b")
+      _ = type_keys(edit state, escape)
     }
   }
 }
 
-// In `sketched()`, the cursor begins after the last stop, so the tour goes to the beacon and then
-// to the mills from 5 down to 1.
 test "flagging a fake and picking its custom exposes it, with the evidence" {
   var state = sketched()
   expect type_keys(edit state, "\t\tf").text().contains("Which does it break?")
@@ -140,7 +125,7 @@ test "nothing is lost by flagging open country, picking a custom that doesn't ap
   var state = sketched()
   expect type_keys(edit state, "f\r").text().contains("nothing to flag")
   expect type_keys(edit state, "\tf1").text().contains("nothing to do with True Beacon")
-  _ = type_keys(edit state, "\x1b")
+  _ = type_keys(edit state, escape)
   _ = type_keys(edit state, "\r")
   expect state.game.mistakes.is_empty() and state.mode is :exploring
 }
@@ -155,8 +140,8 @@ test "the arrows skip Upper and Nether on a plain village, real or false, and it
   var state = App(77)
   expect surveyor.name_in_notes(type_keys(edit state, "\t".repeat(5))) == "Amberfell"
   for name in ["Amberfell", "Yewmere"] {
-    state.viewport.cursor = state.sheet().find(name) else panic("there's no {name}")
-    expect ui.highlighted_text(type_keys(edit state, "f{down}")).contains("9 Builders shun marsh")
+    picked = type_at(edit state, name, "f{down}")
+    expect ui.highlighted_text(picked).contains("9 Builders shun marsh")
     text = type_keys(edit state, "5\r").text()
     expect text.contains("That custom has nothing to do with {name}.")
     expect text.contains("Exposed 0/5  Wrong 0/3") and not text.contains("A fake!")
@@ -169,8 +154,7 @@ test "on an offshoot, Upper and Nether is upheld or is a mistake" {
     ("Upper Amberfell", "Exposed 1/5  Wrong 0/3"),
   )
   var state = App(77)
-  state.viewport.cursor = state.sheet().find(name) else panic("there's no {name}")
-  expect type_keys(edit state, "f5\r").text().contains(outcome)
+  expect type_at(edit state, name, "f5\r").text().contains(outcome)
 }
 
 test "the arrows stop on just the customs that the notes list, and only those can change the score" {
@@ -312,17 +296,14 @@ test "a master may repeat her one wrong accusation, but another loses, and r kee
 
 test "a stray key doesn't abandon a survey" {
   var state = sketched()
-  _ = type_keys(edit state, each("r", "gn", "gg\x1b"))
+  _ = type_keys(edit state, each("r", "gn", "gg{escape}"))
   expect state.sheet_number == 0 and state.game.standing() is :playing and state.mode is :exploring
 }
 
 test "q asks first if there's work to lose" {
-  (keys, quits) =
+  (keys, has_quit) =
     each(("q", true), ("\t q", false), ("\t qn", false), ("\t qy", true), ("\t gyq", true))
-  var state = sketched(), session = ui.Session.new((80, 24))
-  session.send_keys(keys)
-  _ = render(edit session, edit state)
-  expect session.has_quit() == quits
+  expect quits(sketched(), keys) == has_quit
 }
 
 test "no keys can crash the game or show a fake early" (choices: List<u8>, exposed: u8) {
@@ -377,7 +358,9 @@ test "once the game is over, no key changes the result, short of dealing a new s
   event = each(session.active_events())
   if event is :key(:char('r'), _) { return }
   session.send_event(event)
-  if event is :key(:char('d'), _) { session.send_keys("f6gy\x1b") }  // Enter would deal from there.
+
+  // Enter would deal from there.
+  if event is :key(:char('d'), _) { session.send_keys("f6gy{escape}") }
   session.send_keys("f6\rgy")
   _ = render(edit session, edit state)
   expect score(state) == before
