@@ -1,6 +1,4 @@
-// The test player on a terminal of 80 by 24, where she sees about a twentieth of the sheet at once.
-//
-// She pans to every part of it, and knows where she is only by counting her steps.
+// Whole games, played by the test player of surveyor.tests.
 import extra/tui { Frame }
 import ./app { App }
 import ./customs { Custom }
@@ -9,9 +7,44 @@ import ./grades { Grade }
 import ./keyboard { type_keys }
 import ./surveyor { Handbook, Place, Sight }
 
+// Presses Tab until it comes back to the first feature.
+fn tour(edit state: App) -> List<Place> {
+  var places = List<Place>()
+  loop {
+    place = surveyor.place_under_cursor(type_keys(edit state, "\t", surveyor.middle_size))
+    if places.has(place) { return places }
+    places.push(place)
+  }
+}
+
+test "a player who only reads the screen finds every fake, and makes no mistakes" {
+  set_time_limit(120s)
+  var state = App(u64(each(1..=25)))
+  book = Handbook(type_keys(edit state, "b\t"))
+  _ = type_keys(edit state, "b")
+  places = tour(edit state)
+  sight = Sight(type_keys(edit state, "+", surveyor.close_size))
+  expect places.size == state.sheet().features().size
+
+  // The tour has come back to its start, and she now goes round again.
+  for place in places {
+    broken = sight.judge(book, place, places)
+    expect broken.size <= 1
+    if state.game.standing() is :won {
+      expect broken.is_empty()
+    } else {
+      _ = type_keys(edit state, if broken is [number] { "f{number}\r\t" } else { "\t" })
+    }
+  }
+
+  expect state.game.standing() is :won and state.game.mistakes.is_empty()
+}
+
+// The sheets that she plays at 80 by 24.
 const sheets: List<u64> = [1, 2, 3, 4, 5, 6, 8]
 
-// Only `press` touches the game.
+// At 80 by 24, she sees about a twentieth of the sheet at once. She pans to every part of it, and
+// knows where she is only by counting her steps. Only `press` touches the game.
 type Walker { state: App, x: Int = 0, y: Int = 0 }
 
 fn Walker.press(edit self, keys: Str) -> Frame { type_keys(edit @state, keys, (80, 24)) }

@@ -1,12 +1,12 @@
-// Tests that the handbook agrees with the judge. The test player reads it from the screen, and has
-// to reach the game's verdict on each side of every limit.
+// Tests that the handbook agrees with the judge, and that all of it can be read. The test player
+// reads it from the screen, and has to reach the game's verdict on each side of every limit.
 import extra/term_ui as ui
 import extra/tui { Frame }
 import ./app { App }
 import ./chart { Chart }
 import ./drawing
 import ./grid { Point }
-import ./keyboard { down, page_down, page_up, render, type_keys, up }
+import ./keyboard { down, escape, page_down, page_up, render, type_keys, up }
 import ./puzzle { Puzzle }
 import ./sketches { land, path, put, sketched }
 import ./surveyor { Handbook, Place, Sight, prose }
@@ -112,6 +112,18 @@ test "the commission gives the real numbers of fakes and of wrong accusations" {
   expect commission_text.contains("planted five false features") and puzzle.fake_count == 5
   expect commission_text.contains("Your {word} wrong accusation ends")
     and grade.mistake_limit == limit
+}
+
+test "the handbook opens, turns its pages and closes" {
+  expect screen_after(each("b", "?", "b\t\t\t")).text().contains("five false features")
+  expect screen_after("b\t\t").text().contains("⊗  mill")
+  expect not screen_after(each("bb", "b\r", "b{escape}")).text().contains("Handbook")
+}
+
+test "every custom and ending fits on one page of a standard terminal" {
+  page = screen_after("b\t").text()
+  expect Custom.all.all(custom => page.contains(heading(custom)))
+  expect Ending.all.all(ending => page.contains(meaning(ending)))
 }
 
 test "at 80 by 24, the first page lists every key at each grade, and doesn't scroll" {
