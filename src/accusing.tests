@@ -32,6 +32,13 @@ test "the wrong custom counts against the player, and doesn't give the fake away
   expect not type_keys(edit state, "h").text().contains("keeps that custom")
 }
 
+test "a wrong accusation that's repeated says so, and counts only once" {
+  var state = App(77)
+  text = type_keys(edit state, "\tf3\rf3\r").text()
+  expect text.contains("You've tried that already. Tarl Bridge keeps that custom.")
+  expect text.contains("Wrong 1/3")
+}
+
 test "nothing is lost by flagging open country, picking a custom that doesn't apply or backing out" {
   var state = sketched()
   expect type_keys(edit state, "f\r").text().contains("nothing to flag")

@@ -5,19 +5,10 @@ import ./chart { Chart, Ground, Kind, Square }
 import ./drawing { Mark }
 import ./grades { Grade }
 import ./grid { Direction, Point }
-import ./keyboard { type_keys }
+import ./keyboard { tab_to, type_keys }
 import ./sketches { put }
 import ./surveyor
 import ./viewport { Viewport }
-
-fn tab_to(edit state: App, name: Str) -> Frame {
-  for _ in 0..100 {
-    screen = type_keys(edit state, "\t")
-    if surveyor.name_in_notes(screen) == name { return screen }
-  }
-
-  panic("Tab never reached {name}")
-}
 
 test "without zooming, a real village or mill shows what it needs" {
   (number, grade, name, mark, reach, custom) = each(

@@ -57,3 +57,5 @@ test "q asks first if there's work to lose" {
     each(("q", true), ("\t q", false), ("\t qn", false), ("\t qy", true), ("\t gyq", true))
   expect quits(sketched(), keys) == has_quit
 }
+
+test "q doesn't ask about ticks that have been cleared" { expect quits(App(77), "\t cyq") }

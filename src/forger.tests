@@ -247,6 +247,12 @@ test "sheet 77 has the fakes that it has always had" {
     == ["Yewmere 4", "Upper Amberfell 5", "Lynd Mill 6", "The Skel Arms 7", "Wen Bridge 3"]
 }
 
+test "so has the sheet with the largest number" {
+  dealt = deal(18446744073709551615)
+  expect dealt.fakes.map(fake => dealt.chart.feature(fake.at).name)
+    == ["Nettlehaven", "The Curlew Arms", "Skel Brook", "Marl Mill", "Crow Beacon"]
+}
+
 test "on sheet 77, Yewmere and Upper Amberfell are near misses, and Wen Bridge isn't" {
   (name, custom, is_near) = each(
     ("Yewmere", Custom.naming, true),

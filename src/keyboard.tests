@@ -3,6 +3,7 @@ import extra/term_ui as ui
 import extra/tui { Frame }
 import ./app { App }
 import ./grid { Point }
+import ./surveyor
 import ./view
 
 // What a terminal sends for each of these keys.
@@ -42,4 +43,14 @@ pub fn locate(state: App, name: Str) -> Point {
 pub fn type_at(edit state: App, name: Str, keys: Str) -> Frame {
   state.viewport.cursor = locate(state, name)
   type_keys(edit state, keys)
+}
+
+// Presses Tab until the notes have this name, and returns that screen.
+pub fn tab_to(edit state: App, name: Str) -> Frame {
+  for _ in 0..100 {
+    screen = type_keys(edit state, "\t")
+    if surveyor.name_in_notes(screen) == name { return screen }
+  }
+
+  panic("Tab never reached {name}")
 }

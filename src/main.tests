@@ -55,6 +55,11 @@ test "a sheet's number has to be a whole number" {
   expect main() == 2
 }
 
+test "a sheet's number can't be above the largest" {
+  Env.arguments = ["--sheet", "18446744073709551616"]
+  expect main() == 2 and Log.lines.join("\n").contains("out of range")
+}
+
 test "a terminal with only sixteen colors gets a map without any" {
   run_as_written()
   (name, has_color) = each(("xterm", false), ("xterm-256color", true))
