@@ -8,6 +8,8 @@ limits src/main.stet
   only src/game may use src/customs.evidence
   only src/puzzle may use src/customs.breaks
   only src/siting may use src/customs.broken, src/customs.is_near_miss
+  only src/clues, src/fairness may use src/customs.landmarks
+  only src/fairness may use src/customs.Landmark.is_within
   only src/forger may use src/siting.suits_grade
   only src/forger may use src/puzzle.Puzzle.of
   only src/game may use src/forger.deal

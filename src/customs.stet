@@ -1,15 +1,21 @@
 // The customs of the country, and whether a feature keeps them.
 //
 // A feature is judged by the chart alone, so the evidence against it is always on the map.
-import ./chart { Chart, Kind }
+//
+// This is the game's only copy of the customs. To change one, change it here, and then its words in
+// handbook.stet or names.stet. The proofs, tests and checks have copies of their own on purpose,
+// and fail until they agree.
+import ./chart { Chart, Ground, Kind }
 import ./grid { Point }
 import ./names { Ending }
 import ./rulebook
 
-// How many squares away something can be and still be "nearby".
+// How many squares away something can be, and still touch a feature or be nearby.
+pub const touching = 1
 pub const nearby = 3
 
 const fell_height = 7
+const fork_roads = 3
 const max_span = 2
 
 pub type Custom =
@@ -43,6 +49,73 @@ pub fn applies(sheet: Chart, at: Point, custom: Custom) -> Bool {
     and (custom is not :upper_nether or names.offshoot_of(feature.name) is not none)
 }
 
+// The customs that bind the feature at this point, in the handbook's order.
+pub fn binding(sheet: Chart, at: Point) -> List<Custom> {
+  claim every custom: Custom { result.has(custom) == rulebook.is_bound(sheet, at, custom) }
+
+  Custom.all.filter(custom => applies(sheet, at, custom))
+}
+
+// Something that a square can have, and that a custom can look for.
+pub type Landmark = ground(Ground) | stream | bridge | junction | height_from(Int)
+
+fn Landmark.is_on(self, sheet: Chart, point: Point) -> Bool {
+  match self {
+    :ground(ground) => sheet.at(point).ground == ground
+    :stream => sheet.has_stream(point)
+    :bridge => sheet.has_bridge(point)
+    :junction => sheet.road_count(point) >= fork_roads
+    :height_from(lowest) => sheet.at(point).height >= lowest
+  }
+}
+
+pub fn Landmark.is_within(self, reach: u8, sheet: Chart, at: Point) -> Bool {
+  claim result == any near: Point { at.distance(near) <= reach and @is_on(sheet, near) }
+
+  at.around(reach).any(near => @is_on(sheet, near))
+}
+
+// What a custom looks for around the building at this point. Any one of them is enough to keep the
+// custom, or for `summit` and `firm_ground`, to break it.
+//
+// The judge, the near misses, the clues, the lit squares and the checks of a dealt sheet all go by
+// this and by `reach_of`.
+pub fn landmarks(sheet: Chart, at: Point, custom: Custom) -> List<Landmark> {
+  match custom {
+    :naming => [promised_by(names.ending_of(sheet.feature(at).name) else return [])]
+    :millrace => [:stream, :ground(:river)]
+    :fork => [:junction]
+    :summit => [:height_from(sheet.at(at).height + 1)]
+    :firm_ground => [:ground(:marsh)]
+    :downhill | :outfall | :narrows | :upper_nether => []
+  }
+}
+
+table promised_by(ending: Ending) -> Landmark {
+  :wood   => :ground(:wood)
+  :beck   => :stream
+  :bank   => :ground(:river)
+  :mere   => :ground(:lake)
+  :haven  => :ground(:sea)
+  :fen    => :ground(:marsh)
+  :bridge => :bridge
+  :fell   => :height_from(fell_height)
+}
+
+// How many squares away a custom looks for its landmarks. Those in the last row have none, since
+// they follow a stream or a bridge, or compare two villages.
+pub table reach_of(custom: Custom) -> u8 {
+  :naming or :summit                                 => nearby
+  :millrace or :fork or :firm_ground                 => touching
+  :downhill or :outfall or :narrows or :upper_nether => 0
+}
+
+// Whether any of the custom's landmarks is within its reach, or at most `beyond` squares further.
+fn finds(sheet: Chart, at: Point, custom: Custom, beyond: u8 = 0) -> Bool {
+  reach = reach_of(custom) + beyond
+  landmarks(sheet, at, custom).any(landmark => landmark.is_within(reach, sheet, at))
+}
+
 // Says how the feature at this point breaks the custom. Returns none if it keeps it, if the custom
 // doesn't bind it, or if there's no feature there.
 pub fn evidence(sheet: Chart, at: Point, custom: Custom) -> Text? {
@@ -54,7 +127,7 @@ pub fn evidence(sheet: Chart, at: Point, custom: Custom) -> Text? {
     :downhill => climb(sheet, sheet.course(at))
     :outfall => dry_end(sheet, sheet.course(at))
     :narrows => long_span(sheet.deck(at))
-    :naming => false_name(sheet, at, feature.name)
+    :naming => false_name(sheet, at)
     :upper_nether => false_rank(sheet, at, feature.name)
     :millrace => still_wheel(sheet, at)
     :fork => no_fork(sheet, at)
@@ -86,14 +159,13 @@ pub fn is_near_miss(sheet: Chart, at: Point, custom: Custom) -> Bool {
     :downhill => sheet.total_rise(sheet.course(at)) == 2
     :outfall => stops_two_short(sheet, sheet.course(at))
     :narrows => sheet.deck(at).size == max_span + 1
-    :naming => names.ending_of(sheet.feature(at).name) is some(ending)
-      and at.around(nearby + 1).any(near => is_landmark(sheet, near, ending))
+    :naming | :millrace | :fork => finds(sheet, at, custom, beyond: 1)
     :upper_nether => is_nearly_ranked(sheet, at, sheet.feature(at).name)
-    :millrace => at.around(2).any(near => has_running_water(sheet, near))
-    :fork => at.around(2).any(near => is_fork(sheet, near))
-    :summit => at.around(nearby).all(near => sheet.at(near).height <= sheet.at(at).height + 1)
-    :firm_ground => at.around(1).all(near => {
-      sheet.at(near).ground is not :marsh or (near.x != at.x and near.y != at.y)
+    :summit => highest_around(sheet, at) == sheet.at(at).height + 1
+    :firm_ground => landmarks(sheet, at, custom).all(landmark => {
+      at.around(reach_of(custom)).all(near => {
+        not landmark.is_on(sheet, near) or (near.x != at.x and near.y != at.y)
+      })
     })
   }
 }
@@ -104,8 +176,10 @@ pub fn surroundings(sheet: Chart, at: Point) -> List<Point> {
   match sheet.feature(at).kind {
     :stream => sheet.course(at)
     :bridge => sheet.deck(at)
-    :village | :beacon => at.around(nearby)
-    :mill | :inn => at.around(1)
+    :village | :mill | :inn | :beacon => {
+      reaches = binding(sheet, at).map(custom => reach_of(custom))
+      at.around(reaches.max() else panic("some custom binds every building"))
+    }
   }
 }
 
@@ -134,37 +208,25 @@ fn dry_end(sheet: Chart, course: [Point]) -> Text? {
 
 fn stops_two_short(sheet: Chart, course: [Point]) -> Bool {
   end = course.last() else panic("a course includes its spring")
-  end.around(2).any(near => sheet.at(near).ground.is_water)
-    and not end.around(1).any(near => sheet.at(near).ground.is_water)
+  end.around(touching + 1).any(near => sheet.at(near).ground.is_water)
+    and not end.around(touching).any(near => sheet.at(near).ground.is_water)
 }
 
 fn long_span(deck: [Point]) -> Text? {
   if deck.size > max_span { "It spans {deck.size} squares of river." } else { none }
 }
 
-fn is_landmark(sheet: Chart, point: Point, ending: Ending) -> Bool {
-  square = sheet.at(point)
-  match ending {
-    :wood => square.ground is :wood
-    :beck => sheet.has_stream(point)
-    :bank => square.ground is :river
-    :mere => square.ground is :lake
-    :haven => square.ground is :sea
-    :fen => square.ground is :marsh
-    :bridge => sheet.has_bridge(point)
-    :fell => square.height >= fell_height
-  }
-}
-
-fn false_name(sheet: Chart, at: Point, name: Str) -> Text? {
+fn false_name(sheet: Chart, at: Point) -> Text? {
   claim (result is none)
-    == (names.ending_of(name) is some(promised) and any near: Point {
-      at.distance(near) <= 3 and is_landmark(sheet, near, promised)
+    == (names.ending_of(sheet.feature(at).name) is some(promised) and any near: Point {
+      at.distance(near) <= 3 and promised_by(promised).is_on(sheet, near)
     })
 
-  ending = names.ending_of(name) else return "Its name says nothing of what's nearby."
-  if at.around(nearby).any(near => is_landmark(sheet, near, ending)) { return none }
-  "Its -{ending.name} promises {ending.landmark} within {nearby} squares, and there's none."
+  ending =
+    names.ending_of(sheet.feature(at).name) else return "Its name says nothing of what's nearby."
+  if finds(sheet, at, :naming) { return none }
+  reach = reach_of(:naming)
+  "Its -{ending.name} promises {ending.landmark} within {reach} squares, and there's none."
 }
 
 fn false_rank(sheet: Chart, at: Point, name: Str) -> Text? {
@@ -201,26 +263,20 @@ fn villages_named(sheet: Chart, name: Str) -> List<Point> {
   )
 }
 
-fn has_running_water(sheet: Chart, point: Point) -> Bool {
-  sheet.has_stream(point) or sheet.at(point).ground is :river
-}
-
 fn still_wheel(sheet: Chart, at: Point) -> Text? {
   claim (result is none) == any near: Point {
     at.distance(near) <= 1 and (sheet.has_stream(near) or sheet.at(near).ground is :river)
   }
 
-  if at.around(1).any(near => has_running_water(sheet, near)) { return none }
+  if finds(sheet, at, :millrace) { return none }
   "No stream or river touches it, so nothing turns its wheel."
 }
-
-fn is_fork(sheet: Chart, point: Point) -> Bool { sheet.road_count(point) >= 3 }
 
 fn no_fork(sheet: Chart, at: Point) -> Text? {
   claim (result is none)
     == any near: Point { at.distance(near) <= 1 and sheet.road_count(near) >= 3 }
 
-  if at.around(1).any(near => is_fork(sheet, near)) { return none }
+  if finds(sheet, at, :fork) { return none }
   "No fork or crossroads touches it."
 }
 
@@ -229,10 +285,14 @@ fn higher_ground(sheet: Chart, at: Point) -> Text? {
     if at.distance(near) <= 3 { sheet.at(near).height <= sheet.at(at).height }
   }
 
-  height = sheet.at(at).height
-  top = at.around(nearby).map(near => sheet.at(near).height).max() else panic("it includes `at`")
-  if top <= height { return none }
-  "It stands at height {height}, with land at {top} within {nearby} squares."
+  if not finds(sheet, at, :summit) { return none }
+  (height, top) = (sheet.at(at).height, highest_around(sheet, at))
+  "It stands at height {height}, with land at {top} within {reach_of(:summit)} squares."
+}
+
+fn highest_around(sheet: Chart, beacon: Point) -> Int {
+  heights = beacon.around(reach_of(:summit)).map(near => sheet.at(near).height)
+  heights.max() else panic("it includes the beacon's own square")
 }
 
 fn soft_ground(sheet: Chart, at: Point) -> Text? {
@@ -240,9 +300,5 @@ fn soft_ground(sheet: Chart, at: Point) -> Text? {
     if at.distance(near) <= 1 { sheet.at(near).ground is not :marsh }
   }
 
-  if at.around(1).any(near => sheet.at(near).ground is :marsh) {
-    "It touches a marsh."
-  } else {
-    none
-  }
+  if finds(sheet, at, :firm_ground) { "It touches a marsh." } else { none }
 }

@@ -1,6 +1,6 @@
 // The ways that a sheet can mislead the player, even though its answers are right.
 import ./chart { Chart, Kind }
-import ./customs { Custom, nearby }
+import ./customs { Custom }
 import ./grid { Point }
 import ./names
 import ./puzzle { Fake, Puzzle }
@@ -12,7 +12,7 @@ pub fn owes_nothing_to_fakes(dealt: Puzzle) -> Bool {
   claim result == rulebook.owes_nothing_to(dealt.chart, dealt.fakes)
 
   fakes = dealt.fakes.map(fake => fake.at)
-  grid.all_points().all(at => Custom.all.all(custom => {
+  dealt.chart.features().all(((at, _)) => Custom.all.all(custom => {
     dealt.fakes.has(Fake { at, custom }) or has_real_support(dealt.chart, fakes, at, custom)
   }))
 }
@@ -22,23 +22,21 @@ fn has_real_support(sheet: Chart, fakes: [Point], at: Point, custom: Custom) -> 
   claim result == rulebook.needs_no_fake(sheet, fakes, at, custom)
 
   if not customs.applies(sheet, at, custom) { return true }
-  name = sheet.feature(at).name
-  match custom {
-    :naming => match names.ending_of(name) {
-      some(:beck) => is_near_real(sheet, fakes, :stream, at, nearby)
-      some(:bridge) => is_near_real(sheet, fakes, :bridge, at, nearby)
-      else => true
-    }
-    :upper_nether => {
-      (_, older) = names.offshoot_of(name) else return true
-      sheet.features().any(((other, feature)) => {
-        feature.kind is :village and feature.name == older and not fakes.has(other)
-      })
-    }
-    :millrace => is_near_real(sheet, fakes, :stream, at, 1)
-      or at.around(1).any(near => sheet.at(near).ground is :river)
-    :downhill | :outfall | :narrows | :fork | :summit | :firm_ground => true
+  if custom is :upper_nether {
+    (_, older) = names.offshoot_of(sheet.feature(at).name) else return true
+    return sheet.features().any(((other, feature)) => {
+      feature.kind is :village and feature.name == older and not fakes.has(other)
+    })
   }
+
+  // The land, the open water and the roads are never false.
+  (sought, reach) = (customs.landmarks(sheet, at, custom), customs.reach_of(custom))
+  if not sought.any(landmark => landmark is :stream | :bridge) { return true }
+  sought.any(landmark => match landmark {
+    :stream => is_near_real(sheet, fakes, :stream, at, reach)
+    :bridge => is_near_real(sheet, fakes, :bridge, at, reach)
+    :ground(_) | :junction | :height_from(_) => landmark.is_within(reach, sheet, at)
+  })
 }
 
 fn is_near_real(sheet: Chart, fakes: [Point], kind: Kind, at: Point, reach: u8) -> Bool {

@@ -1,6 +1,7 @@
 // Finds a course for a stream.
 import random { Rng }
 import ./chart { Chart }
+import ./customs { touching }
 import ./grid { Direction, Point }
 import ./routes { Leg }
 
@@ -60,14 +61,14 @@ pub fn climbs_plainly(sheet: Chart, spring: Point) -> Bool {
 // Whether a stream that's already on the chart ends clear of any marsh, and any water but its own.
 pub fn stops_plainly(sheet: Chart, spring: Point) -> Bool {
   course = sheet.course(spring)
-  course[course.size - 1].around(1).all(near => {
+  course[course.size - 1].around(touching).all(near => {
     sheet.at(near).ground is :field | :wood and (course.has(near) or not sheet.has_stream(near))
   })
 }
 
 // A stream that ended here couldn't be taken to reach water or a marsh, or to run off the sheet.
 fn is_plainly_dry(sheet: Chart, point: Point) -> Bool {
-  point.is_inside(1) and not sheet.has_road(point) and point.around(1).all(near => {
+  point.is_inside(1) and not sheet.has_road(point) and point.around(touching).all(near => {
     not sheet.is_wet(near) and sheet.at(near).ground is not :marsh
   })
 }
