@@ -12,7 +12,7 @@ pub fn roster(edit rng: Rng) -> List<Plan> {
   extra = rng.between(2, 3)
   villages = (Ending.all + rng.sample(Ending.all, extra)).map(ending => Plan.village(ending))
 
-  several(edit rng, :stream(:downhill), 9, 12)
+  several(edit rng, :stream, 9, 12)
     + villages.filter(plan => plan is not :village(:bridge))
     + several(edit rng, :bridge, 4, 5)
     + villages.filter(plan => plan is :village(:bridge))

@@ -1,7 +1,7 @@
 // Slips fakes into a country.
 //
 // A fake is sited, named and given its roads by the same code as a real feature. Only the test that
-// it has to pass is different.
+// it has to pass is different, and the course that a false stream takes.
 import random { Rng }
 import ./chart { Chart, Kind }
 import ./country
@@ -105,7 +105,7 @@ fn customs_to_break(edit rng: Rng) -> List<Custom> {
 fn plan_to_forge(roster: [Plan], edit rng: Rng, custom: Custom) -> Plan {
   village = one_of(edit rng, roster.filter(plan => plan is :village(_)))
   match custom {
-    :downhill | :outfall => :stream(:downhill)
+    :downhill | :outfall => :stream
     :narrows => :bridge
     :naming => village
     :upper_nether => :offshoot
@@ -155,13 +155,7 @@ fn is_plain(sheet: Chart, fake: Fake) -> Bool {
 fn plant(edit sheet: Chart, edit rng: Rng, forgery: Forgery, grade: Grade) -> Fake? {
   claim if result is some(fake) { fake.custom == forgery.custom }
 
-  custom = forgery.custom
-  plan: Plan = match custom {
-    :downhill => :stream(:over_a_rise)
-    :outfall => :stream(:cut_short)
-    else => forgery.plan
-  }
-
+  (plan, custom) = (forgery.plan, forgery.custom)
   Fake { at: try siting.add(edit sheet, edit rng, plan, breaking: [custom], grade: grade), custom }
 }
 

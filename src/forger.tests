@@ -85,7 +85,7 @@ test "every bridge, fake or real, runs from one bank to another that the water c
 // The entry of a roster that a feature was built for.
 fn plan_of(feature: Feature) -> Plan {
   match feature.kind {
-    :stream => :stream(:downhill)
+    :stream => :stream
     :bridge => :bridge
     :village if names.offshoot_of(feature.name) is not none => :offshoot
     :village => :village(names.ending_of(feature.name) else panic("it has no ending"))
@@ -182,7 +182,7 @@ test "a false stream is planted to climb two heights, or to end clear of water a
   var rng = random.new(each(1..=8))
   scheme = new_scheme(edit rng)
   real = real_country(edit rng, scheme)
-  plan = Plan.stream(:downhill)
+  plan = Plan.stream
   for _ in 0..8 {
     var climbing = copy real, short = copy real
     over = plant(edit climbing, edit rng, Forgery { plan, custom: :downhill }, :journeyman)

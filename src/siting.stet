@@ -7,7 +7,7 @@ import ./grid { Point }
 import ./names { Ending, Rank }
 import ./roads
 import ./rulebook
-import ./streams { Manner }
+import ./streams
 
 // No feature is nearer the edge than this, so all that the handbook asks about is on the sheet.
 const margin = customs.nearby
@@ -18,10 +18,11 @@ const longest_crossing = 6
 // No village is within this many squares of an inn.
 pub const inn_clearance = 2
 
-pub type Plan = stream(Manner) | bridge | village(Ending) | offshoot | mill | inn | beacon
+// A feature that has yet to be sited. Its plan is the same whether it will be real or false.
+pub type Plan = stream | bridge | village(Ending) | offshoot | mill | inn | beacon
 
 table kind_of(plan: Plan) -> Kind {
-  :stream(_)               => :stream
+  :stream                  => :stream
   :bridge                  => :bridge
   :village(_) or :offshoot => :village
   :mill                    => :mill
@@ -53,7 +54,7 @@ pub fn add(
     }
 
     var draft = sheet
-    if not connect(edit draft, edit rng, plan, at) { continue }
+    if not connect(edit draft, edit rng, plan, at, breaking) { continue }
     draft.at(at).feature = feature
     if fits(draft, at, breaking, grade) {
       sheet = draft
@@ -102,7 +103,7 @@ fn is_vacant(sheet: Chart, at: Point) -> Bool {
 fn suits(sheet: Chart, built: [(Point, Kind)], plan: Plan, at: Point) -> Bool {
   square = sheet.at(at)
   match plan {
-    :stream(_) =>
+    :stream =>
       square.height >= 4 and sheet.is_bare(at) and not at.around(2).any(near => sheet.is_wet(near))
     :bridge => roads.crossing_from(sheet, at) is some(crossing)
       and crossing.size <= longest_crossing
@@ -142,7 +143,7 @@ fn is_near(built: [(Point, Kind)], at: Point, kind: Kind, reach: u8) -> Bool {
 
 fn name_for(sheet: Chart, edit rng: Rng, plan: Plan, at: Point, root: Str) -> Text? {
   match plan {
-    :stream(_) => "{root} Brook"
+    :stream => "{root} Brook"
     :bridge => "{root} Bridge"
     :village(ending) => "{root}{ending.name}"
     :offshoot => offshoot_name(sheet, edit rng, at)
@@ -166,10 +167,10 @@ fn offshoot_name(sheet: Chart, edit rng: Rng, at: Point) -> Text? {
 }
 
 // Draws the lines that belong to the feature at `at`. Returns false if there's no way for them.
-fn connect(edit sheet: Chart, edit rng: Rng, plan: Plan, at: Point) -> Bool {
+fn connect(edit sheet: Chart, edit rng: Rng, plan: Plan, at: Point, breaking: [Custom]) -> Bool {
   match plan {
-    :stream(manner) =>
-      sheet.lay_stream(streams.find_course(sheet, edit rng, at, manner) else return false)
+    :stream =>
+      sheet.lay_stream(streams.find_course(sheet, edit rng, at, breaking) else return false)
     :bridge => return roads.build_bridge(edit sheet, edit rng, at)
     :village(_) | :offshoot => return roads.serve_village(edit sheet, edit rng, at)
     :mill | :inn | :beacon => {}

@@ -1,7 +1,7 @@
 // Finds a course for a stream.
 import random { Rng }
 import ./chart { Chart }
-import ./customs { touching }
+import ./customs { Custom, touching }
 import ./grid { Direction, Point }
 import ./routes { Leg }
 
@@ -10,17 +10,14 @@ const min_length = 6
 // A false stream climbs by at least this much in all, so that a careful eye can catch it.
 const min_rise = 2
 
-pub type Manner = downhill | over_a_rise | cut_short
-
-// Returns the squares from the spring to the end, which is the water or stream that it runs into
-// unless it's cut short.
-pub fn find_course(sheet: Chart, edit rng: Rng, spring: Point, manner: Manner) -> List<Point>? {
-  var course = try run_to_water(sheet, edit rng, spring, may_climb: manner is :over_a_rise)
-  match manner {
-    :downhill => {}
-    :over_a_rise => if sheet.total_rise(course) < min_rise { return none }
-    :cut_short =>
-      course.truncate(1 + try course.find_last_where(point => is_plainly_dry(sheet, point)))
+// Returns the squares from the spring to the water or stream that it runs into. A stream that's to
+// break a custom needs help to do so, and is led over a rise or cut short on dry land.
+pub fn find_course(sheet: Chart, edit rng: Rng, spring: Point, breaking: [Custom]) -> List<Point>? {
+  must_climb = breaking.has(:downhill)
+  var course = try run_to_water(sheet, edit rng, spring, may_climb: must_climb)
+  if must_climb and sheet.total_rise(course) < min_rise { return none }
+  if breaking.has(:outfall) {
+    course.truncate(1 + try course.find_last_where(point => is_plainly_dry(sheet, point)))
   }
 
   if course.size > min_length { course } else { none }
