@@ -7,15 +7,15 @@ limits src/main.stet
   // Any of these would tell a fake from a real feature, so they're kept from the interface.
   only src/game may use src/customs.evidence
   only src/puzzle may use src/customs.breaks
-  only src/siting may use src/customs.broken, src/customs.is_near_miss
+  only src/siting may use src/customs.broken
   only src/clues, src/fairness may use src/customs.landmarks
-  only src/fairness may use src/customs.Landmark.is_within
-  only src/forger may use src/siting.suits_grade
-  only src/forger may use src/puzzle.Puzzle.of
+  only src/fairness may use src/customs.Landmark.is_within, src/customs.is_near_miss
+  only src/siting may use src/fairness.suits_grade
+  only src/fairness may use src/puzzle.Puzzle.of
+  only src/forger may use src/fairness.approve
   only src/game may use src/forger.deal
   only src/forger may use src/country.grow
   only src/forger, src/country may use src/siting.add
-  only src/forger may use src/streams.climbs_plainly, src/streams.stops_plainly
   only src/labels, src/drawing may use src/clues.on
 
   // The keys deal by App.deal_or_ask, which won't lose a survey without asking.

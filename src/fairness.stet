@@ -1,14 +1,92 @@
-// The ways that a sheet can mislead the player, even though its answers are right.
+// Every reason to throw a finished sheet away. `Fault` lists them, and `approve` looks for each.
+//
+// Siting aims to avoid most of them, but a later fake can spoil an earlier feature. A false stream
+// may pass a dry mill or the end of a stream that stops short, or turn a wide miss into a near one.
+// To steer clear of that any earlier would use other random numbers, and so change sheets that
+// never had a fault.
 import ./chart { Chart, Kind }
-import ./customs { Custom }
+import ./customs { Custom, touching }
+import ./grades { Grade }
 import ./grid { Point }
 import ./names
 import ./puzzle { Fake, Puzzle }
 import ./rulebook
-import ./siting { inn_clearance }
+
+// A false stream climbs by at least this much in all, so that a careful eye can catch it.
+pub const min_rise = 2
+
+// No village is within this many squares of an inn.
+pub const inn_clearance = 2
+
+pub type Fault =
+  | faint_stream    // A false stream is false by too little to be noticed.
+  | wrong_grade     // An apprentice's fake is a near miss, or a master's isn't.
+  | wrong_answers   // A fake doesn't break just its own custom, or a real feature breaks one.
+  | village_by_inn  // A village stands where only a false one could.
+  | landlocked_sea  // A pool of sea would be taken for a lake.
+  | relies_on_fake  // A feature keeps a custom only because of a fake.
+
+// Makes a puzzle of a sheet whose fakes have all been planted, or fails with its first Fault.
+pub fn approve(take sheet: Chart, take fakes: List<Fake>, grade: Grade) -> Puzzle {
+  claim if succeeds {
+    identical(result.chart, sheet) and result.fakes == fakes and is_fair(result, grade)
+  }
+
+  if not fakes.all(fake => is_plain(sheet, fake)) { fail Fault.faint_stream }
+  if not fakes.all(fake => suits_grade(sheet, fake.at, fake.custom, grade)) {
+    fail Fault.wrong_grade
+  }
+
+  dealt = Puzzle.of(sheet, fakes) else fail Fault.wrong_answers
+  if not inns_stand_apart(dealt.chart) { fail Fault.village_by_inn }
+  if not is_sea_open(dealt.chart) { fail Fault.landlocked_sea }
+  if not owes_nothing_to_fakes(dealt) { fail Fault.relies_on_fake }
+  dealt
+}
+
+// The same in the rulebook's words. That the answers are right is a claim of every Puzzle.
+pub spec fn is_fair(dealt: Puzzle, grade: Grade) -> Bool {
+  (every fake in dealt.fakes { rulebook.is_plain_to_see(dealt.chart, fake.at, fake.custom) })
+    and every fake in dealt.fakes {
+      rulebook.suits_grade(dealt.chart, fake.at, fake.custom, grade)
+    }
+    and rulebook.inns_stand_apart(dealt.chart)
+    and rulebook.is_sea_open(dealt.chart)
+    and rulebook.owes_nothing_to(dealt.chart, dealt.fakes)
+}
+
+// Whether a careful eye could catch this fake. Only a stream can be too faint.
+fn is_plain(sheet: Chart, fake: Fake) -> Bool {
+  claim result == rulebook.is_plain_to_see(sheet, fake.at, fake.custom)
+
+  match fake.custom {
+    :downhill => sheet.total_rise(sheet.course(fake.at)) >= min_rise
+    :outfall => stops_plainly(sheet, fake.at)
+    else => true
+  }
+}
+
+// Whether a stream ends clear of any marsh, and any water but its own.
+fn stops_plainly(sheet: Chart, spring: Point) -> Bool {
+  course = sheet.course(spring)
+  course[course.size - 1].around(touching).all(near => {
+    sheet.at(near).ground is :field | :wood and (course.has(near) or not sheet.has_stream(near))
+  })
+}
+
+// Whether a feature that breaks this custom could be a fake at this grade.
+pub fn suits_grade(sheet: Chart, at: Point, custom: Custom, grade: Grade) -> Bool {
+  claim result == rulebook.suits_grade(sheet, at, custom, grade)
+
+  match grade {
+    :apprentice => not customs.is_near_miss(sheet, at, custom)
+    :journeyman => true
+    :master => customs.is_near_miss(sheet, at, custom)
+  }
+}
 
 // Whether every custom that's kept is kept without the help of a fake.
-pub fn owes_nothing_to_fakes(dealt: Puzzle) -> Bool {
+fn owes_nothing_to_fakes(dealt: Puzzle) -> Bool {
   claim result == rulebook.owes_nothing_to(dealt.chart, dealt.fakes)
 
   fakes = dealt.fakes.map(fake => fake.at)
@@ -56,19 +134,19 @@ fn is_near_real(sheet: Chart, fakes: [Point], kind: Kind, at: Point, reach: u8) 
 }
 
 // An inn is sited away from the villages, and only a false village is sited after the inns. So one
-// that stood this near would give itself away.
-pub fn has_village_by_an_inn(sheet: Chart) -> Bool {
-  claim result == not rulebook.inns_stand_apart(sheet)
+// that stood near an inn would give itself away.
+fn inns_stand_apart(sheet: Chart) -> Bool {
+  claim result == rulebook.inns_stand_apart(sheet)
 
-  grid.all_points().any(at => {
+  not grid.all_points().any(at => {
     sheet.has_kind(at, :inn)
       and at.around(inn_clearance).any(near => sheet.has_kind(near, :village))
   })
 }
 
-// A pool with land all round it would be taken for a lake.
-pub fn has_landlocked_sea(sheet: Chart) -> Bool {
-  claim result or rulebook.is_sea_open(sheet)
+// Whether open water joins all of the sea to the sheet's edge.
+fn is_sea_open(sheet: Chart) -> Bool {
+  claim if result { rulebook.is_sea_open(sheet) }
 
   // Each ring is the water that's one step further from the edge than the last.
   var ring = grid.all_points().filter(at => not at.is_inside(1) and sheet.at(at).ground.is_water)
@@ -84,7 +162,7 @@ pub fn has_landlocked_sea(sheet: Chart) -> Bool {
     ring = water_around(sheet, ring).filter(at => not reached.has(at))
   }
 
-  grid.all_points().any(at => sheet.at(at).ground is :sea and not reached.has(at))
+  grid.all_points().all(at => sheet.at(at).ground is not :sea or reached.has(at))
 }
 
 fn water_around(sheet: Chart, squares: [Point]) -> List<Point> {

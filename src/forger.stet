@@ -9,11 +9,12 @@ import ./customs { Custom }
 import ./fairness
 import ./grades { Grade }
 import ./puzzle { Fake, Puzzle, fake_count }
-import ./rulebook
 import ./siting { Plan }
-import ./streams
 
 // The same number and grade always give the same puzzle.
+//
+// A country is thrown away for another if it has no room for a real feature or for a fake, or if
+// the finished sheet has one of the faults that fairness.stet lists.
 pub fn deal(sheet_number: u64, grade: Grade = :journeyman) -> Puzzle {
   claim is_well_forged(result, grade)
 
@@ -52,13 +53,7 @@ table patience(grade: Grade) -> Int? {
 pub spec fn is_well_forged(dealt: Puzzle, grade: Grade) -> Bool {
   dealt.fakes.all_distinct(fake => fake.custom)
     and (any fake in dealt.fakes { dealt.chart.at(fake.at).feature?.kind == Kind.village })
-    and (every fake in dealt.fakes { rulebook.is_plain_to_see(dealt.chart, fake.at, fake.custom) })
-    and every fake in dealt.fakes {
-      rulebook.suits_grade(dealt.chart, fake.at, fake.custom, grade)
-    }
-    and rulebook.owes_nothing_to(dealt.chart, dealt.fakes)
-    and rulebook.inns_stand_apart(dealt.chart)
-    and rulebook.is_sea_open(dealt.chart)
+    and fairness.is_fair(dealt, grade)
 }
 
 // A fake that has yet to be sited.
@@ -116,10 +111,7 @@ fn plan_to_forge(roster: [Plan], edit rng: Rng, custom: Custom) -> Plan {
   }
 }
 
-// Returns none if there's no room, or if one fake has spoiled another, as a false stream does if it
-// passes a dry mill or the end of a stream that stops short. It can also turn a wide miss into a
-// near one, so the grade is checked again on the finished sheet. A sheet that would mislead the
-// player is refused too.
+// Returns none if there's no room for a fake, or if the finished sheet has a fault.
 fn forge(take sheet: Chart, edit rng: Rng, scheme: Scheme, grade: Grade) -> Puzzle? {
   claim if result is some(forged) { is_well_forged(forged, grade) }
 
@@ -131,25 +123,7 @@ fn forge(take sheet: Chart, edit rng: Rng, scheme: Scheme, grade: Grade) -> Puzz
     fakes.push(try plant(edit sheet, edit rng, forgery, grade))
   }
 
-  if not fakes.all(fake => is_plain(sheet, fake)) { return none }
-  if not fakes.all(fake => siting.suits_grade(sheet, fake.at, fake.custom, grade)) { return none }
-  forged = try Puzzle.of(sheet, fakes)
-
-  // Only a finished sheet is judged for fairness. To steer clear of a fault any earlier would use
-  // other random numbers, and so change sheets that never had it.
-  if fairness.has_village_by_an_inn(forged.chart) { return none }
-  if fairness.has_landlocked_sea(forged.chart) { return none }
-  if fairness.owes_nothing_to_fakes(forged) { forged } else { none }
-}
-
-fn is_plain(sheet: Chart, fake: Fake) -> Bool {
-  claim result == rulebook.is_plain_to_see(sheet, fake.at, fake.custom)
-
-  match fake.custom {
-    :downhill => streams.climbs_plainly(sheet, fake.at)
-    :outfall => streams.stops_plainly(sheet, fake.at)
-    else => true
-  }
+  fairness.approve(sheet, fakes, grade) catch _ { none }
 }
 
 fn plant(edit sheet: Chart, edit rng: Rng, forgery: Forgery, grade: Grade) -> Fake? {

@@ -1,7 +1,7 @@
 import ./chart { Feature, Square }
+import ./fairness { ends_in_the_clear }
 import ./grid { Direction, Point }
 import ./names { Ending }
-import ./sketches { land, path }
 
 test "a sheet has five fakes, which break different customs, and one is a village" (
   number: u64,
@@ -169,12 +169,6 @@ fn climb(sheet: Chart, course: [Point]) -> Int {
     .sum()
 }
 
-fn ends_in_the_clear(sheet: Chart, course: [Point]) -> Bool {
-  course[course.size - 1].around(1).all(near => {
-    sheet.at(near).ground is not :marsh and (course.has(near) or not sheet.is_wet(near))
-  })
-}
-
 // This looks at each as it's planted, since `forge` would hide a bad one by throwing the sheet
 // away.
 test "a false stream is planted to climb two heights, or to end clear of water and marsh" {
@@ -192,32 +186,6 @@ test "a false stream is planted to climb two heights, or to end clear of water a
       else panic("there was no room")
     expect ends_in_the_clear(short, short.course(dry.at))
   }
-}
-
-test "a false stream isn't laid past the dry end of another" {
-  // A country that's grown for each of these sheets has one, and so has to be thrown away.
-  dealt = deal(each(15143, 20684))
-  expect dealt.fakes.all(
-    fake => fake.custom is not :outfall
-      or ends_in_the_clear(dealt.chart, dealt.chart.course(fake.at))
-  )
-}
-
-test "a stream that climbs just one height isn't plain enough to be a fake" {
-  (row, is_enough) = each(("5654r", false), ("5754r", true), ("5656r", true))
-  var sheet = land([row])
-  sheet.lay_stream(path(0, 0, "eeee"))
-  expect is_plain(sheet, Fake { at: Point { x: 0, y: 0 }, custom: :downhill }) == is_enough
-}
-
-test "nor is one that stops beside a marsh, open water or another stream" {
-  var sheet = land(["1111", "1111"])
-  sheet.lay_stream(path(0, 0, "ee"))
-  dry = Fake { at: Point { x: 0, y: 0 }, custom: :outfall }
-  expect is_plain(sheet, dry)
-  sheet.at(Point { x: 3, y: 1 }) =
-    each(Square { ground: :marsh }, Square { ground: :lake, height: 0 }, Square { flow: :south })
-  expect not is_plain(sheet, dry)
 }
 
 test "two -bridge villages can both be real, and a village whose ending is its own can be false" {
@@ -273,65 +241,4 @@ test "a sheet that has no room for its first fakes gets others, from the same ro
   expect dealt.fakes.map(fake => fake.custom) != first.forgeries.map(forgery => forgery.custom)
   shown = dealt.chart.features().map(((_, feature)) => plan_of(feature))
   expect shown.map(plan => "{plan}").sorted() == roster.map(plan => "{plan}").sorted()
-}
-
-// Whether a real stream or bridge is drawn within reach.
-fn has_real(dealt: Puzzle, kind: Kind, at: Point, reach: u8) -> Bool {
-  dealt.chart.features().any(((other, feature)) => {
-    feature.kind == kind
-      and dealt.fake_at(other) is none
-      and at.around(reach).any(near => dealt.chart.extent(other).has(near))
-  })
-}
-
-test "a mill, a -beck or a -bridge that keeps its custom has something real to keep it by" {
-  set_time_limit(120s)
-  dealt = deal(each(243, 350, 447, 700099))
-  sheet = dealt.chart
-  for (at, feature) in sheet.features() {
-    if dealt.fake_at(at)?.custom is some(:millrace | :naming) { continue }
-    if feature.kind is :mill {
-      expect has_real(dealt, :stream, at, 1)
-        or at.around(1).any(near => sheet.at(near).ground is :river)
-    }
-
-    if feature.name.ends_with("beck") { expect has_real(dealt, :stream, at, 3) }
-    if feature.name.ends_with("bridge") { expect has_real(dealt, :bridge, at, 3) }
-  }
-}
-
-test "no village is within 2 squares of an inn, and the five fakes still suit the grade" {
-  set_time_limit(120s)
-  (number, grade) = each((11, Grade.journeyman), (9, Grade.master), (700007, Grade.apprentice))
-  dealt = deal(u64(number), grade)
-  for (at, feature) in dealt.chart.features() {
-    if feature.kind is not :village { continue }
-    expect not at.around(2).any(near => dealt.chart.has_kind(near, :inn))
-  }
-
-  expect dealt.fakes.count(fake => siting.suits_grade(dealt.chart, fake.at, fake.custom, grade))
-    == 5
-}
-
-// Whether a boat that can go diagonally could get from here to the edge of the sheet.
-fn can_sail_away(sheet: Chart, start: Point) -> Bool {
-  var reached = Set.of([start]), waiting = Deque<Point>()
-  waiting.push_back(start)
-  while waiting.pop_front() is some(here) {
-    if here.x is 0 | 63 or here.y is 0 | 39 { return true }
-    for next in here.around(1) {
-      if not sheet.at(next).ground.is_water or reached.has(next) { continue }
-      reached.add(next)
-      waiting.push_back(next)
-    }
-  }
-
-  false
-}
-
-test "all of the sea is joined to the edge by open water" {
-  set_time_limit(120s)
-  (number, grade) = each((495, Grade.journeyman), (39, Grade.apprentice), (701331, Grade.master))
-  sheet = deal(u64(number), grade).chart
-  expect sheet.points_where(square => square.ground is :sea).all(at => can_sail_away(sheet, at))
 }

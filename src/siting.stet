@@ -2,11 +2,11 @@
 import random { Rng }
 import ./chart { Chart, Feature, Kind }
 import ./customs { Custom }
+import ./fairness { inn_clearance }
 import ./grades { Grade }
 import ./grid { Point }
 import ./names { Ending, Rank }
 import ./roads
-import ./rulebook
 import ./streams
 
 // No feature is nearer the edge than this, so all that the handbook asks about is on the sheet.
@@ -14,9 +14,6 @@ const margin = customs.nearby
 
 // Four squares of river, and a bank at each end.
 const longest_crossing = 6
-
-// No village is within this many squares of an inn.
-pub const inn_clearance = 2
 
 // A feature that has yet to be sited. Its plan is the same whether it will be real or false.
 pub type Plan = stream | bridge | village(Ending) | offshoot | mill | inn | beacon
@@ -81,18 +78,7 @@ fn fits_if_built(
 
 fn fits(sheet: Chart, at: Point, breaking: [Custom], grade: Grade) -> Bool {
   customs.broken(sheet, at) == breaking
-    and breaking.all(custom => suits_grade(sheet, at, custom, grade))
-}
-
-// Whether a feature that breaks this custom could be a fake at this grade.
-pub fn suits_grade(sheet: Chart, at: Point, custom: Custom, grade: Grade) -> Bool {
-  claim result == rulebook.suits_grade(sheet, at, custom, grade)
-
-  match grade {
-    :apprentice => not customs.is_near_miss(sheet, at, custom)
-    :journeyman => true
-    :master => customs.is_near_miss(sheet, at, custom)
-  }
+    and breaking.all(custom => fairness.suits_grade(sheet, at, custom, grade))
 }
 
 fn is_vacant(sheet: Chart, at: Point) -> Bool {

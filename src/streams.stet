@@ -2,13 +2,11 @@
 import random { Rng }
 import ./chart { Chart }
 import ./customs { Custom, touching }
+import ./fairness { min_rise }
 import ./grid { Direction, Point }
 import ./routes { Leg }
 
 const min_length = 6
-
-// A false stream climbs by at least this much in all, so that a careful eye can catch it.
-const min_rise = 2
 
 // Returns the squares from the spring to the water or stream that it runs into. A stream that's to
 // break a custom needs help to do so, and is led over a rise or cut short on dry land.
@@ -48,19 +46,6 @@ fn next_square(sheet: Chart, here: Point, direction: Direction) -> Point? {
   var next = try here.step(direction)
   if sheet.has_road(next) and sheet.can_cross(next, direction) { next = try next.step(direction) }
   if sheet.at(next).feature is none and not sheet.has_road(next) { next } else { none }
-}
-
-// Whether a stream that's already on the chart climbs enough for a careful eye to catch it.
-pub fn climbs_plainly(sheet: Chart, spring: Point) -> Bool {
-  sheet.total_rise(sheet.course(spring)) >= min_rise
-}
-
-// Whether a stream that's already on the chart ends clear of any marsh, and any water but its own.
-pub fn stops_plainly(sheet: Chart, spring: Point) -> Bool {
-  course = sheet.course(spring)
-  course[course.size - 1].around(touching).all(near => {
-    sheet.at(near).ground is :field | :wood and (course.has(near) or not sheet.has_stream(near))
-  })
 }
 
 // A stream that ended here couldn't be taken to reach water or a marsh, or to run off the sheet.
