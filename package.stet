@@ -5,7 +5,7 @@ limits src/main.stet
   may run nothing
 
   // Any of these would tell a fake from a real feature, so they're kept from the interface.
-  only src/game may use src/customs.evidence
+  only src/game may use src/customs.explanation
   only src/puzzle may use src/customs.breaks
   only src/siting may use src/customs.broken
   only src/clues, src/fairness may use src/customs.landmarks

@@ -15,7 +15,7 @@ fn score(state: App) -> (Standing, List<Fake>, List<Accusation>) {
   (state.game.standing(), state.game.exposed, state.game.mistakes)
 }
 
-test "flagging a fake and picking its custom exposes it, with the evidence" {
+test "flagging a fake and picking its custom exposes it, and the notes explain why" {
   var state = sketched()
   expect type_keys(edit state, "\t\tf").text().contains("Which does it break?")
   text = type_keys(edit state, each("\r", "96\r", "jj\r", "jk\r")).text()

@@ -294,7 +294,7 @@ pub fn App.accuse(edit self) {
   @notice = notice_of(verdict, @sheet().feature(accusation.at).name)
   @mode = if @game.standing() is :playing { :exploring } else { :reporting }
 
-  // An exposed stream loses the water that it shares, so she's shown the evidence at its spring.
+  // An exposed stream loses the water that it shares, so its explanation is shown at its spring.
   if verdict is :upheld and @sheet().features_through(@viewport.cursor).size > 1 {
     @viewport.cursor = accusation.at
   }

@@ -118,7 +118,7 @@ fn finds(sheet: Chart, at: Point, custom: Custom, beyond: u8 = 0) -> Bool {
 
 // Says how the feature at this point breaks the custom. Returns none if it keeps it, if the custom
 // doesn't bind it, or if there's no feature there.
-pub fn evidence(sheet: Chart, at: Point, custom: Custom) -> Text? {
+pub fn explanation(sheet: Chart, at: Point, custom: Custom) -> Text? {
   claim (result is none) == rulebook.keeps(sheet, at, custom)
 
   feature = try sheet.at(at).feature
@@ -141,7 +141,7 @@ pub fn breaks(sheet: Chart, at: Point, custom: Custom) -> Bool {
   claim never panics
   claim result == not rulebook.keeps(sheet, at, custom)
 
-  evidence(sheet, at, custom) is not none
+  explanation(sheet, at, custom) is not none
 }
 
 pub fn broken(sheet: Chart, at: Point) -> List<Custom> {
@@ -172,7 +172,7 @@ pub fn is_near_miss(sheet: Chart, at: Point, custom: Custom) -> Bool {
 
 // The squares that the handbook asks about for the feature at this point, apart from an offshoot's
 // older village.
-pub fn surroundings(sheet: Chart, at: Point) -> List<Point> {
+pub fn squares_asked_about(sheet: Chart, at: Point) -> List<Point> {
   match sheet.feature(at).kind {
     :stream => sheet.course(at)
     :bridge => sheet.deck(at)

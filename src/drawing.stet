@@ -70,10 +70,10 @@ pub fn draw(
   for at, mark in marks { scene.draw_mark(edit frame, at, mark) }
 }
 
-// Up close, the selected feature's surroundings are lit, which saves counting squares.
+// Up close, the squares that the selected feature's customs ask about are lit, to save counting.
 fn lit_squares(sheet: Chart, view: Viewport, selected: Point?) -> Set<Point>? {
   if view.zoom is not :close { return none }
-  Set.of(customs.surroundings(sheet, try selected))
+  Set.of(customs.squares_asked_about(sheet, try selected))
 }
 
 // One square of each clue that's all under roads, streams or bridges.

@@ -79,11 +79,11 @@ pub fn Game.starred(self) -> List<Custom> {
 }
 
 // Says how a fake breaks its custom, once it's been revealed.
-pub fn Game.evidence(self, fake: Fake) -> Text? {
+pub fn Game.explanation(self, fake: Fake) -> Text? {
   claim (result is not none) == @revealed().has(fake)
 
   if not @revealed().has(fake) { return none }
-  customs.evidence(@puzzle.chart, fake.at, fake.custom)
+  customs.explanation(@puzzle.chart, fake.at, fake.custom)
 }
 
 pub fn Game.standing(self) -> Standing {

@@ -26,12 +26,12 @@ pub fn show(sheet: Chart, cursor: Point, selected: Point?, starred: [Custom]) {
 }
 
 // The notes on a fake that's been revealed.
-pub fn show_fake(custom: Custom, evidence: Str, starred: [Custom]) {
+pub fn show_fake(custom: Custom, explanation: Str, starred: [Custom]) {
   ui.label("A fake!", style: Style { color: :red, bold: true })
   ui.label("")
   show_custom(custom, starred)
   ui.label("")
-  ui.text(evidence, style: Style { color: :yellow })
+  ui.text(explanation, style: Style { color: :yellow })
 }
 
 // The list that the player picks a custom from.

@@ -245,8 +245,8 @@ fn side_panel(state: App, selected: Point?) {
   if state.mode is :accusing(accusation) {
     notes.show_charges(state.charges(accusation.at), accusation.custom, starred)
   } else if state.game.revealed().first_where(fake => fake.at == selected) is some(fake) {
-    evidence = state.game.evidence(fake) else panic("it has been revealed")
-    notes.show_fake(fake.custom, evidence, starred)
+    explanation = state.game.explanation(fake) else panic("it has been revealed")
+    notes.show_fake(fake.custom, explanation, starred)
   } else {
     notes.show(state.sheet(), state.viewport.cursor, selected, starred)
   }
