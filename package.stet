@@ -16,7 +16,8 @@ limits src/main.stet
   only src/game may use src/forger.deal
   only src/forger may use src/country.grow
   only src/forger, src/country may use src/siting.add
-  only src/labels, src/drawing may use src/clues.on
+  only src/labels may use src/clues.bare_parts
+  only src/drawing may use src/clues.crowded_squares
 
   // The keys deal by App.deal_or_ask, which won't lose a survey without asking.
   only src/main, src/app may use src/app.App.new

@@ -99,3 +99,14 @@ test "the only square that decides a custom shows its mark, wherever it is and w
     }
   }
 }
+
+test "a tick goes after its feature, or before it on a crowded square, or else over it" {
+  var sheet = Chart()
+  (edge, west, at) = (Point { x: 0, y: 0 }, Point { x: 4, y: 0 }, put(edit sheet, 5, 0, :stream))
+  expect mark_placement(sheet, [west], at) is :after
+  expect mark_placement(sheet, [at], at) is :before
+  expect mark_placement(sheet, [west, at], at) is :over
+  expect mark_placement(sheet, [edge], edge) is :over
+  _ = put(edit sheet, west.x, west.y, :mill)
+  expect mark_placement(sheet, [at], at) is :over
+}

@@ -33,7 +33,7 @@ type Scene {
   cursor: Point,
   // The squares that stay bright while the rest fade, or none if they all do.
   lit: Set<Point>?,
-  // The squares that have to show their ground as well as what's on it, in just two columns.
+  // The squares that have to show their ground as well as what's on it. See clues.stet.
   crowded: List<Point>,
 }
 
@@ -50,7 +50,7 @@ pub fn draw(
     layout,
     cursor: view.cursor,
     lit: lit_squares(sheet, view, selected),
-    crowded: crowded_squares(sheet, view),
+    crowded: if view.zoom is :middle { clues.crowded_squares(sheet) } else { [] },
   }
 
   for point in grid.all_points() {
@@ -58,9 +58,10 @@ pub fn draw(
     if not (-4 < column < frame.columns and -2 < row < frame.rows) { continue }
     match view.zoom {
       :far => scene.draw_blocks(edit frame, point)
-      :middle if scene.crowded.has(point) =>
-        scene.draw_glyphs(edit frame, point, [glyphs.middle_with_ground(sheet, point)])
-      :middle => scene.draw_glyphs(edit frame, point, [glyphs.middle(sheet, point)])
+      :middle => {
+        is_crowded = scene.crowded.has(point)
+        scene.draw_glyphs(edit frame, point, [glyphs.middle(sheet, point, is_crowded)])
+      }
       :close => scene.draw_glyphs(edit frame, point, glyphs.close(sheet, point))
     }
   }
@@ -74,14 +75,6 @@ pub fn draw(
 fn lit_squares(sheet: Chart, view: Viewport, selected: Point?) -> Set<Point>? {
   if view.zoom is not :close { return none }
   Set.of(customs.squares_asked_about(sheet, try selected))
-}
-
-// One square of each clue that's all under roads, streams or bridges.
-fn crowded_squares(sheet: Chart, view: Viewport) -> List<Point> {
-  if view.zoom is not :middle { return [] }
-  clues.on(sheet)
-    .filter(clue => not clue.any(point => sheet.is_bare(point)))
-    .map(clue => clue.first_where(point => sheet.at(point).feature is none) else clue[0])
 }
 
 fn Scene.style(self, glyph: Glyph, point: Point) -> Style {
@@ -110,17 +103,19 @@ fn Scene.draw_label(self, edit frame: Frame, label: Label) {
   }
 }
 
-// A mark goes after its feature's symbol, or else before it, or over it if there's no room.
-fn Scene.mark_offset(self, at: Point) -> Int {
-  if @layout.zoom is :far { return 0 }
-  if not @crowded.has(at) { return @layout.zoom.scale / 2 }
-  before = at.step(:west) else return 0
-  if @crowded.has(before) or @sheet.at(before).feature is not none { 0 } else { -1 }
+// From afar, a square has only one column, so its mark can only go over it.
+fn Scene.mark_column(self, at: Point) -> Int {
+  left = @layout.corner(at).0
+  if @layout.zoom is :far { return left }
+  match clues.mark_placement(@sheet, @crowded, at) {
+    :after => left + @layout.zoom.scale / 2
+    :before => left - 1
+    :over => left
+  }
 }
 
 fn Scene.draw_mark(self, edit frame: Frame, at: Point, mark: Mark) {
-  (left, row) = @layout.corner(at)
-  column = left + @mark_offset(at)
+  (column, row) = (@mark_column(at), @layout.corner(at).1)
   if (column, row) == @layout.corner(@cursor) { return }
   frame.put(
     column,

@@ -87,18 +87,27 @@ fn arm_with_flow(sheet: Chart, point: Point, side: Direction) -> Glyph? {
   stream_glyph(arrow(if sheet.at(point).flow == side { side } else { side.opposite() }))
 }
 
-pub fn middle(sheet: Chart, point: Point) -> List<Glyph> {
+// A line or a feature hides the ground, unless the square is crowded, as clues.stet explains. Then
+// the ground takes the column that can be spared. That's usually the second, since the first shows
+// all the ways that a line leads.
+pub fn middle(sheet: Chart, point: Point, is_crowded: Bool) -> List<Glyph> {
   ground = texture(sheet.at(point).ground)
-  [center(sheet, point) else ground, arm(sheet, point, :east) else blank]
+  (first, second) = (center(sheet, point) else ground, arm(sheet, point, :east) else blank)
+  if not is_crowded { return [first, second] }
+  if runs_straight_east(sheet, point) { [ground, second] } else { [first, ground] }
 }
 
-// The same, but the ground's mark shows too. A line that runs straight across needs only one of the
-// two columns. Anything else keeps the first, which shows all the ways that it leads.
-pub fn middle_with_ground(sheet: Chart, point: Point) -> List<Glyph> {
-  ground = texture(sheet.at(point).ground)
-  plain = middle(sheet, point)
-  is_straight_across = sheet.at(point).feature is none and plain[0] == plain[1]
-  if is_straight_across { [ground, plain[1]] } else { [plain[0], ground] }
+// Whether all that's on the square is one line that runs east, with no bend, fork or ford.
+fn runs_straight_east(sheet: Chart, point: Point) -> Bool {
+  if sheet.at(point).feature is not none { return false }
+  if sheet.has_bridge(point) { return sheet.has_road_toward(point, :east) }
+  if sheet.has_stream(point) {
+    return not sheet.has_road(point) and sheet.can_cross(point, :north)
+  }
+
+  sheet.has_road_toward(point, :east)
+    and not sheet.has_road_toward(point, :north)
+    and not sheet.has_road_toward(point, :south)
 }
 
 // Only lines and features are in the first row. The second has the height and the ground, so that

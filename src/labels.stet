@@ -1,6 +1,6 @@
 // Finds room on the map for the villages' names.
 import ./chart { Chart }
-import ./clues { Clue }
+import ./clues
 import ./customs { Custom }
 import ./grid { Direction, Point }
 import ./rulebook
@@ -38,7 +38,7 @@ pub fn place(sheet: Chart, zoom: Zoom) -> List<Label> {
   if zoom is :far { return placed }
 
   // Up close, the ground has a row of its own, below the names.
-  at_risk = if zoom is :close { [] } else { bare_clues(sheet) }
+  at_risk = if zoom is :close { [] } else { clues.bare_parts(sheet) }
   for (at, feature) in sheet.features() {
     invariant every clue in at_risk {
       any point in clue { not taken.has(point) }
@@ -72,27 +72,6 @@ pub fn place(sheet: Chart, zoom: Zoom) -> List<Label> {
   }
 
   placed
-}
-
-// The squares of each clue that have nothing but their ground, if it has any.
-fn bare_clues(sheet: Chart) -> List<Clue> {
-  claim every clue in result {
-    any point in clue { sheet.is_bare(point) }
-  }
-
-  claim every at: Point, custom: Custom, near: Point {
-    if rulebook.decides(sheet, at, custom, near) and sheet.is_bare(near) {
-      any clue in result {
-        every point in clue {
-          rulebook.decides(sheet, at, custom, point) and sheet.is_bare(point)
-        }
-      }
-    }
-  }
-
-  clues.on(sheet)
-    .map(clue => clue.filter(point => sheet.is_bare(point)))
-    .filter(clue => not clue.is_empty())
 }
 
 // The water that a stream runs into has to show, or the stream would seem to stop short.
