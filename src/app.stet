@@ -1,10 +1,13 @@
 // The state of the interface, and what the player can do to it.
+//
+// Each thing that she can do is a method here, which decides what changes and whether to ask her
+// first. This module knows nothing of keys or of the screen's layout, which are in view.stet.
 import ./chart { Chart }
 import ./customs { Custom }
 import ./drawing { Mark }
 import ./game { Accusation, Game, Verdict }
 import ./grades { Grade }
-import ./grid { Point }
+import ./grid { Direction, Point }
 import ./rulebook
 import ./viewport { Viewport }
 
@@ -13,14 +16,17 @@ pub type Mode =
   | reading
   | accusing(Accusation)
   | choosing(GradeChoice)
-  | confirming(Retreat)
+  | confirming(Question)
   | reporting
 
 // The grade that's picked in the list, and where the list was opened.
 pub data GradeChoice { grade: Grade, is_from_report: Bool }
 
-// The ways to throw away work, which need a second key.
-pub type Retreat = clear_ticks | give_up | quit | deal(Grade)
+// What she's asked to confirm, since it would throw away work.
+pub type Question = clear_ticks | give_up | quit | deal(Grade)
+
+// What the program is to do next. Only the view can end it.
+pub type Next = carry_on | quit
 
 // A line under the map, until the player moves on.
 pub data Notice { text: Text, tone: Tone = :plain }
@@ -55,6 +61,30 @@ pub fn App.new(sheet_number: u64, grade: Grade = :journeyman) -> App {
 pub fn random_sheet_number() -> u64 { u64(1 + Random.below(999_999)) }
 
 pub fn App.sheet(self) -> read Chart { @game.sheet() }
+
+// A notice stays only until the cursor moves.
+pub fn App.pan(edit self, direction: Direction, squares: Int) {
+  before = @viewport.cursor
+  @viewport.pan(direction, squares)
+  if @viewport.cursor != before { @notice = none }
+}
+
+pub fn App.zoom_in(edit self) { @viewport.zoom_in() }
+
+pub fn App.zoom_out(edit self) { @viewport.zoom_out() }
+
+pub fn App.open_handbook(edit self) { @mode = :reading }
+
+// Closes whatever is open, without doing what it offered.
+pub fn App.close(edit self) {
+  closed = replace(edit @mode, :exploring)
+  match closed {
+    :accusing(_) => @notice = none
+    :choosing(choice) => if choice.is_from_report { @mode = :reporting }
+    :reporting => @visit(is_forward: true)  // This shows her the first of the fakes.
+    :exploring | :reading | :confirming(_) => {}
+  }
+}
 
 // Moves the cursor to the next feature of the tour, or to the one before. If there's none left,
 // it says so.
@@ -221,11 +251,6 @@ pub fn App.marks(self) -> Map<Point, Mark> {
   marks
 }
 
-// The customs that the feature at this point could be accused of breaking.
-pub fn App.charges(self, at: Point) -> List<Custom> {
-  Custom.all.filter(custom => customs.applies(@sheet(), at, custom))
-}
-
 // Begins an accusation against the feature under the cursor.
 pub fn App.flag(edit self) {
   at = @selected() else {
@@ -239,10 +264,10 @@ pub fn App.flag(edit self) {
   }
 
   @notice = none
-  @mode = :accusing(Accusation { at, custom: @charges(at)[0] })
+  @mode = :accusing(Accusation { at, custom: customs.binding(@sheet(), at)[0] })
 }
 
-pub fn App.choose(edit self, custom: Custom) {
+pub fn App.choose_custom(edit self, custom: Custom) {
   // Whichever custom she picks is the one that she'll accuse it of.
   claim if old @mode is :accusing(flagged) {
     @mode == Mode.accusing(Accusation { at: flagged.at, custom })
@@ -250,23 +275,11 @@ pub fn App.choose(edit self, custom: Custom) {
 
   :accusing(Accusation { at, .. }) = @mode else return
   @mode = :accusing(Accusation { at, custom })
-  @notice = if @charges(at).has(custom) {
+  @notice = if customs.binding(@sheet(), at).has(custom) {
     none
   } else {
     notice_of(:not_bound, @sheet().feature(at).name)
   }
-}
-
-// Moves the choice to the next charge in the list, or to the one before.
-pub fn App.move_choice(edit self, is_forward: Bool) {
-  :accusing(Accusation { at, custom }) = @mode else return
-  var charges = @charges(at)
-  if not is_forward { charges.reverse() }
-  ahead = charges.first_where(charge => {
-    if is_forward { Int(charge) > Int(custom) } else { Int(charge) < Int(custom) }
-  })
-
-  @choose(ahead else charges[0])
 }
 
 pub fn App.accuse(edit self) {
@@ -309,12 +322,66 @@ pub fn App.list_grades(edit self) {
   @mode = :choosing(GradeChoice { grade: @game.grade, is_from_report: @mode is :reporting })
 }
 
+pub fn App.choose_grade(edit self, grade: Grade) {
+  :choosing(choice) = @mode else return
+  @mode = :choosing(GradeChoice { ..choice, grade })
+}
+
+// Moves to the next entry of the list that's open, or to the one before. In the list of customs, it
+// skips those that don't bind the feature.
+pub fn App.move_choice(edit self, is_forward: Bool) {
+  match @mode {
+    :accusing(Accusation { at, custom }) => {
+      stops = customs.binding(@sheet(), at).map(stop => Int(stop))
+      @choose_custom(Custom.all[next_stop(stops, Int(custom), is_forward)])
+    }
+    :choosing(GradeChoice { grade, .. }) => {
+      stops = Grade.all.map(stop => Int(stop))
+      @choose_grade(Grade.all[next_stop(stops, Int(grade), is_forward)])
+    }
+    :exploring | :reading | :confirming(_) | :reporting => {}
+  }
+}
+
+// The next of these positions in a list that goes round. `from` needn't be one of them.
+fn next_stop(stops: [Int], from: Int, is_forward: Bool) -> Int {
+  if is_forward {
+    stops.first_where(stop => stop > from) else stops[0]
+  } else {
+    stops.last_where(stop => stop < from) else stops[stops.size - 1]
+  }
+}
+
+pub fn App.ask(edit self, question: Question) { @mode = :confirming(question) }
+
+// Does what she has just been asked about.
+pub fn App.answer_yes(edit self) -> Next {
+  :confirming(question) = @mode else return :carry_on
+  match question {
+    :clear_ticks => @clear_ticks()
+    :give_up => @give_up()
+    :quit => return :quit
+    :deal(grade) => @deal_or_ask(grade)
+  }
+
+  :carry_on
+}
+
+// Quits, unless there's work to lose.
+pub fn App.quit_or_ask(edit self) -> Next {
+  spec before = old self
+  claim (result is :quit) == not before.has_work_to_lose()
+  claim if result is :carry_on { identical(self, App { ..before, mode: :confirming(:quit) }) }
+
+  if not @is_under_way() { return :quit }
+  @ask(:quit)
+  :carry_on
+}
+
 // Deals a random sheet at this grade, unless there's work to lose and she has yet to be asked.
 pub fn App.deal_or_ask(edit self, grade: Grade) {
   spec before = old self
-  spec has_work = before.game.standing() is :playing
-    and before.ticked.size + before.game.exposed.size + before.game.mistakes.size > 0
-  claim if has_work and before.mode != Mode.confirming(:deal(grade)) {
+  claim if before.has_work_to_lose() and before.mode != Mode.confirming(:deal(grade)) {
     identical(self, App { ..before, mode: :confirming(:deal(grade)) })
   } else {
     @game.grade == grade
@@ -323,16 +390,19 @@ pub fn App.deal_or_ask(edit self, grade: Grade) {
       and @steps.is_empty()
   }
 
-  asking = Mode.confirming(:deal(grade))
-  if @is_under_way() and @mode != asking {
-    @mode = asking
+  if @is_under_way() and @mode != Mode.confirming(:deal(grade)) {
+    @ask(:deal(grade))
   } else {
     self = App(random_sheet_number(), grade)
   }
 }
 
+spec fn App.has_work_to_lose(self) -> Bool {
+  @game.standing() is :playing and @ticked.size + @game.exposed.size + @game.mistakes.size > 0
+}
+
 // Whether quitting or a new sheet would throw away some of the player's work.
-pub fn App.is_under_way(self) -> Bool {
+fn App.is_under_way(self) -> Bool {
   has_begun = not (@ticked.is_empty() and @game.exposed.is_empty() and @game.mistakes.is_empty())
   has_begun and @game.standing() is :playing
 }

@@ -44,7 +44,7 @@ fn run_on_screen(edit state: App) -> ui.Ending {
 fn main() -> u8 {
   options = cli.read<Options>("village") catch e { return cli.report(e) }
   var state = App(options.sheet else app.random_sheet_number(), options.grade)
-  state.mode = :reading  // A new player needs to be told what to do.
+  state.open_handbook()  // A new player needs to be told what to do.
   ending = run_on_screen(edit state) catch e {
     return io.report(1, "village: can't use the terminal: {e}")
   }

@@ -16,7 +16,7 @@ pub fn show(sheet: Chart, cursor: Point, selected: Point?, starred: [Custom]) {
   }
 
   feature = sheet.feature(at)
-  for custom in Custom.all.filter(custom => customs.applies(sheet, at, custom)) {
+  for custom in customs.binding(sheet, at) {
     ui.label("")
     show_custom(custom, starred)
     if custom is :naming and names.ending_of(feature.name) is some(ending) {

@@ -31,7 +31,7 @@ test "the notes and the list of charges word each custom as the handbook does" {
   for (at, feature) in copy state.sheet().features() {
     state.viewport.cursor = at
     beside = notes_text(type_keys(edit state, ""))
-    for custom in state.charges(at) {
+    for custom in customs.binding(state.sheet(), at) {
       (heading, wording) = (handbook.heading(custom), handbook.wording(custom))
       expect beside.contains("{heading} {wording}")
       picked = type_keys(edit state, "f{heading.cut(' ').0}")

@@ -156,7 +156,7 @@ fn expect_alike_throughout(take twins: Twins, broken: Custom, size: (Int, Int)) 
   // She accuses it of each custom that it keeps, twice over.
   expect twins.forged.viewport.cursor == twins.honest.viewport.cursor
   (twins.forged.viewport.cursor, twins.honest.viewport.cursor) = (subject, subject)
-  for custom in twins.forged.charges(subject).filter(custom => custom != broken) {
+  for custom in customs.binding(twins.forged.sheet(), subject).filter(custom => custom != broken) {
     for _ in 0..2 { twins.expect_alike("f{Int(custom) + 1}\r", size) }
   }
 

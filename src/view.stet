@@ -1,7 +1,10 @@
-// What the screen shows, and what each key does.
+// What the screen shows, and which key does what.
+//
+// A key only calls a method of App, and app.stet decides what comes of it. The one field that's
+// changed from here is the handbook's page, which the widget for its tabs has to edit.
 import extra/term_ui as ui
 import extra/tui { Key, Run, Style }
-import ./app { App, GradeChoice, Retreat, Tone }
+import ./app { App, Question, Tone }
 import ./customs { Custom }
 import ./drawing
 import ./grades { Grade }
@@ -9,7 +12,6 @@ import ./grid { Direction, Point }
 import ./handbook
 import ./notes
 import ./puzzle { fake_count }
-import ./viewport { Viewport }
 
 const long_stride = 5
 const notes_width = 30
@@ -21,8 +23,8 @@ pub fn show(edit state: App) {
     :exploring => explore(edit state)
     :reading => read_handbook(edit state)
     :accusing(_) => pick_custom(edit state)
-    :choosing(choice) => pick_grade(edit state, choice)
-    :confirming(retreat) => confirm(edit state, retreat)
+    :choosing(choice) => pick_grade(edit state, choice.grade)
+    :confirming(question) => confirm(edit state, question)
     :reporting => report(edit state)
   }
 
@@ -31,8 +33,7 @@ pub fn show(edit state: App) {
 }
 
 fn quit_key(edit state: App) {
-  if not ui.is_pressed(:char('q'), help: "quit") { return }
-  if state.is_under_way() { state.mode = :confirming(:quit) } else { ui.quit() }
+  if ui.is_pressed(:char('q'), help: "quit") and state.quit_or_ask() is :quit { ui.quit() }
 }
 
 fn title_bar(state: App) {
@@ -69,10 +70,7 @@ fn explore(edit state: App) {
     state.visit(is_forward: false)
   }
 
-  before = state.viewport.cursor
-  viewport_keys(edit state.viewport)
-  if state.viewport.cursor != before { state.notice = none }
-
+  viewport_keys(edit state)
   if state.game.standing() is :playing {
     survey_keys(edit state)
   } else {
@@ -82,15 +80,15 @@ fn explore(edit state: App) {
   if ui.is_pressed(:char('u')) { state.take_back() }
   grade_key(edit state)
   if ui.is_pressed(:char('b'), help: "handbook") or ui.is_pressed(:char('?')) {
-    state.mode = :reading
+    state.open_handbook()
   }
 }
 
 fn survey_keys(edit state: App) {
   if ui.is_pressed(:char(' '), help: "tick") { state.tick() }
-  if ui.is_pressed(:char('c')) { state.mode = :confirming(:clear_ticks) }
+  if ui.is_pressed(:char('c')) { state.ask(:clear_ticks) }
   if ui.is_pressed(:char('f'), help: "flag") { state.flag() }
-  if ui.is_pressed(:char('g')) { state.mode = :confirming(:give_up) }
+  if ui.is_pressed(:char('g')) { state.ask(:give_up) }
 }
 
 fn new_sheet_key(edit state: App) {
@@ -101,19 +99,17 @@ fn grade_key(edit state: App) {
   if ui.is_pressed(:char('d'), help: "grade") { state.list_grades() }
 }
 
-fn pick_grade(edit state: App, choice: GradeChoice) {
+fn pick_grade(edit state: App, picked: Grade) {
   map_and_notes(state)
   ui.dialog("grades", "Choose a grade", width: :fixed(78), gap: 1, () => {
-    ui.column(() => for grade in Grade.all { show_grade(grade, is_picked: grade == choice.grade) })
-    if pressed_grade(choice.grade) is some(grade) {
-      state.mode = :choosing(GradeChoice { ..choice, grade })
+    ui.column(() => for grade in Grade.all { show_grade(grade, is_picked: grade == picked) })
+    choice_arrows(edit state)
+    for grade in Grade.all {
+      if is_number_pressed(Int(grade)) { state.choose_grade(grade) }
     }
 
-    if ui.is_pressed(:enter, help: "new sheet") { state.deal_or_ask(choice.grade) }
-    if ui.is_pressed(:escape, help: "go back") {
-      state.mode = if choice.is_from_report { :reporting } else { :exploring }
-    }
-
+    if ui.is_pressed(:enter, help: "new sheet") { state.deal_or_ask(picked) }
+    if ui.is_pressed(:escape, help: "go back") { state.close() }
     quit_key(edit state)
     ui.key_help()
   })
@@ -126,44 +122,30 @@ fn show_grade(grade: Grade, is_picked: Bool) {
   })
 }
 
-// The grade that a key has just picked. The arrows go round the list.
-fn pressed_grade(picked: Grade) -> Grade? {
-  count = Grade.all.size
+// The list of customs and the list of grades both move by these keys.
+fn choice_arrows(edit state: App) {
   if ui.is_pressed(:down, help: "choose") or ui.is_pressed(:char('j')) {
-    return Grade.all[(Int(picked) + 1) % count]
+    state.move_choice(is_forward: true)
   }
 
-  if ui.is_pressed(:up) or ui.is_pressed(:char('k')) {
-    return Grade.all[(Int(picked) + count - 1) % count]
-  }
-
-  for grade in Grade.all {
-    if ui.is_pressed(:char(Char(u8('1' + Int(grade))))) { return grade }
-  }
-
-  none
+  if ui.is_pressed(:up) or ui.is_pressed(:char('k')) { state.move_choice(is_forward: false) }
 }
 
-fn confirm(edit state: App, retreat: Retreat) {
+// Whether she has pressed the number of the entry at this position in a list, whose first is key 1.
+fn is_number_pressed(position: Int) -> Bool { ui.is_pressed(:char(Char(u8('1' + position)))) }
+
+fn confirm(edit state: App, question: Question) {
   map_and_notes(state)
-  question = match retreat {
+  wording = match question {
     :clear_ticks => "Clear every tick?"
     :give_up => "Give up, and see the fakes?"
     :quit => "Quit, and lose this survey?"
     :deal(_) => "Deal, and lose this survey?"
   }
 
-  ui.dialog("confirm", question, width: :fixed(36), () => {
-    if ui.is_pressed(:char('y'), help: "yes") {
-      match retreat {
-        :clear_ticks => state.clear_ticks()
-        :give_up => state.give_up()
-        :quit => ui.quit()
-        :deal(grade) => state.deal_or_ask(grade)
-      }
-    }
-
-    if ui.is_pressed(:char('n'), help: "no") or ui.is_pressed(:escape) { state.mode = :exploring }
+  ui.dialog("confirm", wording, width: :fixed(36), () => {
+    if ui.is_pressed(:char('y'), help: "yes") and state.answer_yes() is :quit { ui.quit() }
+    if ui.is_pressed(:char('n'), help: "no") or ui.is_pressed(:escape) { state.close() }
     ui.key_help()
   })
 }
@@ -187,8 +169,7 @@ fn report(edit state: App) {
     )
 
     if ui.is_pressed(:enter, help: "see them on the map") or ui.is_pressed(:escape) {
-      state.mode = :exploring
-      state.visit(is_forward: true)
+      state.close()
     }
 
     new_sheet_key(edit state)
@@ -200,17 +181,13 @@ fn report(edit state: App) {
 
 fn pick_custom(edit state: App) {
   map_and_notes(state)
-  if ui.is_pressed(:down, help: "choose") or ui.is_pressed(:char('j')) {
-    state.move_choice(is_forward: true)
-  }
-
-  if ui.is_pressed(:up) or ui.is_pressed(:char('k')) { state.move_choice(is_forward: false) }
+  choice_arrows(edit state)
   for custom in Custom.all {
-    if ui.is_pressed(:char(Char(u8('1' + Int(custom))))) { state.choose(custom) }
+    if is_number_pressed(Int(custom)) { state.choose_custom(custom) }
   }
 
   if ui.is_pressed(:enter, help: "accuse") { state.accuse() }
-  if ui.is_pressed(:escape, help: "think again") { (state.mode, state.notice) = (:exploring, none) }
+  if ui.is_pressed(:escape, help: "think again") { state.close() }
 }
 
 fn map_and_notes(state: App) {
@@ -243,7 +220,7 @@ fn map_and_notes(state: App) {
 fn side_panel(state: App, selected: Point?) {
   starred = state.game.starred()
   if state.mode is :accusing(accusation) {
-    notes.show_charges(state.charges(accusation.at), accusation.custom, starred)
+    notes.show_charges(customs.binding(state.sheet(), accusation.at), accusation.custom, starred)
   } else if state.game.revealed().first_where(fake => fake.at == selected) is some(fake) {
     explanation = state.game.explanation(fake) else panic("it has been revealed")
     notes.show_fake(fake.custom, explanation, starred)
@@ -258,7 +235,7 @@ fn read_handbook(edit state: App) {
       or ui.is_pressed(:escape)
       or ui.is_pressed(:char('b'))
       or ui.is_pressed(:char('?')) {
-    state.mode = :exploring
+    state.close()
   }
 }
 
@@ -270,15 +247,15 @@ table pan_keys(direction: Direction) -> (Key, Char, Char) {
   :west  => (:left, 'h', 'H')
 }
 
-fn viewport_keys(edit view: Viewport) {
+fn viewport_keys(edit state: App) {
   for direction in Direction.all {
     (arrow, letter, capital) = pan_keys(direction)
-    if ui.is_pressed(arrow) or ui.is_pressed(:char(letter)) { view.pan(direction, 1) }
+    if ui.is_pressed(arrow) or ui.is_pressed(:char(letter)) { state.pan(direction, 1) }
     if ui.is_pressed(arrow, mods: :shift) or ui.is_pressed(:char(capital)) {
-      view.pan(direction, long_stride)
+      state.pan(direction, long_stride)
     }
   }
 
-  if ui.is_pressed(:char('+'), help: "zoom in") or ui.is_pressed(:char('=')) { view.zoom_in() }
-  if ui.is_pressed(:char('-'), help: "zoom out") { view.zoom_out() }
+  if ui.is_pressed(:char('+'), help: "zoom in") or ui.is_pressed(:char('=')) { state.zoom_in() }
+  if ui.is_pressed(:char('-'), help: "zoom out") { state.zoom_out() }
 }

@@ -2,7 +2,7 @@
 import extra/tui { Frame }
 import ./keyboard { render, shift_right, type_keys, up }
 import ./sketches { sketched }
-import ./viewport { Zoom }
+import ./viewport { Viewport, Zoom }
 
 fn viewport_after(keys: Str) -> Viewport {
   var state = sketched()
