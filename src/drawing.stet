@@ -44,26 +44,16 @@ pub fn draw(
   selected: Point? = none,
   marks: Map<Point, Mark> = Map(),
 ) {
-  layout = view.layout(frame.columns, frame.rows)
   scene = Scene {
     sheet,
-    layout,
+    layout: view.layout(frame.columns, frame.rows),
     cursor: view.cursor,
     lit: lit_squares(sheet, view, selected),
     crowded: if view.zoom is :middle { clues.crowded_squares(sheet) } else { [] },
   }
 
-  for point in grid.all_points() {
-    (column, row) = layout.corner(point)
-    if not (-4 < column < frame.columns and -2 < row < frame.rows) { continue }
-    match view.zoom {
-      :far => scene.draw_blocks(edit frame, point)
-      :middle => {
-        is_crowded = scene.crowded.has(point)
-        scene.draw_glyphs(edit frame, point, [glyphs.middle(sheet, point, is_crowded)])
-      }
-      :close => scene.draw_glyphs(edit frame, point, glyphs.close(sheet, point))
-    }
+  for y in 0..grid.rows {
+    for x in 0..grid.columns { scene.draw_square(edit frame, Point { x, y }) }
   }
 
   for label in labels.place(sheet, view.zoom) { scene.draw_label(edit frame, label) }
@@ -82,6 +72,16 @@ fn Scene.style(self, glyph: Glyph, point: Point) -> Style {
   wash = palette.wash(@sheet.at(point))
   is_faded = @lit is some(lit) and not lit.has(point)
   glyph.on(if is_faded { wash.mix(palette.haze, 60) } else { wash })
+}
+
+fn Scene.draw_square(self, edit frame: Frame, point: Point) {
+  (column, row) = @layout.corner(point)
+  if not (-4 < column < frame.columns and -2 < row < frame.rows) { return }
+  match @layout.zoom {
+    :far => @draw_blocks(edit frame, point)
+    :middle => @draw_glyphs(edit frame, point, [glyphs.middle(@sheet, point, @crowded.has(point))])
+    :close => @draw_glyphs(edit frame, point, glyphs.close(@sheet, point))
+  }
 }
 
 fn Scene.draw_glyphs(self, edit frame: Frame, point: Point, rows: [List<Glyph>]) {
