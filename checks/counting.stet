@@ -1,12 +1,10 @@
 // Deals sheets 1 to 1,000 at each grade, and checks that counting their features, or the squares
 // between them, says next to nothing about which are false.
-import parallel
 import /src/chart { Feature }
-import /src/game { Game }
 import /src/grades { Grade }
 import /src/grid { Point }
+import ./sample { Finding, Solved }
 
-const sheet_count = 1000
 const endings = ["wood", "beck", "bank", "mere", "haven", "fen", "bridge", "fell"]
 const kinds = ["stream", "bridge", "village", "offshoot", "mill", "inn", "beacon"]
 
@@ -23,11 +21,9 @@ fn entry_of(at: Point, feature: Feature, is_false: Bool) -> Entry {
   Entry { at, kind: feature.kind.name, ending, is_false }
 }
 
-fn census_of(sheet_number: u64, grade: Grade) -> Census {
-  var dealt = Game.deal(sheet_number, grade)
-  dealt.give_up()
-  fakes = dealt.revealed().map(fake => fake.at)
-  dealt.sheet().features().map(((at, feature)) => entry_of(at, feature, fakes.has(at)))
+fn census_of(solved: Solved) -> Census {
+  fakes = solved.fakes.map(fake => fake.at)
+  solved.chart.features().map(((at, feature)) => entry_of(at, feature, fakes.has(at)))
 }
 
 fn percent<T>(items: [T], is_counted: fn(T) -> Bool) -> F64 {
@@ -37,8 +33,6 @@ fn percent<T>(items: [T], is_counted: fn(T) -> Bool) -> F64 {
 fn percent_with_a_fake(sheets: [Census]) -> F64 {
   percent(sheets, sheet => sheet.any(entry => entry.is_false))
 }
-
-type Finding { text: Text, is_fair: Bool }
 
 // A village whose ending no other has is false about as often as the rest.
 fn lone_endings(sheets: [Census]) -> Finding {
@@ -54,7 +48,7 @@ fn lone_endings(sheets: [Census]) -> Finding {
   of_rest = percent(rest, entry => entry.is_false)
   Finding {
     text: "{of_lone.to_fixed(1)}% of lone endings are false, and {of_rest.to_fixed(1)}% of the rest",
-    is_fair: of_lone <= 1.5 * of_rest and of_rest <= 1.5 * of_lone,
+    is_ok: of_lone <= 1.5 * of_rest and of_rest <= 1.5 * of_lone,
   }
 }
 
@@ -66,7 +60,7 @@ fn counts_of_ending(sheets: [Census], ending: Str) -> List<Finding> {
     share = percent_with_a_fake(alike)
     Finding {
       text: "{count} of -{ending}: {share.to_fixed(1)}% of {alike.size} sheets have a false one",
-      is_fair: share <= 50.0,
+      is_ok: share <= 50.0,
     }
   })
 }
@@ -81,7 +75,7 @@ fn counts_of_kind(sheets: [Census], kind: Str) -> List<Finding> {
     Finding {
       text: "{count} of {kind}: {share.to_fixed(1)}% of {alike.size} sheets have a false one, "
         + "and {overall.to_fixed(1)}% of all",
-      is_fair: (share - overall).abs() <= 20.0,
+      is_ok: (share - overall).abs() <= 20.0,
     }
   })
 }
@@ -107,7 +101,7 @@ fn neighbors_of_kind(sheets: [Census], kind: Str) -> Finding {
   (share, (other_kind, distance)) = shares.max_by(found => found.0) else panic("some are common")
   Finding {
     text: "{kind} is false most often {distance} squares from {other_kind}: {share.to_fixed(1)}%",
-    is_fair: share <= 50.0,
+    is_ok: share <= 50.0,
   }
 }
 
@@ -116,24 +110,16 @@ fn fullness(sheets: [Census]) -> Finding {
   average = F64(sheets.sum(sheet => sheet.size)) / F64(sheets.size)
   Finding {
     text: "a sheet averages {average.to_fixed(1)} features",
-    is_fair: (average - 43.0).abs() <= 1.0,
+    is_ok: (average - 43.0).abs() <= 1.0,
   }
 }
 
-// Prints what it finds.
-fn is_fair_at(grade: Grade) -> Bool {
-  sheets = parallel.filled_by(sheet_count, index => census_of(u64(index + 1), grade))
-  findings = endings.flat_map(ending => counts_of_ending(sheets, ending))
+fn findings_at(grade: Grade) -> List<Finding> {
+  sheets = sample.measure_each(grade, census_of)
+  endings.flat_map(ending => counts_of_ending(sheets, ending))
     + kinds.flat_map(kind => counts_of_kind(sheets, kind))
     + kinds.map(kind => neighbors_of_kind(sheets, kind))
     + [lone_endings(sheets), fullness(sheets)]
-  for finding in findings.sorted_by(finding => not finding.is_fair) {
-    Console.print("{if finding.is_fair { "ok" } else { "FAILED" }}: {grade}: {finding.text}")
-  }
-
-  findings.all(finding => finding.is_fair)
 }
 
-fn main() -> u8 {
-  if Grade.all.map(grade => is_fair_at(grade)).has(false) { 1 } else { 0 }
-}
+fn main() -> u8 { sample.report(findings_at) }

@@ -1,15 +1,12 @@
 // Deals sheets 1 to 1,000 at each grade, and checks that the grades differ only as they should.
 //
 // It measures each feature for itself, by the words of NOTES.md, and doesn't ask the game's judge.
-import parallel
 import /src/chart { Chart }
 import /src/customs { Custom }
-import /src/game { Game }
 import /src/grades { Grade }
 import /src/grid { Point }
 import /src/puzzle { Fake }
-
-const sheet_count = 1000
+import ./sample { Finding, Solved, sheet_count }
 
 // How many squares away the nearest such square is, if there's one on the sheet.
 fn nearest(from: Point, is_wanted: fn(Point) -> Bool) -> Int? {
@@ -60,21 +57,21 @@ fn is_near_miss(sheet: Chart, fake: Fake) -> Bool {
 
 // What's measured of one sheet. The last two are of its real villages and offshoots.
 type Survey {
+  number: u64,
   broken: Set<Custom>,
   near_misses: Int,
   landmark_distances: List<Int?>,
   height_gaps: List<Int>,
 }
 
-fn survey(sheet_number: u64, grade: Grade) -> Survey {
-  var dealt = Game.deal(sheet_number, grade)
-  dealt.give_up()
-  (sheet, fakes) = (dealt.sheet(), dealt.revealed())
+fn survey(solved: Solved) -> Survey {
+  (sheet, fakes) = (solved.chart, solved.fakes)
   villages = grid.all_points().filter(at => {
     sheet.has_kind(at, :village) and not fakes.any(fake => fake.at == at)
   })
 
   Survey {
+    number: solved.number,
     broken: Set.of(fakes.map(fake => fake.custom)),
     near_misses: fakes.count(fake => is_near_miss(sheet, fake)),
     landmark_distances: villages.map(at => nearest_landmark(sheet, at)),
@@ -82,63 +79,63 @@ fn survey(sheet_number: u64, grade: Grade) -> Survey {
   }
 }
 
-type Finding { text: Text, is_right: Bool }
+// A journeyman's fakes are near misses only by chance. Of her sheets 1 to 200, just these three
+// have five. That's no rule of the game, but a known answer that tests `is_near_miss` above. It
+// should change only along with the fingerprints in known_sheets.stet.
+const all_near_by_chance: List<u64> = [41, 91, 162]
 
 fn near_misses(grade: Grade, sheets: [Survey]) -> Finding {
   count = sheets.sum(sheet => sheet.near_misses)
-  Finding {
-    text: "{grade}: {count} fakes are near misses",
-    is_right: match grade {
-      :apprentice => count == 0
-      // This is the ticket's count of the old sheets, which checks how they're measured here.
-      :journeyman => sheets[..200].count(sheet => sheet.near_misses == 5) == 3
-      :master => count == 5 * sheet_count
-    },
+  text = "{count} fakes are near misses"
+  match grade {
+    :apprentice => Finding { text, is_ok: count == 0 }
+    :journeyman => {
+      all_near = sheets[..200].filter(sheet => sheet.near_misses == 5).map(sheet => sheet.number)
+      Finding {
+        text: "{text}, including all five on {all_near}",
+        is_ok: all_near == all_near_by_chance,
+      }
+    }
+    :master => Finding { text, is_ok: count == 5 * sheet_count }
   }
 }
 
-fn customs_broken(grade: Grade, sheets: [Survey]) -> List<Finding> {
+fn customs_broken(sheets: [Survey]) -> List<Finding> {
   Custom.all.map(custom => {
     count = sheets.count(sheet => sheet.broken.has(custom))
-    Finding { text: "{grade}: {count} sheets break {custom}", is_right: count >= 300 }
+    Finding { text: "{count} sheets break {custom}", is_ok: count >= 300 }
   })
 }
 
 // If nothing real came close to a limit, whatever did would be a fake.
-fn close_calls(grade: Grade, sheets: [Survey]) -> Finding {
+fn close_calls(sheets: [Survey]) -> Finding {
   distances = sheets.flat_map(sheet => sheet.landmark_distances)
   gaps = sheets.flat_map(sheet => sheet.height_gaps)
   at_three = 100 * distances.count(distance => distance == 3) / distances.size
   by_one = 100 * gaps.count(gap => gap == 1) / gaps.size
   Finding {
-    text: "{grade}: {at_three}% of real villages and {by_one}% of real offshoots are at the limit",
-    is_right: at_three >= 25 and by_one >= 25,
+    text: "{at_three}% of real villages and {by_one}% of real offshoots are at the limit",
+    is_ok: at_three >= 25 and by_one >= 25,
   }
 }
 
-fn likeness(grades: (Grade, Grade), first: [Survey], second: [Survey]) -> Finding {
-  count = List.filled_by(sheet_count, i => first[i].broken == second[i].broken).count(same => same)
-  Finding { text: "{grades}: {count} numbers break the same customs", is_right: count < 100 }
+fn likeness(sheets: [Survey], other_grade: Grade, others: [Survey]) -> Finding {
+  count = List.filled_by(sheet_count, i => sheets[i].broken == others[i].broken).count(same => same)
+  Finding {
+    text: "{count} numbers break the same customs for the {other_grade}",
+    is_ok: count < 100,
+  }
+}
+
+// Each grade is also compared with those before it.
+fn findings_at(grade: Grade, by_grade: [List<Survey>]) -> List<Finding> {
+  sheets = by_grade[Int(grade)]
+  customs_broken(sheets)
+    + [near_misses(grade, sheets), close_calls(sheets[..200])]
+    + Grade.all[..Int(grade)].map(other => likeness(sheets, other, by_grade[Int(other)]))
 }
 
 fn main() -> u8 {
-  by_grade = Grade.all.map(grade => {
-    parallel.filled_by(sheet_count, index => survey(u64(index + 1), grade))
-  })
-
-  var findings = List<Finding>()
-  for i, grade in Grade.all {
-    sheets = by_grade[i]
-    findings.append([near_misses(grade, sheets), close_calls(grade, sheets[..200])])
-    findings.append(customs_broken(grade, sheets))
-    for j in 0..i {
-      findings.push(likeness((Grade.all[j], grade), by_grade[j], sheets))
-    }
-  }
-
-  for finding in findings.sorted_by(finding => not finding.is_right) {
-    Console.print("{if finding.is_right { "ok" } else { "FAILED" }}: {finding.text}")
-  }
-
-  if findings.all(finding => finding.is_right) { 0 } else { 1 }
+  by_grade = Grade.all.map(grade => sample.measure_each(grade, survey))
+  sample.report(grade => findings_at(grade, by_grade))
 }

@@ -1,9 +1,8 @@
 // Checks that sheets 1 to 1,000 at each grade are still the ones that players know.
 import fnv
-import parallel
-import /src/game { Game }
 import /src/grades { Grade }
 import /src/grid
+import ./sample { Finding, Solved }
 
 // These cover every square, name and fake.
 table known_fingerprint(grade: Grade) -> u64 {
@@ -12,21 +11,15 @@ table known_fingerprint(grade: Grade) -> u64 {
   :master     => 16452144030947578051
 }
 
-fn fingerprint(sheet_number: u64, grade: Grade) -> u64 {
-  var dealt = Game.deal(sheet_number, grade)
-  dealt.give_up()
-  squares = grid.all_points().map(at => dealt.sheet().at(at))
-  fnv.hash_64("{squares}{dealt.revealed()}")
+fn fingerprint(solved: Solved) -> u64 {
+  squares = grid.all_points().map(at => solved.chart.at(at))
+  fnv.hash_64("{squares}{solved.fakes}")
 }
 
-// Prints what it finds.
-fn is_unchanged(grade: Grade) -> Bool {
-  found = fnv.hash_64("{parallel.filled_by(1000, index => fingerprint(u64(index + 1), grade))}")
-  if found == known_fingerprint(grade) { return true }
-  Console.print("FAILED: {grade}: a sheet has changed, and their fingerprint is now {found}")
-  false
+fn findings_at(grade: Grade) -> List<Finding> {
+  found = fnv.hash_64("{sample.measure_each(grade, fingerprint)}")
+  known = known_fingerprint(grade)
+  [Finding { text: "the sheets' fingerprint is {found}, and was {known}", is_ok: found == known }]
 }
 
-fn main() -> u8 {
-  if Grade.all.map(grade => is_unchanged(grade)).has(false) { 1 } else { 0 }
-}
+fn main() -> u8 { sample.report(findings_at) }

@@ -1,14 +1,13 @@
 // Draws sheets 1 to 1,000 at each grade at the opening zoom, and checks what can be read there.
 //
 // It goes by the words of NOTES.md, and doesn't ask the game which squares matter.
-import parallel
 import extra/tui { Frame }
 import /src/chart { Chart, Feature, Ground }
 import /src/drawing { Mark }
-import /src/game { Game }
 import /src/grades { Grade }
 import /src/grid { Point }
 import /src/viewport { Viewport }
+import ./sample { Finding, Solved }
 
 // If there's any of this ground within reach, its mark has to show there.
 type Need { ground: Ground, mark: Char, reach: u8 }
@@ -47,33 +46,30 @@ fn hidden_on(map: Str, sheet: Chart) -> List<Text> {
 
 type Reading { hidden: List<Text>, villages: Int, names: Int }
 
-fn read_sheet(sheet_number: u64, grade: Grade) -> Reading {
-  dealt = Game.deal(sheet_number, grade)
-  sheet = dealt.sheet()
+fn read_sheet(solved: Solved) -> Reading {
+  sheet = solved.chart
   clean = map_of(sheet, Map())
   ticked = map_of(sheet, Map.of(sheet.features(), ((at, _)) => (at, Mark.ticked)))
   hidden = Set.of(hidden_on(clean, sheet) + hidden_on(ticked, sheet))
   capitals = clean.bytes.count(byte => byte is 'A'..='Z')
   Reading {
-    hidden: hidden.map(what => "{what} on sheet {sheet_number}"),
+    hidden: hidden.map(what => "{what} on sheet {solved.number}"),
     villages: clean.count("⌂"),
     names: capitals - clean.count("Upper ") - clean.count("Nether "),
   }
 }
 
-// Prints what it finds.
-fn is_legible_at(grade: Grade) -> Bool {
-  sheets = parallel.filled_by(1000, index => read_sheet(u64(index + 1), grade))
+fn findings_at(grade: Grade) -> List<Finding> {
+  sheets = sample.measure_each(grade, read_sheet)
   hidden = sheets.flat_map(sheet => sheet.hidden)
   (names, villages) = (sheets.sum(sheet => sheet.names), sheets.sum(sheet => sheet.villages))
-  is_legible = hidden.is_empty() and 10 * names >= 9 * villages
-  Console.print(
-    "{if is_legible { "ok" } else { "FAILED" }}: {grade}: {names} of {villages} villages are named, "
-      + "and {hidden.size} clues are hidden {hidden.first_items(3)}"
-  )
-  is_legible
+  [
+    Finding { text: "{names} of {villages} villages are named", is_ok: 10 * names >= 9 * villages },
+    Finding {
+      text: "{hidden.size} clues are hidden {hidden.first_items(3)}",
+      is_ok: hidden.is_empty(),
+    },
+  ]
 }
 
-fn main() -> u8 {
-  if Grade.all.map(grade => is_legible_at(grade)).has(false) { 1 } else { 0 }
-}
+fn main() -> u8 { sample.report(findings_at) }
