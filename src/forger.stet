@@ -34,7 +34,7 @@ pub fn deal(sheet_number: u64, grade: Grade = :journeyman) -> Puzzle {
 }
 
 // Each grade has random numbers of its own, so that playing a sheet at one doesn't spoil another.
-// Stream 0 is the one that dealt every sheet before there were grades.
+// To change one of these would change all of that grade's sheets.
 table stream_of(grade: Grade) -> Int {
   :journeyman => 0
   :apprentice => 1
