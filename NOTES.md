@@ -9,9 +9,9 @@ These hold at every grade, and "I" is the player.
 3. A fake is revealed once I expose it or the game ends. Until then it looks like anything else of
    its kind, and the screen and the keys treat it as they would a real feature.
 4. I can expose every fake from what the screen shows.
-5. If I name a custom that a feature breaks, I'm upheld. If I name one that it keeps, I'm not, and
-   I don't learn whether it's a fake.
-6. An accusation costs nothing if it repeats an earlier one, or if its custom doesn't bind that
+5. If I name a custom that a feature breaks, I'm upheld. If I name one that it keeps, that's a
+   mistake even on a fake, and I don't learn whether it's one.
+6. But an accusation costs nothing if it repeats an earlier one, or if its custom doesn't bind that
    feature. The notes list just the customs that bind it, and the arrows skip the rest, though their
    numbers can still be picked. Custom 5 binds only offshoots.
 7. I win when I've exposed every fake. I lose by giving up, or at my fifth wrong accusation as an
@@ -23,8 +23,8 @@ These hold at every grade, and "I" is the player.
 10. Every fake on a master's sheet is a near miss, and none on an apprentice's is.
 11. A custom has a star exactly when I'm an apprentice and an unrevealed fake breaks it. The star is
     on the handbook's page of customs, in the notes and in the list that I accuse from, whichever
-    feature is selected, and only an apprentice's handbook explains it. Stars and Tab never tell a
-    fake from a real feature that the same customs bind.
+    feature is selected, and only an apprentice's handbook explains it. Stars and Tab never tell an
+    unrevealed fake from a real feature that the same customs bind.
 12. I never lose a survey by changing grade without being asked.
 13. `u` takes back my last step on this sheet, and leaves my ticks and my cursor just as they were
     before it. A step is ticking a feature (even an exposed fake, whose cross hides the tick), taking

@@ -4,11 +4,11 @@ Mapmakers are said to plant invented places to catch copiers. In this map-readin
 terminal, you are the surveyor who has to find them.
 
 The game grows a country that keeps nine customs: streams run downhill, bridges cross rivers at
-narrow points, villages are named for what's nearby, and so on. Then it slips five fakes in among the
-map's features, which are its streams, bridges, villages, mills, inns and beacons. The land, the open
-water and the roads are always real. A fake is drawn like everything else, but it breaks exactly one
-custom. You expose it by naming that custom, and you win by exposing all five before you've made too
-many wrong accusations.
+narrow points, villages are named for what's nearby, and so on. Then it slips five fakes in among
+the map's features, which are its streams, bridges, villages, mills, inns and beacons. The land, the
+open water and the roads are always real. A fake is drawn like everything else, but it breaks
+exactly one custom. You expose it by naming that custom, and you win by exposing all five before
+you've made too many wrong accusations.
 
     The Village That Isn't · Sheet 77 · journeyman            Exposed 0/5  Wrong 0/3
       ≈ ≈ ≈ ≈ ♣ ♣ ♣ ♣ ● ♣ ♣ ║ ♣ ♣ ♣ ♣ ♣ ♣ ║           ╭ Wen Bridge ────────────────╮
@@ -33,7 +33,8 @@ the game uses none, and can still be played. Build it and start it from this fol
 
 1. The game opens on your handbook. Press Enter to close it.
 2. Press Left three times and Up six times. The cursor is now on Wen Bridge, as in the screen above.
-   The notes on the right say that a bridge spans no more than 2 squares, but this one (`▓`) spans 4.
+   The notes on the right say that a bridge spans no more than 2 squares, but this one (`▓`) spans
+   4.
 3. Press `f` to flag it. The game asks "Which does it break?"
 4. Press `3` for "Bridges seek narrows", and then Enter to accuse it. The line under the map says
    "Upheld! There's no such place as Wen Bridge."
@@ -62,9 +63,9 @@ always give the same sheet.
 | Ctrl-C | Quit without asking. |
 
 ## Grades
-You play as a journeyman unless you choose another grade, with `d` or as in `tmp/main --grade master`.
-A near miss is a fake that only just breaks its custom, such as a bridge that spans 3 squares.
-NOTES.md says what counts as one for each custom.
+You play as a journeyman unless you choose another grade, with `d` or as in
+`tmp/main --grade master`. A near miss is a fake that only just breaks its custom, such as a bridge
+that spans 3 squares. NOTES.md says what counts as one for each custom.
 
 | Grade | Its five fakes | The wrong accusation that loses |
 |-|-|-|
@@ -94,7 +95,8 @@ There are also three hints, none of which is ever certain:
 
 ## What is proved
 `stet prove` shows that these always hold. It compares the game with src/rulebook.stet, which states
-the rules a second time.
+the rules a second time. The proofs cover what the game decides, and stop short of the keys and the
+screen.
 
 - The game judges all nine customs, and tells near misses from other fakes, as the rulebook does.
 - Every sheet is checked as it's dealt, and one that fails is thrown away. A sheet that passes has
@@ -110,22 +112,23 @@ the rules a second time.
 - A village's name is never placed over a feature, a road or a stream. At the opening zoom, it never
   takes the last clear square of the water, wood or marsh that decides a custom.
 - Taking back a change to the ticks restores your ticks and your cursor, and leaves the score alone.
-- Dealing a new sheet and quitting (other than by Ctrl-C) ask first if an unfinished game has a tick,
-  an exposed fake or a mistake.
+- Dealing a new sheet and quitting (other than by Ctrl-C) ask first if an unfinished game has a
+  tick, an exposed fake or a mistake.
 
 ## What is only tested
-`stet test --scripts` tries these on examples. The proofs stop short of the keys and the screen.
+`stet test --scripts` tries these on examples.
 
 - Each key does its job, and the map, the notes and the messages show what they should.
 - Every fake can be found from the screen, and the handbook's words agree with the game. A test
-  player, who reads only the screen and shares no code with the rules, wins 46 games with no mistakes.
+  player, who reads only the screen and shares no code with the rules, wins 46 games with no
+  mistakes.
 - Fakes look like everything else. A hand-drawn fake and a real feature in the same place are given
   the same keys, and their screens match except on the few squares where their maps differ.
 - On sheets 1 to 1,000 at each grade, counting says next to nothing, the water, wood or marsh that
   decides a custom shows at the opening zoom, and each number still gives the same sheet.
 - The country is well formed. For example, every village has a road, and every bridge joins two
   banks and is measured from its end.
-- The game doesn't crash or hang. slow/deal_times.stet, which is run by hand, checks that sheets 1 to
-  5,000 are each dealt in under a second.
+- The game doesn't crash or hang. slow/deal_times.stet, which is run by hand, checks that sheets 1
+  to 5,000 are each dealt in under a second.
 
 NOTES.md has the rest of the rules, and AGENTS.md is a guide to the code.
