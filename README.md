@@ -33,8 +33,8 @@ the game uses none, and can still be played. Build it and start it from this fol
 
 1. The game opens on your handbook. Press Enter to close it.
 2. Press Left three times and Up six times. The cursor is now on Wen Bridge, as in the screen above.
-   The notes on the right say that a bridge spans no more than 2 squares, but this one (`▓`) spans
-   4.
+   The notes on the right say that a bridge spans no more than 2 squares, but this one, which is
+   drawn with `▓`, spans 4.
 3. Press `f` to flag it. The game asks "Which does it break?"
 4. Press `3` for "Bridges seek narrows", and then Enter to accuse it. The line under the map says
    "Upheld! There's no such place as Wen Bridge."
